@@ -1,0 +1,89 @@
+// A plot's corners, in order around it, and whether they really enclose one piece of ground.
+import ./units { Coordinate, Metres }
+
+pub data Corner { east: Coordinate, north: Coordinate }
+
+// Corners that are further apart than this come from a slip, such as a digit left out.
+const max_extent: Metres = 10_000
+
+// Corners and sides count from 0 here. A side has the number of the corner where it starts.
+pub type Flaw =
+  | too_few_corners
+  | too_far_apart(Size, Size)
+  | same_corner(Size, Size)
+  | sides_meet(Size, Size)
+  | no_area
+
+pub fn Flaw.message(self) -> Text {
+  match self {
+    :too_few_corners => "The plot needs at least three corners."
+    :too_far_apart(a, b) => "Corners {a + 1} and {b + 1} are over 10 km apart."
+    :same_corner(a, b) => "Corners {a + 1} and {b + 1} are the same."
+    :sides_meet(a, b) => "The sides after corners {a + 1} and {b + 1} cross or touch."
+    :no_area => "The corners are all in a line."
+  }
+}
+
+pub fn find_flaw(corners: [Corner]) -> Flaw? {
+  count = corners.size
+  if count < 3 { return :too_few_corners }
+  for b in 0..count {
+    for a in 0..b {
+      if corners[a] == corners[b] { return :same_corner(a, b) }
+      if distance(corners[a], corners[b]) > F64(max_extent) { return :too_far_apart(a, b) }
+    }
+  }
+
+  for b in 2..count {
+    after_b = (b + 1) % count
+    for a in 0..b - 1 {
+      if a != after_b and sides_meet(corners[a], corners[a + 1], corners[b], corners[after_b]) {
+        return :sides_meet(a, b)
+      }
+    }
+  }
+
+  if doubled_area(corners) == 0 { :no_area } else { none }
+}
+
+// In metres.
+pub fn distance(a: Corner, b: Corner) -> F64 { F64(b.east - a.east).hypot(F64(b.north - a.north)) }
+
+// Twice the triangle's area in square centimetres, which is negative if it runs clockwise.
+fn turn(a: Corner, b: Corner, c: Corner) -> Int {
+  (b.east - a.east).units * (c.north - a.north).units
+    - (b.north - a.north).units * (c.east - a.east).units
+}
+
+fn sides_meet(a: Corner, b: Corner, c: Corner, d: Corner) -> Bool {
+  (separates(a, b, c, d) and separates(c, d, a, b))
+    or is_on_side(c, a, b)
+    or is_on_side(d, a, b)
+    or is_on_side(a, c, d)
+    or is_on_side(b, c, d)
+}
+
+fn separates(from: Corner, to: Corner, a: Corner, b: Corner) -> Bool {
+  turn(from, to, a).sign() * turn(from, to, b).sign() < 0
+}
+
+fn is_on_side(corner: Corner, from: Corner, to: Corner) -> Bool {
+  turn(from, to, corner) == 0
+    and min(from.east, to.east) <= corner.east <= max(from.east, to.east)
+    and min(from.north, to.north) <= corner.north <= max(from.north, to.north)
+}
+
+fn doubled_area(corners: [Corner]) -> Int {
+  var total = 0
+  for at in 2..corners.size { total += turn(corners[0], corners[at - 1], corners[at]) }
+  total
+}
+
+pub fn is_clockwise(corners: [Corner]) -> Bool { doubled_area(corners) < 0 }
+
+// To the square metre, as the land register gives it.
+pub type Hectares = Decimal(4)
+
+pub fn area(corners: [Corner]) -> Hectares {
+  Hectares.units((doubled_area(corners).abs() + 10_000) / 20_000)
+}
