@@ -1,7 +1,7 @@
 // Lays rows across a plot, and places the vines on each. Lengths are as in clearance.stet.
 import ./clearance { Shadow, Side, Width, crosses_behind, is_off_strip, leaves_room }
 
-pub data Grid { first_row: Int, row_spacing: Width, vine_spacing: Width, turning_room: Size }
+pub data Grid { row_spacing: Width, vine_spacing: Width, turning_room: Size }
 
 // Vines that follow one another at the vine spacing, from `first` to `last`.
 pub data Stretch { first: Int, last: Int, vines: Size }
@@ -50,11 +50,11 @@ pub spec fn is_sound(rows: [Row], sides: [Side], grid: Grid) -> Bool {
 }
 
 // Returns the rows from left to right, without those that have no room for a vine.
-pub fn plant(sides: [Side], grid: Grid) -> List<Row> {
+pub fn plant(sides: [Side], first_row: Int, grid: Grid) -> List<Row> {
   claim is_sound(result, sides, grid)
 
   far_edge = sides.map(side => side.from.across).max() else return []
-  var rows = List<Row>(), across = grid.first_row
+  var rows = List<Row>(), across = first_row
   while across < far_edge {
     invariant is_sound(rows, sides, grid)
     invariant every row in rows { row.across + grid.row_spacing <= across }

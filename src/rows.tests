@@ -10,17 +10,17 @@ fn sides_of(corners: [(Int, Int)]) -> List<Side> {
   })
 }
 
-const usual = Grid { first_row: 1000, row_spacing: 2000, vine_spacing: 1000, turning_room: 5000 }
+const usual = Grid { row_spacing: 2000, vine_spacing: 1000, turning_room: 5000 }
 
 test "a rectangle is planted right up to its margins and its turning room" {
-  rows = plant(sides_of([(0, 0), (30, 0), (30, 6), (0, 6)]), usual)
+  rows = plant(sides_of([(0, 0), (30, 0), (30, 6), (0, 6)]), 1000, usual)
   expect rows.map(row => row.across) == [1000, 3000, 5000]
   expect rows.all(row => row.stretches == [Stretch { first: 5000, last: 25_000, vines: 21 }])
 }
 
 test "a notch cuts a row in two, with room to turn on both sides of it" {
   notched = sides_of([(0, 0), (60, 0), (60, 10), (40, 10), (40, 4), (20, 4), (20, 10), (0, 10)])
-  rows = plant(notched, usual)
+  rows = plant(notched, 1000, usual)
   expect rows.map(row => row.vines()) == [51, 51, 22, 22, 22]
   expect rows[2].stretches.map(stretch => (stretch.first, stretch.last))
     == [(5000, 15_000), (45_000, 55_000)]
@@ -42,6 +42,6 @@ test "vines keep their spacing where a corner's margin just nicks a row" {
 }
 
 test "a plot that's all turning room has no rows" {
-  expect plant(sides_of([(0, 0), (9, 0), (9, 20), (0, 20)]), usual).is_empty()
-  expect plant([], usual).is_empty()
+  expect plant(sides_of([(0, 0), (9, 0), (9, 20), (0, 20)]), 1000, usual).is_empty()
+  expect plant([], 1000, usual).is_empty()
 }

@@ -1,0 +1,156 @@
+// Turns a plot to face along its rows, gives each side its strip, and plants it.
+import ./clearance { Point, Side }
+import ./outline { Corner, Flaw }
+import ./rows { Grid, Row }
+import ./units { Bearing, Margin, Metres, Spacing, TurningRoom }
+
+// A side has the index of the corner where it starts.
+pub type Direction = along_side(Size) | bearing(Bearing)
+
+pub data Planting {
+  direction: Direction = :along_side(0),
+  row_spacing: Spacing = 2.5,
+  vine_spacing: Spacing = 1,
+  turning_room: TurningRoom = 6,
+  side_margin: Margin = 1.5,
+}
+
+// Where the rows are measured from, and the unit vector that they run along. `across` is to the
+// right of that.
+pub type Axes { origin: Corner, east: F64, north: F64 }
+
+pub type Layout {
+  pub readonly axes: Axes,
+  pub readonly sides: List<Side>,
+  pub readonly rows: List<Row>,
+}
+
+pub type Problem = outline(Flaw) | no_such_side(Size)
+
+pub fn Problem.message(self) -> Text {
+  match self {
+    :outline(flaw) => flaw.message()
+    :no_such_side(side) => "The rows follow side {side + 1}, which the plot doesn't have."
+  }
+}
+
+pub fn lay_out(corners: [Corner], planting: Planting) -> Layout {
+  // The sides go right round the plot. Each has the margin, and the turning room if rows end there.
+  claim if succeeds {
+    result.sides.size == corners.size and every at, side in result.sides {
+      side.to == result.sides[(at + 1) % corners.size].from
+        and side.strip >= planting.side_margin.units * 10
+        and if has_turning_strip(side.from, side.to) {
+          side.strip >= planting.turning_room.units * 10
+        }
+    }
+  }
+
+  claim if succeeds {
+    rows.is_sound(result.rows, result.sides, Grid {
+      row_spacing: planting.row_spacing.units * 10,
+      vine_spacing: planting.vine_spacing.units * 10,
+      turning_room: planting.turning_room.units * 10,
+    })
+  }
+
+  if outline.find_flaw(corners) is some(flaw) { fail Problem.outline(flaw) }
+  axes = axes_for(corners, planting.direction)
+  points = corners.map(corner => axes.point(corner))
+  sides = List.filled_by(
+    points.size,
+    at => side_between(points[at], points[(at + 1) % points.size], planting),
+  )
+  grid = Grid {
+    row_spacing: millimetres(planting.row_spacing),
+    vine_spacing: millimetres(planting.vine_spacing),
+    turning_room: millimetres(planting.turning_room),
+  }
+
+  Layout { axes, sides, rows: rows.plant(sides, first_row(points, planting), grid) }
+}
+
+pub fn Layout.vines(self) -> Size { @rows.sum(row => row.vines()) }
+
+fn millimetres(length: Metres) -> Int { length.units * 10 }
+
+// Rounding a side's ends to the millimetre could tip one at exactly 30° either way, so it's given
+// the benefit of this many.
+const rounding_allowance = 2
+
+// Whether the side meets the rows at 30° or more, which is when it rises by half its length.
+pub fn has_turning_strip(from: Point, to: Point) -> Bool {
+  run = to.along - from.along
+  rise = (to.across - from.across).abs() + rounding_allowance
+  4 * rise * rise >= run * run + rise * rise
+}
+
+fn side_between(from: Point, to: Point, planting: Planting) -> Side {
+  strip = if has_turning_strip(from, to) {
+    max(planting.turning_room, planting.side_margin)
+  } else {
+    planting.side_margin
+  }
+
+  Side { from, to, strip: millimetres(strip) }
+}
+
+// One row runs a margin away from the side that the rows follow, or else from the leftmost corner.
+fn first_row(points: [Point], planting: Planting) -> Int {
+  leftmost = points.map(point => point.across).min() else panic("a sound outline has corners")
+  edge = if planting.direction is :along_side(_) { 0 } else { leftmost }
+  leftmost
+    + (edge + millimetres(planting.side_margin) - leftmost) % millimetres(planting.row_spacing)
+}
+
+fn axes_for(corners: [Corner], direction: Direction) -> Axes {
+  match direction {
+    :bearing(degrees) => {
+      angle = F64(degrees).to_radians()
+      Axes { origin: corners[0], east: angle.sin(), north: angle.cos() }
+    }
+    :along_side(side) => {
+      if side >= corners.size { fail Problem.no_such_side(side) }
+      (a, b) = (corners[side], corners[(side + 1) % corners.size])
+
+      // Keep the plot on the right, so that rows are numbered away from this side.
+      if outline.is_clockwise(corners) { axes_toward(a, b) } else { axes_toward(b, a) }
+    }
+  }
+}
+
+fn axes_toward(origin: Corner, target: Corner) -> Axes {
+  length = outline.distance(origin, target)
+  Axes {
+    origin,
+    east: F64(target.east - origin.east) / length,
+    north: F64(target.north - origin.north) / length,
+  }
+}
+
+fn Axes.point(self, corner: Corner) -> Point {
+  east = F64(millimetres(corner.east - @origin.east))
+  north = F64(millimetres(corner.north - @origin.north))
+  Point {
+    along: nearest(east * @east + north * @north),
+    across: nearest(east * @north - north * @east),
+  }
+}
+
+// Returns (east, north), in the coordinates that the corners were given in.
+pub fn Axes.position(self, along: Int, across: Int) -> (Metres, Metres) {
+  east = F64(along) * @east + F64(across) * @north
+  north = F64(along) * @north - F64(across) * @east
+  (
+    @origin.east + Metres.units(nearest(east / 10.0)),
+    @origin.north + Metres.units(nearest(north / 10.0)),
+  )
+}
+
+pub fn Axes.bearing(self) -> Bearing {
+  units.Degrees.units(nearest(@east.atan2(@north).to_degrees() * 100.0).floor_mod(36_000))
+}
+
+fn nearest(number: F64) -> Int {
+  number.round().to_int() else panic("a plot's measurements are finite")
+}
