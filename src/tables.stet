@@ -1,0 +1,158 @@
+// The nursery's tables: what each rootstock can stand, and how well each grape takes on it.
+import csv
+import unicode
+import ./units { ChlorosisIndex, Figure, Percent }
+
+pub table Drought | level: Int {
+  low             | 1
+  moderate        | 2
+  high            | 3
+  severe          | 4
+}
+
+pub table Vigour | level: Int {
+  low            | 1
+  medium         | 2
+  high           | 3
+}
+
+pub table Graft | cell: Str {
+  good          | "good"
+  fair          | "fair"
+  incompatible  | "no"
+  untried       | ""
+}
+
+// The lime figures and the drought are the most that the rootstock can stand.
+pub data Rootstock {
+  name: Text,
+  active_lime: Percent,
+  total_lime: Percent,
+  ipc: ChlorosisIndex,
+  drought: Drought,
+  vigour: Vigour,
+}
+
+// `grafts` goes by the rootstock's name.
+pub data Grape { name: Text, grafts: Map<Text, Graft> }
+
+pub data Tables { rootstocks: List<Rootstock>, grapes: List<Grape>, is_sample: Bool = false }
+
+pub fn Tables.grape(self, name: Str) -> Grape? {
+  @grapes.first_where(grape => is_same_name(grape.name, name))
+}
+
+pub fn is_same_name(a: Str, b: Str) -> Bool { unicode.name_key(a) == unicode.name_key(b) }
+
+pub const rootstocks_file = "rootstocks.csv"
+pub const grafts_file = "grafts.csv"
+
+const sample_rootstocks: [u8] = embed "../tables/rootstocks.csv"
+const sample_grafts: [u8] = embed "../tables/grafts.csv"
+
+pub fn sample() -> Tables {
+  parsed = parse(sample_rootstocks.utf8_lossy(), sample_grafts.utf8_lossy()) catch e {
+    panic("{e}")
+  }
+
+  Tables { ..parsed, is_sample: true }
+}
+
+pub data Mistake { file: Text, line: Size, problem: Text }
+
+pub Mistake is Shown {
+  fn text(self) -> Text { "{@file}, line {@line}: {@problem}" }
+}
+
+pub fn parse(rootstocks_csv: Str, grafts_csv: Str) -> Tables {
+  rootstocks = parse_rootstocks(rootstocks_csv)
+  Tables { grapes: parse_grapes(grafts_csv, rootstocks), rootstocks }
+}
+
+const rootstock_columns: List<Text> = [
+  "rootstock", "active lime", "total lime", "ipc", "drought", "vigour",
+]
+
+fn parse_rootstocks(text: Str) -> List<Rootstock> {
+  (header, lines) = read_lines(rootstocks_file, text)
+  if header.cells.map(cell => cell.lower_ascii()) != rootstock_columns {
+    fail header.mistake("the columns must be {rootstock_columns.join(", ")}")
+  }
+
+  lines.map(line => Rootstock {
+    name: line.cells[0],
+    active_lime: Percent.of(line.figure(1)) else fail line.mistake("active lime must be 0 to 100"),
+    total_lime: Percent.of(line.figure(2)) else fail line.mistake("total lime must be 0 to 100"),
+    ipc: ChlorosisIndex.of(line.figure(3)) else fail line.mistake("ipc can't be negative"),
+    drought: Drought.from_name(line.cells[4].lower_ascii())
+      else fail line.mistake("drought must be low, moderate, high or severe"),
+    vigour: Vigour.from_name(line.cells[5].lower_ascii())
+      else fail line.mistake("vigour must be low, medium or high"),
+  })
+}
+
+fn parse_grapes(text: Str, rootstocks: [Rootstock]) -> List<Grape> {
+  (header, lines) = read_lines(grafts_file, text)
+  var columns = List<Text>()
+  for title in header.cells[1..] {
+    rootstock = rootstocks.first_where(known => is_same_name(known.name, title))
+      else fail header.mistake("\"{title}\" isn't in {rootstocks_file}")
+    if columns.has(rootstock.name) { fail header.mistake("\"{title}\" is listed twice") }
+    columns.push(rootstock.name)
+  }
+
+  lines.map(line => {
+    var grafts = Map<Text, Graft>()
+    for at, name in columns {
+      word = line.cells[at + 1].lower_ascii()
+      grafts[name] = Graft.all.first_where(graft => graft.cell == word)
+        else fail line.mistake("the graft on {name} must be good, fair, no or blank")
+    }
+
+    Grape { name: line.cells[0], grafts }
+  })
+}
+
+type Line { file: Text, number: Size, cells: List<Text> }
+
+fn Line.mistake(self, problem: Str) -> Mistake { Mistake { file: @file, line: @number, problem } }
+
+fn Line.figure(self, column: Size) -> Figure {
+  units.read<Figure>(@cells[column])
+    else fail @mistake("\"{@cells[column]}\" isn't a number with at most two decimals")
+}
+
+// Returns the header and the lines below it. Each is as wide as the header, and begins with a name
+// of its own.
+fn read_lines(file: Str, text: Str) -> (Line, List<Line>) {
+  var reader = csv.reader(text, csv.guess_separator(text)), lines = List<Line>()
+  while reader.next() catch e {
+    fail Mistake { file, line: e.line, problem: "{e.kind.message()}" }
+  } {
+    line = Line {
+      file,
+      number: reader.line,
+      cells: reader.row.map(cell => Text(unicode.trim(cell))),
+    }
+
+    if line.cells.any(cell => not cell.is_empty()) { lines.push(line) }
+  }
+
+  if lines.size < 2 {
+    fail Mistake { file, line: 1, problem: "the table is empty" }
+  }
+
+  header = lines.remove(0)
+  var names = Set<Text>()
+  for line in lines {
+    name = line.cells[0]
+    if line.cells.size != header.cells.size {
+      fail line.mistake("expected {header.cells.size} cells")
+    }
+
+    if name.is_empty() { fail line.mistake("the name is missing") }
+    if not names.add(unicode.name_key(name)) { fail line.mistake("\"{name}\" is listed twice") }
+  }
+
+  (header, lines)
+}

@@ -1,0 +1,62 @@
+const header = "rootstock,active lime,total lime,ipc,drought,vigour\n"
+const so4 = "SO4,17,35,30,moderate,high\n"
+
+fn mistake_in(rootstock_lines: Str, grafts: Str = "grape,SO4\nSyrah,good") -> Text {
+  _ = parse("{header}{rootstock_lines}", grafts) catch e { return "{e}" }
+  "none"
+}
+
+test "the sample tables can be read" {
+  expect sample().rootstocks.size == 15 and sample().is_sample
+  expect sample().grape("MOURVÈDRE") is some(grape) and grape.grafts["140 Ru"] == :incompatible
+}
+
+test "a French spreadsheet's export is read" {
+  tables = parse(
+    "\u{feff}Rootstock;Active lime;Total lime;IPC;Drought;Vigour\r\nSO4 ;17,5;35;30;Moderate;High\r\n;;;;;\r\n",
+    "Cépage;so4\r\nSémillon;Fair\r\nSyrah;\r\n",
+  )
+  expect tables.rootstocks == [
+    Rootstock {
+      name: "SO4",
+      active_lime: 17.5,
+      total_lime: 35,
+      ipc: 30,
+      drought: :moderate,
+      vigour: :high,
+    },
+  ]
+  expect tables.grapes.map(grape => grape.grafts["SO4"]) == [:fair, :untried]
+  expect not tables.is_sample
+}
+
+test "a limit that's missing or wrong is refused, and never guessed" {
+  expect mistake_in("SO4,,35,30,low,low")
+    == `rootstocks.csv, line 2: "" isn't a number with at most two decimals`
+  expect mistake_in("SO4,170,35,30,low,low").ends_with("active lime must be 0 to 100")
+  expect mistake_in("SO4,17,35,30,dry,low").contains("drought must be")
+  expect mistake_in("SO4,17,35,30,low").ends_with("expected 6 cells")
+  expect mistake_in("{so4}so4,40,60,60,low,low").ends_with(`line 3: "so4" is listed twice`)
+  expect mistake_in("").ends_with("the table is empty")
+}
+
+test "columns in another order are refused" {
+  expect parse("rootstock,total lime,active lime,ipc,drought,vigour\n{so4}", "") fails Mistake {
+    file: "rootstocks.csv",
+    line: 1,
+    ..,
+  }
+}
+
+test "a graft table that's unclear is refused" {
+  expect mistake_in(so4, "grape,S04\nSyrah,good")
+    == `grafts.csv, line 1: "S04" isn't in rootstocks.csv`
+  expect mistake_in(so4, "grape,SO4,so4\nSyrah,no,good").ends_with("is listed twice")
+  expect mistake_in(so4, "grape,SO4\nSyrah,no\nsyrah,good").ends_with("is listed twice")
+  expect mistake_in(so4, "grape,SO4\nSyrah,non").ends_with("must be good, fair, no or blank")
+}
+
+test "any text is read or refused without a panic" (rootstock_lines: Text, grafts: Text) {
+  _ = mistake_in(rootstock_lines)
+  _ = mistake_in(so4, grafts)
+}
