@@ -38,11 +38,7 @@ pub data Grape { name: Text, grafts: Map<Text, Graft> }
 
 pub data Tables { rootstocks: List<Rootstock>, grapes: List<Grape>, is_sample: Bool = false }
 
-pub fn Tables.grape(self, name: Str) -> Grape? {
-  @grapes.first_where(grape => is_same_name(grape.name, name))
-}
-
-pub fn is_same_name(a: Str, b: Str) -> Bool { unicode.name_key(a) == unicode.name_key(b) }
+pub fn Tables.grape(self, name: Str) -> Grape? { @grapes.first_where(grape => grape.name == name) }
 
 pub const rootstocks_file = "rootstocks.csv"
 pub const grafts_file = "grafts.csv"
@@ -95,8 +91,9 @@ fn parse_grapes(text: Str, rootstocks: [Rootstock]) -> List<Grape> {
   (header, lines) = read_lines(grafts_file, text)
   var columns = List<Text>()
   for title in header.cells[1..] {
-    rootstock = rootstocks.first_where(known => is_same_name(known.name, title))
-      else fail header.mistake("\"{title}\" isn't in {rootstocks_file}")
+    rootstock = rootstocks.first_where(
+      known => unicode.name_key(known.name) == unicode.name_key(title)
+    ) else fail header.mistake("\"{title}\" isn't in {rootstocks_file}")
     if columns.has(rootstock.name) { fail header.mistake("\"{title}\" is listed twice") }
     columns.push(rootstock.name)
   }

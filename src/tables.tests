@@ -8,7 +8,7 @@ fn mistake_in(rootstock_lines: Str, grafts: Str = "grape,SO4\nSyrah,good") -> Te
 
 test "the sample tables can be read" {
   expect sample().rootstocks.size == 15 and sample().is_sample
-  expect sample().grape("MOURVÈDRE") is some(grape) and grape.grafts["140 Ru"] == :incompatible
+  expect sample().grape("Mourvèdre") is some(grape) and grape.grafts["140 Ru"] == :incompatible
 }
 
 test "a French spreadsheet's export is read" {

@@ -1,0 +1,92 @@
+// What one plot is to be planted with, or why that can't be settled yet.
+import ./form { Plot }
+import ./layout { Layout }
+import ./screening { Needs, Screening, Soil }
+import ./tables { Rootstock, Tables }
+
+pub data Plan {
+  plot: Plot,
+  layout: Layout,
+  vines: Size,
+  screening: Screening,
+  rootstock: Rootstock,
+}
+
+pub type Gap =
+  | layout(layout.Problem)
+  | no_vines
+  | no_grape
+  | unknown_grape(Text)
+  | no_active_lime
+  | no_drought
+  | active_over_total
+  | nothing_suits
+  | choice_ruled_out(Text)
+
+pub fn Gap.message(self) -> Text {
+  match self {
+    :layout(problem) => problem.message()
+    :no_vines => "No vine fits inside the turning strips and margins."
+    :no_grape => "The grape hasn't been chosen."
+    :unknown_grape(name) => "{name} isn't in the nursery's tables."
+    :no_active_lime => "The active lime hasn't been entered."
+    :no_drought => "The drought risk hasn't been entered."
+    :active_over_total => "The active lime can't be more than the total lime."
+    :nothing_suits => "No rootstock suits both the soil and the grape."
+    :choice_ruled_out(name) => "{name} was chosen, but is no longer recommended."
+  }
+}
+
+// The needs are those on the plot's form, with its grape as the nursery's tables have it.
+spec fn are_needs_of(needs: Needs, plot: Plot, nursery: Tables) -> Bool {
+  plot.active_lime == some(needs.soil.active_lime)
+    and plot.total_lime == needs.soil.total_lime
+    and plot.ipc == needs.soil.ipc
+    and plot.drought == some(needs.soil.drought)
+    and nursery.grapes.has(needs.grape)
+    and plot.grape == some(needs.grape.name)
+}
+
+// The plan's rootstock is a recommended one, and all of those pass the plot's hard limits.
+pub spec fn suits_its_plot(plan: Plan, nursery: Tables) -> Bool {
+  needs = plan.screening.needs
+  are_needs_of(needs, plan.plot, nursery)
+    and plan.screening.recommended.has(plan.rootstock)
+    and every rootstock in plan.screening.recommended {
+      nursery.rootstocks.has(rootstock)
+        and screening.is_within_limits(rootstock, needs.soil, needs.grape)
+    }
+}
+
+pub fn settle(plot: Plot, nursery: Tables) -> Plan {
+  claim if succeeds { result.plot == plot and suits_its_plot(result, nursery) }
+
+  laid_out = layout.lay_out(plot.corners, plot.planting) catch problem { fail Gap.layout(problem) }
+  vines = laid_out.vines()
+  if vines == 0 { fail Gap.no_vines }
+  screened = screen(plot, nursery)
+  Plan { plot, layout: laid_out, vines, rootstock: pick(plot, screened), screening: screened }
+}
+
+pub fn screen(plot: Plot, nursery: Tables) -> Screening {
+  name = plot.grape else fail Gap.no_grape
+  grape = nursery.grape(name) else fail Gap.unknown_grape(name)
+  soil = Soil {
+    active_lime: plot.active_lime else fail Gap.no_active_lime,
+    total_lime: plot.total_lime,
+    ipc: plot.ipc,
+    drought: plot.drought else fail Gap.no_drought,
+  }
+
+  if soil.total_lime is some(total) and soil.active_lime > total { fail Gap.active_over_total }
+  screening.screen(nursery.rootstocks, Needs { soil, grape, vigour: plot.vigour })
+}
+
+// A choice that has stopped being recommended isn't quietly replaced, as the grower may have agreed
+// to it.
+pub fn pick(plot: Plot, screened: Screening) -> Rootstock {
+  best = screened.recommended.first() else fail Gap.nothing_suits
+  name = plot.chosen_rootstock else return best
+  screened.recommended.first_where(rootstock => rootstock.name == name)
+    else fail Gap.choice_ruled_out(name)
+}

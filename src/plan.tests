@@ -1,0 +1,31 @@
+import ./samples { corners, finished_plot }
+
+fn rootstock_for(plot: Plot) -> Text { settle(plot, tables.sample()).rootstock.name }
+
+test "a plot gets the best recommendation, unless the adviser chose another" {
+  expect rootstock_for(finished_plot()) == "161-49 C"
+  expect rootstock_for(Plot { ..finished_plot(), chosen_rootstock: "Fercal" }) == "Fercal"
+}
+
+test "a choice can't get past a hard limit" {
+  name = each("SO4", "not in the tables")
+  expect rootstock_for(Plot { ..finished_plot(), chosen_rootstock: name }) fails :choice_ruled_out(
+    _
+  )
+  expect rootstock_for(Plot {
+    ..finished_plot(),
+    active_lime: 41,
+    chosen_rootstock: "Fercal",
+  }) fails :nothing_suits
+}
+
+test "an unfinished plot says what it lacks" {
+  plot = finished_plot()
+  expect rootstock_for(Plot { ..plot, corners: [] }) fails :layout(_)
+  expect rootstock_for(Plot { ..plot, corners: corners([(0, 0), (9, 0), (0, 9)]) }) fails :no_vines
+  expect rootstock_for(Plot { ..plot, grape: none }) fails :no_grape
+  expect rootstock_for(Plot { ..plot, grape: "Zinfandel" }) fails :unknown_grape(_)
+  expect rootstock_for(Plot { ..plot, active_lime: none }) fails :no_active_lime
+  expect rootstock_for(Plot { ..plot, drought: none }) fails :no_drought
+  expect rootstock_for(Plot { ..plot, total_lime: 17 }) fails :active_over_total
+}
