@@ -1,0 +1,37 @@
+import ./form { Plot }
+import ./samples { finished_plot }
+
+fn summary(plots: List<Plot>) -> List<Text> {
+  draw_up(Form { plots }, tables.sample()).lines.map(line => {
+    Packing { vines, spares, bundles: count, left_over } = line.packing
+    "{line.kind.grape}/{line.kind.rootstock}: {vines} + {spares} in {count}, {left_over} over"
+  })
+}
+
+test "plots with the same plant share their bundles" {
+  expect summary([finished_plot()]) == ["Chardonnay/161-49 C: 1691 + 51 in 70, 8 over"]
+
+  // Packed plot by plot, these would take 280 bundles and leave 32 plants over.
+  expect summary(List.filled(4, finished_plot()))
+    == ["Chardonnay/161-49 C: 6764 + 203 in 279, 8 over"]
+}
+
+test "another grape or another rootstock gets a line of its own" {
+  plot = finished_plot()
+  expect summary([
+    plot,
+    Plot { ..plot, grape: "Gamay" },
+    Plot { ..plot, chosen_rootstock: "Fercal" },
+    plot,
+  ])
+    == [
+      "Chardonnay/161-49 C: 3382 + 102 in 140, 16 over",
+      "Gamay/161-49 C: 1691 + 51 in 70, 8 over",
+      "Chardonnay/Fercal: 1691 + 51 in 70, 8 over",
+    ]
+}
+
+test "there's no order while any plot is unfinished" {
+  expect summary([]) fails :no_plots
+  expect summary([finished_plot(), Plot { name: "Le Clos" }]) fails :plot("Le Clos", _)
+}
