@@ -28,6 +28,11 @@ pub fn read<D: Decimal>(text: Str) -> D? { D.read(text.trim().replace(",", "."))
 
 pub fn plain<D: Decimal>(number: D) -> Text { number.text().without_trailing_zeros() }
 
+// Thousands aren't set off by commas, which a French reader would take for decimals.
+pub fn count(number: Int, noun: Str) -> Text {
+  "{number} {noun}{if number == 1 { "" } else { "s" }}"
+}
+
 test "a number may have a decimal comma, and is never rounded" {
   expect read<Metres>(" 2,5 ") == 2.5 and read<Metres>("-0.25") == -0.25
   expect read<Metres>(each("", "2.505", "1,000.5", "2 m")) is none

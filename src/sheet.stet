@@ -1,0 +1,135 @@
+// The order as a page of plain text: the bundles, and then each plot's reasons and row list.
+import printf { replace_control_chars }
+import unicode
+import ./layout { Layout }
+import ./order { Order }
+import ./outline
+import ./plan { Plan }
+import ./screening { Needs }
+import ./tables { Rootstock }
+import ./units { Spacing, plain }
+
+pub fn write(drawn: Order) -> Text {
+  var parts: List<Text> = [heading(title(drawn.customer), "=")]
+  if drawn.uses_sample_tables {
+    parts.push("Screened against the SAMPLE tables, and not a nursery's own.\n")
+  }
+
+  parts.push(bundle_table(drawn))
+  for settled in drawn.plans {
+    parts.push(heading(settled.plot.name, "-"))
+    parts.push(plot_facts(settled))
+    parts.append(recommendations(settled))
+    parts.push(row_list(settled.layout, settled.plot.planting.vine_spacing))
+  }
+
+  parts.join("\n")
+}
+
+fn title(customer: Str) -> Text {
+  if customer.is_empty() { "Grafted vine order" } else { "Grafted vine order for {customer}" }
+}
+
+fn heading(text: Str, rule: Str) -> Text {
+  line(text) + line(rule.repeat(unicode.display_width(text)))
+}
+
+// Names may come from a file, and mustn't be able to add lines of their own.
+fn line(text: Str) -> Text { "{replace_control_chars(text)}\n" }
+
+fn bundle_table(drawn: Order) -> Text {
+  var cells: List<List<Text>> = [
+    ["Grape", "Rootstock", "Vines", "Spares", "Bundles", "Plants", "Left over"],
+  ]
+  for ordered in drawn.lines {
+    packing = ordered.packing
+    cells.push([
+      ordered.kind.grape,
+      ordered.kind.rootstock,
+      "{packing.vines}",
+      "{packing.spares}",
+      "{packing.bundles}",
+      "{packing.bundles * drawn.bundle_size}",
+      "{packing.left_over}",
+    ])
+  }
+
+  total = drawn.lines.sum(ordered => ordered.packing.bundles)
+  unicode.format_table(cells, [:left, :left, :right, :right, :right, :right, :right])
+    + "\nTotal: {units.count(total, "bundle")} of {drawn.bundle_size}, with {plain(drawn.spare_rate)}% spares.\n"
+}
+
+fn plot_facts(settled: Plan) -> Text {
+  planting = settled.plot.planting
+  facts: List<List<Text>> = [
+    ["Plant", "{settled.screening.needs.grape.name} on {settled.rootstock.name}"],
+    ["Area", "{outline.area(settled.plot.corners)} ha"],
+    ["Vines", "{settled.vines}, {planting.vine_spacing} m apart"],
+    [
+      "Rows",
+      "{settled.layout.rows.size}, {planting.row_spacing} m apart, bearing {plain(settled.layout.axes.bearing())}°",
+    ],
+    ["Turning room", "{planting.turning_room} m"],
+    ["Side margin", "{planting.side_margin} m"],
+  ]
+  unicode.format_table(facts, [])
+}
+
+fn recommendations(settled: Plan) -> List<Text> {
+  screened = settled.screening
+  ordered = if settled.plot.chosen_rootstock is none {
+    "the best match"
+  } else {
+    "the adviser's choice"
+  }
+
+  others = screened.recommended.filter(rootstock => rootstock != settled.rootstock)
+  var parts: List<Text> = [
+    with_reasons("Ordered, as {ordered}", [settled.rootstock], screened.needs),
+  ]
+  if not others.is_empty() {
+    parts.push(with_reasons("Also recommended, best first", others, screened.needs))
+  }
+
+  if not screened.ruled_out.is_empty() {
+    parts.push(with_reasons("Ruled out", screened.ruled_out, screened.needs))
+  }
+
+  parts
+}
+
+fn with_reasons(caption: Str, rootstocks: [Rootstock], needs: Needs) -> Text {
+  var text = line("{caption}:")
+  for rootstock in rootstocks {
+    for at, reason in needs.reasons(rootstock) {
+      text.add(line("  {unicode.pad_end(if at == 0 { rootstock.name } else { "" }, 15)} {reason}"))
+    }
+  }
+
+  text
+}
+
+// A row that's in several stretches has a line for each, such as 12/1 and 12/2.
+fn row_list(laid_out: Layout, spacing: Spacing) -> Text {
+  var cells: List<List<Text>> = [
+    ["Row", "Vines", "Length", "From east", "north", "To east", "north"],
+  ]
+  for at, row in laid_out.rows {
+    for part, stretch in row.stretches {
+      first = laid_out.axes.position(stretch.first, row.across)
+      last = laid_out.axes.position(stretch.last, row.across)
+      cells.push([
+        if row.stretches.size == 1 { "{at + 1}" } else { "{at + 1}/{part + 1}" },
+        "{stretch.vines}",
+        "{spacing * (stretch.vines - 1)}",
+        "{first.0}",
+        "{first.1}",
+        "{last.0}",
+        "{last.1}",
+      ])
+    }
+  }
+
+  line("Row list, in metres from the first vine to the last:")
+    + unicode.format_table(cells, [unicode.Align.right; 7])
+}
