@@ -1,0 +1,144 @@
+// The form's fields as text: what each one shows, and what may be typed into it.
+import printf
+import unicode
+import ./bundles { BundleSize }
+import ./form { Form, Plot }
+import ./layout { Direction }
+import ./outline { Corner }
+import ./tables { Drought, Tables, Vigour }
+import ./units {
+  Bearing, ChlorosisIndex, Coordinate, Degrees, Figure, Margin, Metres, Percent, Spacing,
+  TurningRoom, plain,
+}
+
+pub table Field | label: Str      | unit: Str | hint: Str {
+  name          | "Plot name"     | ""        | "A name that no other plot has"
+  direction     | "Row direction" | ""        | "Degrees clockwise from north, 0 to 360, or a side to follow, as in: side 2"
+  row_spacing   | "Between rows"  | " m"      | "Metres, 0.10 to 100"
+  vine_spacing  | "Between vines" | " m"      | "Metres, 0.10 to 100"
+  turning_room  | "Turning room"  | " m"      | "Metres kept clear at the ends of the rows, 0 to 100"
+  side_margin   | "Side margin"   | " m"      | "Metres kept clear along every side, 0.01 to 100"
+  grape         | "Grape"         | ""        | "The fruiting variety"
+  active_lime   | "Active lime"   | "%"       | "Calcaire actif, 0 to 100%"
+  total_lime    | "Total lime"    | "%"       | "Calcaire total, 0 to 100%, or blank if it wasn't measured"
+  ipc           | "IPC"           | ""        | "Indice de pouvoir chlorosant, 0 or more, or blank if it wasn't measured"
+  drought       | "Drought risk"  | ""        | "How short of water the plot gets in summer"
+  vigour        | "Vigour wanted" | ""        | "This ranks the rootstocks, and rules none out"
+  customer      | "Customer"      | ""        | "Who the order is for"
+  spare_rate    | "Spares"        | "%"       | "Extra plants, 0 to 100% of the vines"
+  bundle_size   | "Bundle"        | " plants" | "Plants in a bundle, 1 to 1000000"
+}
+
+// The text isn't what the field's hint asks for.
+pub data Refused {}
+
+// What the field can be set to, or nothing if it's typed.
+pub fn Field.choices(self, nursery: Tables) -> List<Text> {
+  match self {
+    :grape => nursery.grapes.map(grape => grape.name)
+    :drought => Drought.all.map(drought => Text(drought.name))
+    :vigour => Vigour.all.map(vigour => Text(vigour.name))
+    else => []
+  }
+}
+
+// `at` is the index of the plot, if this is one of a plot's fields.
+pub fn Field.get(self, entered: Form, at: Size) -> Text {
+  plots = entered.plots
+  match self {
+    :name => plots[at].name
+    :direction => direction_text(plots[at].planting.direction)
+    :row_spacing => plain(plots[at].planting.row_spacing)
+    :vine_spacing => plain(plots[at].planting.vine_spacing)
+    :turning_room => plain(plots[at].planting.turning_room)
+    :side_margin => plain(plots[at].planting.side_margin)
+    :grape => plots[at].grape else ""
+    :active_lime => figure_text(plots[at].active_lime)
+    :total_lime => figure_text(plots[at].total_lime)
+    :ipc => figure_text(plots[at].ipc)
+    :drought => plots[at].drought?.name else ""
+    :vigour => plots[at].vigour.name
+    :customer => entered.customer
+    :spare_rate => figure_text(entered.spare_rate)
+    :bundle_size => "{entered.bundle_size}"
+  }
+}
+
+pub fn Field.set(self, edit entered: Form, at: Size, typed: Str) {
+  text = tidy(typed)
+  edit plots = entered.plots
+  match self {
+    :name => plots[at].name = free_name(plots, at, text)
+    :direction => plots[at].planting.direction = read_direction(text)
+    :row_spacing => plots[at].planting.row_spacing = spacing(text)
+    :vine_spacing => plots[at].planting.vine_spacing = spacing(text)
+    :turning_room => plots[at].planting.turning_room = TurningRoom.of(number<Metres>(text))
+      else fail Refused {}
+    :side_margin => plots[at].planting.side_margin = Margin.of(number<Metres>(text))
+      else fail Refused {}
+    :grape => plots[at].grape = text
+    :active_lime => plots[at].active_lime = percent(text)
+    :total_lime => plots[at].total_lime = if text.is_empty() { none } else { percent(text) }
+    :ipc => plots[at].ipc = if text.is_empty() { none } else { chlorosis_index(text) }
+    :drought => plots[at].drought = Drought.from_name(text) else fail Refused {}
+    :vigour => plots[at].vigour = Vigour.from_name(text) else fail Refused {}
+    :customer => entered.customer = text
+    :spare_rate => entered.spare_rate = percent(text)
+    :bundle_size => entered.bundle_size = BundleSize.of(whole_number(text)) else fail Refused {}
+  }
+}
+
+fn tidy(typed: Str) -> Text { printf.replace_control_chars(unicode.trim(typed)) }
+
+// The order tells plots apart only by their names.
+fn free_name(plots: [Plot], at: Size, name: Str) -> Text {
+  if name.is_empty() { fail Refused {} }
+  for other, plot in plots {
+    if other != at and unicode.name_key(plot.name) == unicode.name_key(name) { fail Refused {} }
+  }
+
+  name
+}
+
+fn figure_text(figure: Figure?) -> Text { plain(figure else return "") }
+
+fn number<D: Decimal>(text: Str) -> D { units.read<D>(text) else fail Refused {} }
+fn whole_number(text: Str) -> Int { text.trim().to_int() else fail Refused {} }
+fn spacing(text: Str) -> Spacing { Spacing.of(number<Metres>(text)) else fail Refused {} }
+
+fn percent(text: Str) -> Percent {
+  Percent.of(number<Figure>(text.trim_suffix("%"))) else fail Refused {}
+}
+
+fn chlorosis_index(text: Str) -> ChlorosisIndex {
+  ChlorosisIndex.of(number<Figure>(text)) else fail Refused {}
+}
+
+fn direction_text(direction: Direction) -> Text {
+  match direction {
+    :along_side(side) => "side {side + 1}"
+    :bearing(degrees) => "{plain(degrees)}°"
+  }
+}
+
+fn read_direction(text: Str) -> Direction {
+  if text.lower_ascii().strip_prefix("side") is some(digits) {
+    side = whole_number(digits)
+    if side < 1 { fail Refused {} }
+    return :along_side(Size.of(side - 1) else fail Refused {})
+  }
+
+  :bearing(Bearing.of(number<Degrees>(text.trim_suffix("°"))) else fail Refused {})
+}
+
+pub const corner_hint = "Metres east, a space, then metres north, as in: 120.5 48"
+
+pub fn corner_text(corner: Corner) -> Text { "{plain(corner.east)} {plain(corner.north)}" }
+
+pub fn read_corner(typed: Str) -> Corner {
+  spaced = typed.replace(", ", " ").replace(";", " ")
+  [east, north] = spaced.words().list() else fail Refused {}
+  Corner { east: coordinate(east), north: coordinate(north) }
+}
+
+fn coordinate(text: Str) -> Coordinate { Coordinate.of(number<Metres>(text)) else fail Refused {} }

@@ -1,0 +1,50 @@
+import ./samples { finished_plot }
+
+// What the first of two plots shows in a field after this is typed into it.
+fn after_typing(field: Field, typed: Str) -> Text {
+  var entered = Form { plots: [finished_plot("Les Crais"), finished_plot("Le Pré")] }
+  field.set(edit entered, 0, typed)
+  field.get(entered, 0)
+}
+
+test "a field shows what was typed into it" {
+  expect after_typing(:row_spacing, " 1,80 ") == "1.8"
+  expect after_typing(:direction, "Side 3") == "side 3"
+    and after_typing(:direction, "12,5") == "12.5°"
+  expect after_typing(:active_lime, "12 %") == "12" and after_typing(:ipc, "") == ""
+  expect after_typing(:name, "les crais") == "les crais"
+}
+
+test "a value outside a field's range is refused" {
+  expect after_typing(
+    :vine_spacing,
+    each("0", "0.09", "100.01", "-1", "", "1.005"),
+  ) fails Refused {}
+  expect after_typing(:side_margin, "0") fails Refused {}
+  expect after_typing(:direction, each("361", "-1", "side 0", "side", "north")) fails Refused {}
+  expect after_typing(:active_lime, each("", "101", "-1")) fails Refused {}
+  expect after_typing(:bundle_size, each("0", "2.5")) fails Refused {}
+  expect after_typing(:name, each(" ", "LE PRÉ")) fails Refused {}
+}
+
+test "entering what a field shows changes nothing" {
+  field = each(Field.all)
+  before = Form { plots: [finished_plot()] }
+  var entered = copy before
+  field.set(edit entered, 0, field.get(before, 0))
+  expect entered == before
+}
+
+test "typing into one field leaves the others alone" (field: Field, typed: Text) {
+  before = Form { plots: [finished_plot()] }
+  for text in [typed[..], "7", "high"] {
+    var entered = copy before
+    field.set(edit entered, 0, text) catch _ { expect entered == before }
+    expect Field.all.all(other => other == field or other.get(entered, 0) == other.get(before, 0))
+  }
+}
+
+test "a corner is two numbers" {
+  expect corner_text(read_corner(each("120,5 -48", "120.50, -48", "120,5;-48"))) == "120.5 -48"
+  expect read_corner(each("120,48", "1 2 3", "a b", "", "10000001 0")) fails Refused {}
+}
