@@ -12,7 +12,7 @@ import ./units {
 }
 
 pub table Field | label: Str      | unit: Str | hint: Str {
-  name          | "Plot name"     | ""        | "A name that no other plot has"
+  plot_name     | "Plot name"     | ""        | "A name that no other plot has"
   direction     | "Row direction" | ""        | "Degrees clockwise from north, 0 to 360, or a side to follow, as in: side 2"
   row_spacing   | "Between rows"  | " m"      | "Metres, 0.10 to 100"
   vine_spacing  | "Between vines" | " m"      | "Metres, 0.10 to 100"
@@ -46,7 +46,7 @@ pub fn Field.choices(self, nursery: Tables) -> List<Text> {
 pub fn Field.get(self, entered: Form, at: Size) -> Text {
   plots = entered.plots
   match self {
-    :name => plots[at].name
+    :plot_name => plots[at].name
     :direction => direction_text(plots[at].planting.direction)
     :row_spacing => plain(plots[at].planting.row_spacing)
     :vine_spacing => plain(plots[at].planting.vine_spacing)
@@ -68,7 +68,7 @@ pub fn Field.set(self, edit entered: Form, at: Size, typed: Str) {
   text = tidy(typed)
   edit plots = entered.plots
   match self {
-    :name => plots[at].name = free_name(plots, at, text)
+    :plot_name => plots[at].name = free_name(plots, at, text)
     :direction => plots[at].planting.direction = read_direction(text)
     :row_spacing => plots[at].planting.row_spacing = spacing(text)
     :vine_spacing => plots[at].planting.vine_spacing = spacing(text)

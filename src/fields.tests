@@ -12,7 +12,7 @@ test "a field shows what was typed into it" {
   expect after_typing(:direction, "Side 3") == "side 3"
     and after_typing(:direction, "12,5") == "12.5°"
   expect after_typing(:active_lime, "12 %") == "12" and after_typing(:ipc, "") == ""
-  expect after_typing(:name, "les crais") == "les crais"
+  expect after_typing(:plot_name, "les crais") == "les crais"
 }
 
 test "a value outside a field's range is refused" {
@@ -24,7 +24,7 @@ test "a value outside a field's range is refused" {
   expect after_typing(:direction, each("361", "-1", "side 0", "side", "north")) fails Refused {}
   expect after_typing(:active_lime, each("", "101", "-1")) fails Refused {}
   expect after_typing(:bundle_size, each("0", "2.5")) fails Refused {}
-  expect after_typing(:name, each(" ", "LE PRÉ")) fails Refused {}
+  expect after_typing(:plot_name, each(" ", "LE PRÉ")) fails Refused {}
 }
 
 test "entering what a field shows changes nothing" {

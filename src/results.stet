@@ -1,0 +1,44 @@
+// What the screen shows of a form. It's worked out once for each change, and not for each frame.
+import ./form { Form, Plot }
+import ./layout { Layout }
+import ./plan
+import ./screening { Screening }
+import ./tables { Tables }
+
+// A part that can't be worked out yet holds the reason why.
+pub type Outcome<T> = ready(T) | blocked(Text)
+
+pub data PlotResults {
+  layout: Outcome<Layout>,
+  screening: Outcome<Screening>,
+  rootstock: Outcome<Text>,
+  gap: Text?,
+}
+
+pub data Results { plots: List<PlotResults> }
+
+pub fn work_out(entered: Form, nursery: Tables) -> Results {
+  Results { plots: entered.plots.map(plot => work_out_plot(plot, nursery)) }
+}
+
+fn work_out_plot(plot: Plot, nursery: Tables) -> PlotResults {
+  PlotResults {
+    layout: {
+      :ready(layout.lay_out(plot.corners, plot.planting))
+    } catch e {
+      :blocked(e.message())
+    },
+    screening: { :ready(plan.screen(plot, nursery)) } catch e { :blocked(e.message()) },
+    rootstock: {
+      :ready(plan.pick(plot, plan.screen(plot, nursery)).name)
+    } catch e {
+      :blocked(e.message())
+    },
+    gap: first_gap(plot, nursery),
+  }
+}
+
+fn first_gap(plot: Plot, nursery: Tables) -> Text? {
+  _ = plan.settle(plot, nursery) catch gap { return gap.message() }
+  none
+}
