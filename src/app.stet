@@ -1,15 +1,16 @@
 // The state of the interface, and what the adviser can do to it.
 import ./fields { Field }
 import ./form { Form, Plot }
-import ./results { Results }
+import ./results { PlotResults, Results }
 import ./tables { Tables }
 
 pub table Page | title: Str {
   plots        | "Plots"
+  corners      | "Corners"
 }
 
 // What an entry will change.
-pub type Target = new_plot | field(Field)
+pub type Target = new_plot | field(Field) | new_corner(Size) | corner(Size)
 
 // A value that's being typed, or picked from `choices` if there are any.
 pub data Entry {
@@ -66,9 +67,21 @@ pub fn App.undo(edit self) {
   @notice = "The last change was undone."
 }
 
+pub fn App.open(edit self, page: Page) {
+  @place = Place { page, plot: @place.plot }
+
+  // New corners go after the selected one, and are usually entered in order.
+  if page is :corners and @has_plot() { @place.line = max(@plot().corners.size - 1, 0) }
+}
+
+pub fn App.has_plot(self) -> Bool { not @form.plots.is_empty() }
+pub fn App.plot(self) -> read Plot { @form.plots[@place.plot] }
+pub fn App.plot_results(self) -> read PlotResults { @results.plots[@place.plot] }
+
 pub fn App.begin(edit self, target: Target) {
   @entry = match target {
-    :new_plot => Entry { target }
+    :new_plot | :new_corner(_) => Entry { target }
+    :corner(at) => Entry { target, text: fields.corner_text(@plot().corners[at]) }
     :field(field) => Entry {
       target,
       text: field.get(@form, @place.plot),
@@ -99,6 +112,17 @@ fn App.apply(edit self, target: Target, text: Str) {
       field.set(edit changed, @place.plot, text)
       @change_to(changed)
     }
+    :corner(at) => {
+      changed.plots[@place.plot].corners[at] = fields.read_corner(text)
+      @change_to(changed)
+    }
+    // Each corner leads on to the next, until one is left blank.
+    :new_corner(at) => if not text.is_blank() {
+      changed.plots[@place.plot].insert_corner(at, fields.read_corner(text))
+      @change_to(changed)
+      @place.line = at
+      @begin(:new_corner(at + 1))
+    }
   }
 }
 
@@ -108,4 +132,11 @@ pub fn App.remove_plot(edit self) {
   @change_to(changed)
   @place.plot = max(min(@place.plot, @form.plots.size - 1), 0)
   @notice = "{removed.name} was deleted. Press u to bring it back."
+}
+
+pub fn App.remove_corner(edit self) {
+  var changed = @form
+  changed.plots[@place.plot].remove_corner(@place.line)
+  @change_to(changed)
+  @place.line = max(@place.line - 1, 0)
 }

@@ -131,7 +131,7 @@ fn read_direction(text: Str) -> Direction {
   :bearing(Bearing.of(number<Degrees>(text.trim_suffix("°"))) else fail Refused {})
 }
 
-pub const corner_hint = "Metres east, a space, then metres north, as in: 120.5 48"
+pub const corner_hint = "Metres east, then north, as in: 120.5 48"
 
 pub fn corner_text(corner: Corner) -> Text { "{plain(corner.east)} {plain(corner.north)}" }
 

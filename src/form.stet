@@ -26,3 +26,25 @@ pub data Plot {
   // With no choice of the adviser's, the plot gets the best recommendation.
   chosen_rootstock: Text? = none,
 }
+
+// Rows that follow a side keep to it as the corners before it come and go.
+pub fn Plot.insert_corner(edit self, at: Size, corner: Corner) {
+  if @planting.direction is :along_side(side) and at <= side < @corners.size {
+    @planting.direction = :along_side(side + 1)
+  }
+
+  @corners.insert(at, corner)
+}
+
+// The two sides at the corner become one, and rows that followed either of them follow that.
+pub fn Plot.remove_corner(edit self, at: Size) {
+  if @planting.direction is :along_side(side) and at <= side < @corners.size {
+    if side > 0 {
+      @planting.direction = :along_side(side - 1)
+    } else if @corners.size > 3 {
+      @planting.direction = :along_side(@corners.size - 2)
+    }
+  }
+
+  @corners.remove(at)
+}

@@ -1,5 +1,6 @@
 // What's around every page: the title, the entry that's being made, and the help.
 import extra/term_ui as ui
+import extra/tui
 import ./app { App, Entry, Page }
 import ./fields
 import ./pages
@@ -11,9 +12,16 @@ const notice_time = 5s
 pub const theme = ui.Theme { inactive_selection: styles.selected }
 
 pub fn show(edit state: App) {
-  ui.label(" Grafted vine order", style: styles.strong)
+  heading(state)
   match state.place.page {
     :plots => pages.plots(edit state)
+    _ if not state.has_plot() => ui.panel(
+      state.place.page.title,
+      height: :fill,
+      padding: (1, 0),
+      () => ui.text("Add a plot first, on page 1."),
+    )
+    :corners => pages.corners(edit state)
   }
 
   if state.entry is none { common_keys(edit state) } else { entry_box(edit state) }
@@ -21,7 +29,29 @@ pub fn show(edit state: App) {
   ui.key_help()
 }
 
+fn heading(state: App) {
+  var names: List<Text> = ["Grafted vine order"]
+  if not state.form.customer.is_empty() { names.push(state.form.customer) }
+  if state.has_plot() { names.push(state.plot().name) }
+  ui.label(" {names.join(" · ")}", style: styles.strong)
+  tabs = Page.all.map(page => tui.Run {
+    text: " {Int(page) + 1} {page.title} ",
+    style: if page == state.place.page { styles.selected } else { styles.usual },
+  })
+
+  ui.styled_text(tabs, wraps: false)
+}
+
 fn common_keys(edit state: App) {
+  current = Int(state.place.page)
+  for at, page in Page.all {
+    if ui.is_pressed(:char(Char('1' + u8(at))))
+        or (at == current - 1 and ui.is_pressed(:left, help: "back"))
+        or (at == current + 1 and ui.is_pressed(:right, help: "next")) {
+      state.open(page)
+    }
+  }
+
   if state.can_undo() and ui.is_pressed(:char('u'), help: "undo") { state.undo() }
   if ui.is_pressed(:char('q'), help: "quit") { ui.quit() }
 }
@@ -76,5 +106,7 @@ fn caption(target: app.Target) -> (Text, Text) {
   match target {
     :new_plot => ("New plot", fields.Field.plot_name.hint)
     :field(field) => (field.label, field.hint)
+    :new_corner(at) => ("New corner {at + 1}", "{fields.corner_hint}. Leave blank to finish.")
+    :corner(at) => ("Corner {at + 1}", fields.corner_hint)
   }
 }

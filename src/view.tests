@@ -6,6 +6,8 @@ import ./tables
 
 const up = "\x1b[A"
 const down = "\x1b[B"
+const right = "\x1b[C"
+const left = "\x1b[D"
 const escape = "\x1b"
 
 // An adviser at a terminal of 80 by 24.
@@ -71,4 +73,31 @@ test "the list has each plot's plant, or what it lacks" {
   screen = desk.press("")
   expect screen.contains("Chardonnay on 161-49 C")
     and screen.contains("needs at least three corners")
+}
+
+test "digits and arrows turn the pages" {
+  var desk = Desk()
+  expect desk.press("2").contains("Add a plot first")
+  expect desk.press("{left}{left}").contains("Press a to add one")
+  expect desk.press("aA\r{right}").contains("Corners, in order")
+}
+
+test "corners are typed one after another, and the count follows" {
+  var desk = Desk()
+  screen = desk.press("aA\r\ra0 0\r100 0\r100 50\r0 50\r")
+  expect screen.contains("1691 vines in 19 rows on 0.5000 ha") and screen.contains("New corner 5")
+  expect not desk.press("\r").contains("New corner")
+}
+
+test "a corner is inserted, changed or deleted where it's selected" {
+  expect plots_after("2{up}a50 70\r\r")[0].corners
+    == corners([(0, 0), (100, 0), (100, 50), (50, 70), (0, 50)])
+  expect plots_after("2\r0 60\r{up}d")[0].corners == corners([(0, 0), (100, 0), (0, 60)])
+  expect plots_after("2ddddd\r")[0].corners.is_empty()
+}
+
+test "crossed sides are reported, and nothing is counted" {
+  var desk = Desk([finished_plot()])
+  screen = desk.press("2\r120 20\r")
+  expect screen.contains("The sides after corners 2 and 4") and not screen.contains("vines in")
 }
