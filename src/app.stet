@@ -7,6 +7,7 @@ import ./tables { Tables }
 pub table Page | title: Str {
   plots        | "Plots"
   corners      | "Corners"
+  rows         | "Rows"
 }
 
 // What an entry will change.

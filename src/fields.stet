@@ -13,7 +13,7 @@ import ./units {
 
 pub table Field | label: Str      | unit: Str | hint: Str {
   plot_name     | "Plot name"     | ""        | "A name that no other plot has"
-  direction     | "Row direction" | ""        | "Degrees clockwise from north, 0 to 360, or a side to follow, as in: side 2"
+  direction     | "Row direction" | ""        | "0 to 360° clockwise from north, or \"side 2\" to follow corners 2–3"
   row_spacing   | "Between rows"  | " m"      | "Metres, 0.10 to 100"
   vine_spacing  | "Between vines" | " m"      | "Metres, 0.10 to 100"
   turning_room  | "Turning room"  | " m"      | "Metres kept clear at the ends of the rows, 0 to 100"

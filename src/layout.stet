@@ -72,6 +72,10 @@ pub fn lay_out(corners: [Corner], planting: Planting) -> Layout {
 
 pub fn Layout.vines(self) -> Size { @rows.sum(row => row.vines()) }
 
+pub fn Layout.turns_at(self, side: Size) -> Bool {
+  has_turning_strip(@sides[side].from, @sides[side].to)
+}
+
 fn millimetres(length: Metres) -> Int { length.units * 10 }
 
 // Rounding a side's ends to the millimetre could tip one at exactly 30° either way, so it's given
@@ -79,7 +83,7 @@ fn millimetres(length: Metres) -> Int { length.units * 10 }
 const rounding_allowance = 2
 
 // Whether the side meets the rows at 30° or more, which is when it rises by half its length.
-pub fn has_turning_strip(from: Point, to: Point) -> Bool {
+fn has_turning_strip(from: Point, to: Point) -> Bool {
   run = to.along - from.along
   rise = (to.across - from.across).abs() + rounding_allowance
   4 * rise * rise >= run * run + rise * rise

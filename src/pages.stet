@@ -2,6 +2,9 @@
 import extra/term_ui as ui
 import extra/tui
 import ./app { App }
+import ./fields { Field }
+import ./layout { Layout }
+import ./map
 import ./outline
 import ./styles
 import ./units
@@ -99,15 +102,73 @@ fn corner_line(number: Str, east: Str, north: Str) -> Text {
   "{number.pad_start(3)} {east.pad_start(11)} {north.pad_start(11)}"
 }
 
+const row_fields: List<Field> = [
+  :direction,
+  :row_spacing,
+  :vine_spacing,
+  :turning_room,
+  :side_margin,
+]
+
+pub fn rows(edit state: App) {
+  ui.row(height: :fill, () => {
+    field_panel(edit state, "Rows", row_fields)
+    ground(state)
+  })
+}
+
+fn field_panel(edit state: App, title: Str, listed: [Field]) {
+  ui.panel(title, width: left_width, padding: (1, 0), () => {
+    lines(edit state, listed.size, (shown, at) => ui.row(gap: 1, () => {
+      ui.label(listed[at].label)
+      ui.label(field_value(shown, listed[at]), align: :right, width: :fill)
+    }))
+
+    if state.entry is none { ui.text(listed[state.place.line].hint, style: styles.muted) }
+  })
+
+  if is_asked(state, :enter, "change") { state.begin(:field(listed[state.place.line])) }
+}
+
+fn field_value(state: App, field: Field) -> Text {
+  value = field.get(state.form, state.place.plot)
+  if value.is_empty() { "–" } else { value + field.unit }
+}
+
+// The map of the plot, with its count.
 fn ground(state: App) {
+  plot = state.plot()
   ui.panel("Plan", width: :fill, padding: (1, 0), () => {
     match state.plot_results().layout {
-      :blocked(reason) => ui.text(reason, style: styles.caution)
+      :blocked(reason) => {
+        ui.text(reason, style: styles.caution)
+        ui.canvas(
+          (edit frame) => map.draw(edit frame, plot.corners, none, plot.planting.row_spacing)
+        )
+      }
       :ready(laid_out) => {
-        counts =
-          "{units.count(laid_out.vines(), "vine")} in {units.count(laid_out.rows.size, "row")}"
-        ui.text("{counts} on {outline.area(state.plot().corners)} ha", style: styles.strong)
+        vines = units.count(laid_out.vines(), "vine")
+        row_count = units.count(laid_out.rows.size, "row")
+        ui.text("{vines} in {row_count} on {outline.area(plot.corners)} ha", style: styles.strong)
+        ui.label(turning_sides(laid_out), style: styles.caution)
+        ui.canvas(
+          (edit frame) => map.draw(edit frame, plot.corners, laid_out, plot.planting.row_spacing)
+        )
       }
     }
   })
+}
+
+fn turning_sides(laid_out: Layout) -> Text {
+  count = laid_out.sides.size
+  var sides = List<Text>()
+  for at in 0..count {
+    if laid_out.turns_at(at) { sides.push("{at + 1}–{(at + 1) % count + 1}") }
+  }
+
+  if sides.is_empty() {
+    "Turning room at the row ends only"
+  } else {
+    "Turning strips: {sides.join(", ")}"
+  }
 }

@@ -22,6 +22,7 @@ pub fn show(edit state: App) {
       () => ui.text("Add a plot first, on page 1."),
     )
     :corners => pages.corners(edit state)
+    :rows => pages.rows(edit state)
   }
 
   if state.entry is none { common_keys(edit state) } else { entry_box(edit state) }

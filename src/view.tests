@@ -101,3 +101,14 @@ test "crossed sides are reported, and nothing is counted" {
   screen = desk.press("2\r120 20\r")
   expect screen.contains("The sides after corners 2 and 4") and not screen.contains("vines in")
 }
+
+test "the count follows the row direction, the spacing and the turning room" {
+  var desk = Desk([finished_plot()])
+  expect desk.press("3").contains("Turning strips: 2–3, 4–1")
+  expect desk.press("\r0\r").contains("1521 vines in 39 rows")
+  expect desk.press("").contains("Turning strips: 1–2, 3–4")
+  expect desk.press("{down}\r2\r").contains("1911 vines in 49 rows")
+  expect desk.press("{down}\r0,5\r").contains("3773 vines in 49 rows")
+  expect desk.press("{down}\r10\r").contains("2989 vines in 49 rows")
+  expect desk.press("{down}\r1\r").contains("3050 vines in 50 rows")
+}
