@@ -8,6 +8,8 @@ pub table Page | title: Str {
   plots        | "Plots"
   corners      | "Corners"
   rows         | "Rows"
+  soil         | "Grape and soil"
+  rootstock    | "Rootstock"
 }
 
 // What an entry will change.
@@ -140,4 +142,11 @@ pub fn App.remove_corner(edit self) {
   changed.plots[@place.plot].remove_corner(@place.line)
   @change_to(changed)
   @place.line = max(@place.line - 1, 0)
+}
+
+// With none, the plot goes back to getting the best recommendation.
+pub fn App.choose_rootstock(edit self, name: Text?) {
+  var changed = @form
+  changed.plots[@place.plot].chosen_rootstock = name
+  @change_to(changed)
 }

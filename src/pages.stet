@@ -1,4 +1,5 @@
 // The form's pages, each with its own keys.
+import unicode
 import extra/term_ui as ui
 import extra/tui
 import ./app { App }
@@ -6,7 +7,9 @@ import ./fields { Field }
 import ./layout { Layout }
 import ./map
 import ./outline
+import ./screening { Screening }
 import ./styles
+import ./tables { Rootstock }
 import ./units
 
 // While an entry is open, the page behind it has no keys.
@@ -170,5 +173,74 @@ fn turning_sides(laid_out: Layout) -> Text {
     "Turning room at the row ends only"
   } else {
     "Turning strips: {sides.join(", ")}"
+  }
+}
+
+const soil_fields: List<Field> = [:grape, :active_lime, :total_lime, :ipc, :drought, :vigour]
+
+pub fn soil(edit state: App) {
+  ui.row(height: :fill, () => {
+    field_panel(edit state, "Grape and soil", soil_fields)
+    ui.panel(rootstocks_title(state), width: :fill, padding: (1, 0), () => {
+      match state.plot_results().screening {
+        :blocked(reason) => ui.text(reason, style: styles.caution)
+        :ready(screened) => for rootstock in screened.all() {
+          verdict_line(state, screened, rootstock)
+        }
+      }
+    })
+  })
+}
+
+pub fn rootstocks(edit state: App) {
+  found = copy state.plot_results()
+  match found.screening {
+    :blocked(reason) => ui.panel(
+      rootstocks_title(state),
+      height: :fill,
+      padding: (1, 0),
+      () => ui.text(reason, style: styles.caution),
+    )
+    :ready(screened) => {
+      ranking(edit state, screened)
+      if found.rootstock is :blocked(reason) { ui.text(reason, style: styles.bad) }
+    }
+  }
+
+  if state.plot().chosen_rootstock is not none and is_asked(state, :char('b'), "use the best") {
+    state.choose_rootstock(none)
+  }
+}
+
+fn ranking(edit state: App, screened: Screening) {
+  listed = screened.all()
+  ui.panel(rootstocks_title(state), height: :fill, padding: (1, 0), () => {
+    lines(edit state, listed.size, (shown, at) => verdict_line(shown, screened, listed[at]))
+  })
+
+  selected = listed[state.place.line]
+  is_recommended = screened.recommended.has(selected)
+  verdict = if is_recommended { "recommended" } else { "ruled out" }
+  ui.panel("Why {selected.name} is {verdict}", height: :fixed(8), padding: (1, 0), () => {
+    for reason in screened.needs.reasons(selected) { ui.label(reason) }
+  })
+
+  if is_recommended and is_asked(state, :enter, "choose") { state.choose_rootstock(selected.name) }
+}
+
+fn rootstocks_title(state: App) -> Text {
+  if state.tables.is_sample { "Rootstocks (sample tables)" } else { "Rootstocks" }
+}
+
+fn verdict_line(state: App, screened: Screening, rootstock: Rootstock) {
+  name = unicode.pad_end(rootstock.name, 15)
+  if not screened.recommended.has(rootstock) {
+    broken = screened.needs.broken_limits(rootstock).map(limit => limit.title)
+    ui.label("✗ {name} {broken.join(", ")}", style: styles.muted)
+  } else if state.plot_results().rootstock == :ready(rootstock.name) {
+    why = if state.plot().chosen_rootstock is none { "best match" } else { "your choice" }
+    ui.label("● {name} ordered, {why}", style: styles.ordered)
+  } else {
+    ui.label("✓ {name}", style: styles.good)
   }
 }

@@ -53,6 +53,8 @@ fn Needs.allows(self, rootstock: Rootstock) -> Bool {
 // The best recommendation comes first.
 pub data Screening { needs: Needs, recommended: List<Rootstock>, ruled_out: List<Rootstock> }
 
+pub fn Screening.all(self) -> List<Rootstock> { @recommended + @ruled_out }
+
 pub fn screen(rootstocks: [Rootstock], needs: Needs) -> Screening {
   claim every rootstock in result.recommended {
     rootstocks.has(rootstock) and is_within_limits(rootstock, needs.soil, needs.grape)

@@ -12,9 +12,8 @@ fn names(screening: Screening) -> List<Text> {
 }
 
 fn reasons_for(name: Str, screening: Screening) -> List<Text> {
-  all = screening.recommended + screening.ruled_out
   screening.needs.reasons(
-    all.first_where(rootstock => rootstock.name == name) else panic("no such rootstock")
+    screening.all().first_where(rootstock => rootstock.name == name) else panic("no such rootstock")
   )
 }
 

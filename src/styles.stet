@@ -6,5 +6,6 @@ pub const strong = Style { bold: true }
 pub const muted = Style { dim: true }
 pub const selected = Style { reverse: true }
 pub const good = Style { color: :green }
+pub const ordered = Style { color: :green, bold: true }
 pub const caution = Style { color: :yellow }
 pub const bad = Style { color: :red }

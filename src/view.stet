@@ -1,4 +1,5 @@
 // What's around every page: the title, the entry that's being made, and the help.
+import unicode
 import extra/term_ui as ui
 import extra/tui
 import ./app { App, Entry, Page }
@@ -23,6 +24,8 @@ pub fn show(edit state: App) {
     )
     :corners => pages.corners(edit state)
     :rows => pages.rows(edit state)
+    :soil => pages.soil(edit state)
+    :rootstock => pages.rootstocks(edit state)
   }
 
   if state.entry is none { common_keys(edit state) } else { entry_box(edit state) }
@@ -70,8 +73,12 @@ fn entry_box(edit state: App) {
   (title, hint) = caption(entry.target)
   var is_done = false
   ui.panel(title, padding: (1, 0), () => {
-    replace_on_first_key(edit entry)
-    is_done = ui.text_input("entry", edit entry.text)
+    is_done = if entry.choices.is_empty() {
+      typed_entry(edit entry)
+    } else {
+      picked_entry(edit entry)
+    }
+
     if entry.is_refused {
       ui.text("Not accepted. {hint}", style: styles.bad)
     } else {
@@ -81,6 +88,41 @@ fn entry_box(edit state: App) {
 
   if ui.is_pressed(:escape, help: "close") { state.entry = none }
   if is_done { state.submit() }
+}
+
+// This and `picked_entry` return true at Enter.
+fn typed_entry(edit entry: Entry) -> Bool {
+  replace_on_first_key(edit entry)
+  ui.text_input("entry", edit entry.text)
+}
+
+fn picked_entry(edit entry: Entry) -> Bool {
+  choices = entry.choices
+  current = choices.find(entry.text) else 0
+  var at = ui.list(
+    "choices",
+    choices.size,
+    current,
+    height: :fixed(min(choices.size, 7)),
+    item => ui.label(choices[item]),
+  )
+  ui.on_event(event => {
+    :key(:char(letter), :plain) = event else return false
+    at = next_starting_with(choices, at, letter) else at
+    true
+  })
+
+  entry.text = choices[at]
+  ui.is_pressed(:enter, help: "pick")
+}
+
+fn next_starting_with(choices: [Text], current: Size, letter: Char) -> Size? {
+  for step in 1..=choices.size {
+    at = (current + step) % choices.size
+    if unicode.lower(choices[at]).starts_with(unicode.lower("{letter}")) { return at }
+  }
+
+  none
 }
 
 // As in a spreadsheet's cell. Otherwise, typing 2 over a spacing of 1 would make it 12.

@@ -112,3 +112,30 @@ test "the count follows the row direction, the spacing and the turning room" {
   expect desk.press("{down}\r10\r").contains("2989 vines in 49 rows")
   expect desk.press("{down}\r1\r").contains("3050 vines in 50 rows")
 }
+
+test "rootstocks appear once the grape, the lime and the drought are in" {
+  var desk = Desk([Plot { name: "A" }])
+  expect desk.press("4").contains("The grape hasn't been chosen")
+  expect desk.press("\rsss\r").contains("The active lime hasn't been entered")
+  expect desk.press("{down}\r12,5\r").contains("The drought risk hasn't been entered")
+
+  screen = desk.press("{down.repeat(3)}\r{down.repeat(3)}\r")
+  expect screen.contains("Syrah") and screen.contains("12.5%") and screen.contains("severe")
+  expect screen.contains("● 140 Ru") and screen.contains("✗ 110 R           graft")
+}
+
+test "the adviser may choose among the recommended rootstocks, and no others" {
+  var desk = Desk([finished_plot()])
+  expect desk.press("5").contains("Why 161-49 C is recommended")
+  expect desk.press("{down}\r").contains("● 41 B            ordered, your choice")
+  expect desk.press("{down.repeat(20)}\r").contains("drought risk is over its limit of low")
+  expect desk.state.plot().chosen_rootstock == "41 B"
+  expect desk.press("b{up.repeat(20)}").contains("● 161-49 C        ordered, best match")
+}
+
+test "a choice that a later soil result rules out is flagged" {
+  var desk = Desk([finished_plot()])
+  screen = desk.press("5\r4{down}\r30\r5")
+  expect screen.contains("161-49 C was chosen, but is no longer recommended")
+    and not screen.contains("●")
+}
