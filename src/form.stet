@@ -1,4 +1,5 @@
 // All that the adviser has entered, which may not be enough for an order yet.
+import json { Json }
 import ./bundles { BundleSize }
 import ./layout { Planting }
 import ./outline { Corner }
@@ -11,6 +12,8 @@ pub data Form {
   bundle_size: BundleSize = 25,
   plots: List<Plot> = [],
 }
+
+Form is Json { is_saved = true }
 
 // The soil has no defaults, since a figure that was forgotten would let any rootstock pass.
 pub data Plot {

@@ -1,46 +1,94 @@
-// vine-order
+// vine-order FOLDER [--tables FOLDER]
 //
-// A nursery's order form for grafted vines.
+// A nursery's order form for grafted vines. The form is saved in FOLDER as it changes, and if one
+// is already there, it's reopened.
 import cli
 import io
+import json
 import screen_io { ScreenIo }
+import system
 import terminal
 import extra/term_ui as ui
 import ./app { App }
+import ./folder { Failure }
 import ./form { Form }
 import ./tables
 import ./view
 
-// Counts the vines for each plot, finds rootstocks that suit it, and writes the order.
-data Options is cli.Cli {}
+// Counts the vines for each plot, finds rootstocks that suit it, and writes the order in FOLDER.
+data Options {
+  folder: cli.File,
+  tables: cli.File?,  // the folder with the nursery's rootstocks.csv and grafts.csv
+}
+
+Options is cli.Cli { folder as "FOLDER", tables as "--tables FOLDER" }
 
 // How long the program has to finish after a signal such as SIGTERM.
 const time_to_stop = 5s
+const save_interval = 250ms
 
 // Esc closes an entry, and the key after it is a command of its own.
 const screen_options = ui.Options { theme: view.theme, uses_alt: false, uses_mouse: false }
 
+// `saved` is the form that the folder holds. After a save that failed, that isn't known.
+type State { app: App, saved: Form? }
+
+fn State.save(edit self, path: Path) {
+  if @saved == @app.form { return }
+  @saved = none
+  folder.save_form(path, @app.form)
+  @saved = @app.form
+}
+
+// The adviser can carry on after a failure, and the save is tried again.
+fn State.autosave(edit self, path: Path) {
+  if @saved != @app.form and ui.every("save", save_interval) {
+    @save(path) catch e { @app.notice = "The form isn't saved: {e}" }
+  }
+}
+
 // Takes over the terminal, runs the view until it ends, and then puts the terminal back.
-fn run_on_screen(edit app: App) -> ui.Ending {
+fn run_on_screen(edit state: State, path: Path) -> ui.Ending {
   (ending, received) = terminal.full_screen(time_to_stop, screen => with ScreenIo = screen.io() {
-    ui.run(edit app, screen_options, (edit draft, edit provider) => with ui.View = edit provider {
-      view.show(edit draft)
+    ui.run(edit state, screen_options, (edit draft, edit provider) => with ui.View = edit provider {
+      view.show(edit draft.app)
+      draft.autosave(path)
     })
-  })
+  }) catch e {
+    fail Failure { message: "can't use the terminal: {e}" }
+  }
 
   // If a signal stopped the program, it exits by that signal once main has returned.
   if received is some(signal) { Signals.exit_with_signal(signal) }
   ending
 }
 
-fn main() -> u8 {
-  _ = cli.read<Options>("vine-order") catch e { return cli.report(e) }
-  var app = App.new(Form {}, tables.sample())
-  ending = run_on_screen(edit app) catch e {
-    return io.report(1, "vine-order: can't use the terminal: {e}")
+fn run(options: Options) -> ui.Ending {
+  nursery = if options.tables is some(given) {
+    folder.load_tables(given.path())
+  } else {
+    tables.sample()
   }
 
-  // Save the user's work however it ended, but act on what they chose only after a quit.
+  path = options.folder.path()
+  _lock = folder.lock(path)
+  saved = folder.load_form(path)
+  var state = State { app: App.new(saved, nursery), saved }
+  ending = run_on_screen(edit state, path)
+  state.save(path) catch e {
+    Console.print(json.encode(state.app.form))
+    fail Failure { message: "can't save form.json, so it's printed above: {e}" }
+  }
+
+  ending
+}
+
+fn main() -> u8 {
+  options = cli.read<Options>("vine-order") catch e { return cli.report(e) }
+  ending = run(options) catch failure {
+    return io.report(1, "vine-order: {system.unquoted_line(failure.message)}")
+  }
+
   match ending {
     :quit => 0
     :interrupted => 130  // as a shell reports Ctrl-C

@@ -1,9 +1,10 @@
 // These tests run the real main on a fake terminal. Time is simulated, so waiting takes no time.
 import sockets { FakeSignals }
-import system { FakeEnv, FakeLog, FakeStdin, FakeStdout }
+import system { FakeDisk, FakeEnv, FakeLog, FakeStdin, FakeStdout }
 import unix { FakeTerminal }
 
-with Env = FakeEnv.new(),
+with Env = FakeEnv { vars: Map(), arguments: ["dupont"] },
+  Fs, Disk, FileInfo, FileControl = FakeDisk.new(),
   Log = FakeLog.new(),
   Signals = FakeSignals.new(),
   Stdin = FakeStdin { input: [], stays_open: true },
@@ -34,4 +35,33 @@ test "the terminal is put back after SIGTERM" {
 test "it says so if there's no terminal" {
   Terminal.attached = false
   expect main() == 1 and Log.lines.any(line => line.contains("can't use the terminal"))
+}
+
+fn saved_names() -> List<Text> { folder.load_form("dupont").plots.map(plot => plot.name) }
+
+test "the last change is saved however the program is left, and the form is reopened" {
+  run_as_written()
+  Stdin.after(1s, "aLe Clos\r{each("q", "\x03")}")
+  _ = main()
+  Stdin.after(1s, "aLe Pré\rq")
+  expect main() == 0 and saved_names() == ["Le Clos", "Le Pré"]
+}
+
+test "a form that can't be saved says so, and is printed at the end" {
+  run_as_written()
+  io.make_folders("dupont")
+  Fs.free_bytes = 0
+  Stdin.after(1s, "aLe Clos\r")
+  Stdin.after(2s, "q")
+  expect main() == 1
+  expect Stdout.out.contains("isn't saved") and Stdout.out.contains(`"name":"Le Clos"`)
+}
+
+test "a file that isn't a form is left alone" {
+  run_as_written()
+  damaged = each("", "shopping list", `{"bundle_size":0}`, `{"plots":[{"name":"A","lime":40}]}`)
+  io.make_folders("dupont")
+  io.save("dupont/form.json", damaged)
+  expect main() == 1 and io.read_text("dupont/form.json") == damaged
+  expect Log.lines.any(line => line.contains("isn't a valid form"))
 }
