@@ -10,6 +10,7 @@ pub table Page | title: Str {
   rows         | "Rows"
   soil         | "Grape and soil"
   rootstock    | "Rootstock"
+  order        | "Order"
 }
 
 // What an entry will change.
@@ -37,6 +38,8 @@ pub type App {
   pub place: Place = Place {},
   pub entry: Entry? = none,
   pub notice: Text = "",
+  // What order.txt holds, if there is one.
+  pub written: Frozen<Text>? = none,
   history: List<Frozen<Snapshot>> = [],
 }
 
@@ -149,4 +152,9 @@ pub fn App.choose_rootstock(edit self, name: Text?) {
   var changed = @form
   changed.plots[@place.plot].chosen_rootstock = name
   @change_to(changed)
+}
+
+pub fn App.is_written_order_stale(self) -> Bool {
+  written = @written else return false
+  not (@results.sheet is :ready(sheet) and sheet.text == written.value)
 }

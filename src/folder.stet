@@ -35,6 +35,17 @@ pub fn save_form(folder: Path, entered: Form) {
   io.save("{folder}/form.json", json.pretty(json.encode(entered)) + "\n")
 }
 
+pub fn load_order(folder: Path) -> Text? {
+  written = io.read("{folder}/order.txt") catch e {
+    if e.reason is :missing { return none }
+    fail Failure { message: "{e}" }
+  }
+
+  written.utf8_lossy()
+}
+
+pub fn save_order(folder: Path, text: Str) { io.save("{folder}/order.txt", text) }
+
 pub fn load_tables(folder: Path) -> Tables {
   tables.parse(
     io.read_text("{folder}/{tables.rootstocks_file}"),

@@ -47,11 +47,21 @@ fn State.autosave(edit self, path: Path) {
   }
 }
 
+fn State.write_order(edit self, path: Path) {
+  :ready(sheet) = @app.results.sheet else panic("the key is only offered for a finished order")
+  folder.save_order(path, sheet.text) catch e {
+    @app.notice = "The order wasn't written: {e}"
+    return
+  }
+
+  @app.written = Frozen.of(sheet.text)
+}
+
 // Takes over the terminal, runs the view until it ends, and then puts the terminal back.
 fn run_on_screen(edit state: State, path: Path) -> ui.Ending {
   (ending, received) = terminal.full_screen(time_to_stop, screen => with ScreenIo = screen.io() {
     ui.run(edit state, screen_options, (edit draft, edit provider) => with ui.View = edit provider {
-      view.show(edit draft.app)
+      if view.show(edit draft.app) { draft.write_order(path) }
       draft.autosave(path)
     })
   }) catch e {
@@ -74,10 +84,15 @@ fn run(options: Options) -> ui.Ending {
   _lock = folder.lock(path)
   saved = folder.load_form(path)
   var state = State { app: App.new(saved, nursery), saved }
+  state.app.written = folder.load_order(path).map(text => Frozen.of(text))
   ending = run_on_screen(edit state, path)
   state.save(path) catch e {
     Console.print(json.encode(state.app.form))
     fail Failure { message: "can't save form.json, so it's printed above: {e}" }
+  }
+
+  if state.app.is_written_order_stale() {
+    Log.line("vine-order: order.txt is out of date, so write it again before it's sent")
   }
 
   ending

@@ -65,3 +65,36 @@ test "a file that isn't a form is left alone" {
   expect main() == 1 and io.read_text("dupont/form.json") == damaged
   expect Log.lines.any(line => line.contains("isn't a valid form"))
 }
+
+const whole_plot =
+  "aLes Crais\r2a0 0\r100 0\r100 50\r0 50\r\r4\rg\r\x1b[B\r18\r\x1b[B\x1b[B\x1b[B\rm\r"
+
+test "a plot that's typed in becomes an order" {
+  run_as_written()
+  Stdin.after(1s, "{whole_plot}6wq")
+  expect main() == 0 and Log.lines.is_empty()
+  expect io.read_text("dupont/order.txt")
+    .contains("Gamay  161-49 C    1691      51       70    1750          8")
+}
+
+test "an order isn't written past a hard limit, and the old one is called out of date" {
+  run_as_written()
+  Stdin.after(1s, "{whole_plot}6wq")
+  expect main() == 0
+  before = io.read_text("dupont/order.txt")
+
+  Stdin.after(1s, "4\x1b[B\r45\r6wq")
+  expect main() == 0 and io.read_text("dupont/order.txt") == before
+  expect Log.lines.any(line => line.contains("order.txt is out of date"))
+}
+
+test "an order that can't be written says so" {
+  run_as_written()
+  Stdin.after(1s, "{whole_plot}q")
+  expect main() == 0
+
+  Fs.free_bytes = 0
+  Stdin.after(1s, "6w")
+  Stdin.after(2s, "q")
+  expect main() == 0 and Stdout.out.contains("wasn't written") and not io.exists("dupont/order.txt")
+}

@@ -244,3 +244,36 @@ fn verdict_line(state: App, screened: Screening, rootstock: Rootstock) {
     ui.label("✓ {name}", style: styles.good)
   }
 }
+
+// Returns true when the adviser asks for the order to be written.
+pub fn order(edit state: App) -> Bool {
+  ui.panel("Order", height: :fill, padding: (1, 0), () => {
+    match state.results.sheet {
+      :blocked(reason) => {
+        ui.text("The order can't be written yet. {reason}", style: styles.caution)
+        for field in [Field.spare_rate, Field.bundle_size] {
+          ui.label("{field.label}: {field_value(state, field)}")
+        }
+      }
+      :ready(sheet) => ui.scroll_list(
+        "sheet",
+        sheet.lines.size,
+        takes_focus: state.entry is none,
+        at => ui.label(sheet.lines[at]),
+      )
+    }
+  })
+
+  if state.written is none {
+    ui.label("order.txt hasn't been written.", style: styles.muted)
+  } else if state.is_written_order_stale() {
+    ui.label("order.txt is out of date.", style: styles.caution)
+  } else {
+    ui.label("order.txt is written and up to date.", style: styles.good)
+  }
+
+  if is_asked(state, :char('c'), "customer") { state.begin(:field(:customer)) }
+  if is_asked(state, :char('s'), "spares") { state.begin(:field(:spare_rate)) }
+  if is_asked(state, :char('b'), "bundle") { state.begin(:field(:bundle_size)) }
+  state.results.sheet is :ready(_) and is_asked(state, :char('w'), "write")
+}

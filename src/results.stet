@@ -1,8 +1,10 @@
 // What the screen shows of a form. It's worked out once for each change, and not for each frame.
 import ./form { Form, Plot }
 import ./layout { Layout }
+import ./order
 import ./plan
 import ./screening { Screening }
+import ./sheet
 import ./tables { Tables }
 
 // A part that can't be worked out yet holds the reason why.
@@ -15,10 +17,22 @@ pub data PlotResults {
   gap: Text?,
 }
 
-pub data Results { plots: List<PlotResults> }
+// The order, whole for the file and in lines for the screen.
+pub data Sheet { text: Text, lines: List<Text> }
+
+pub data Results { plots: List<PlotResults>, sheet: Outcome<Sheet> }
 
 pub fn work_out(entered: Form, nursery: Tables) -> Results {
-  Results { plots: entered.plots.map(plot => work_out_plot(plot, nursery)) }
+  Results {
+    plots: entered.plots.map(plot => work_out_plot(plot, nursery)),
+    sheet: work_out_sheet(entered, nursery),
+  }
+}
+
+fn work_out_sheet(entered: Form, nursery: Tables) -> Outcome<Sheet> {
+  drawn = order.draw_up(entered, nursery) catch e { return :blocked(e.message()) }
+  text = sheet.write(drawn)
+  :ready(Sheet { lines: text.lines().map(line => Text(line)), text })
 }
 
 fn work_out_plot(plot: Plot, nursery: Tables) -> PlotResults {

@@ -12,10 +12,13 @@ const notice_time = 5s
 // Lists never take the focus, which is kept for entries, but their selection should stand out.
 pub const theme = ui.Theme { inactive_selection: styles.selected }
 
-pub fn show(edit state: App) {
+// Returns true when the adviser asks for the order to be written.
+pub fn show(edit state: App) -> Bool {
+  var wants_order = false
   heading(state)
   match state.place.page {
     :plots => pages.plots(edit state)
+    :order => wants_order = pages.order(edit state)
     _ if not state.has_plot() => ui.panel(
       state.place.page.title,
       height: :fill,
@@ -31,6 +34,7 @@ pub fn show(edit state: App) {
   if state.entry is none { common_keys(edit state) } else { entry_box(edit state) }
   notice_line(edit state)
   ui.key_help()
+  wants_order
 }
 
 fn heading(state: App) {

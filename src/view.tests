@@ -19,7 +19,7 @@ fn Desk.new(plots: List<Plot> = []) -> Desk {
 
 fn Desk.render(edit self) -> Frame {
   edit state = @state
-  @session.render((edit provider) => with ui.View = edit provider { show(edit state) })
+  @session.render((edit provider) => with ui.View = edit provider { _ = show(edit state) })
 }
 
 // Returns the text on the screen after these keys.
@@ -138,4 +138,43 @@ test "a choice that a later soil result rules out is flagged" {
   screen = desk.press("5\r4{down}\r30\r5")
   expect screen.contains("161-49 C was chosen, but is no longer recommended")
     and not screen.contains("●")
+}
+
+test "the order follows the customer, the spares and the bundle size, and scrolls" {
+  var desk = Desk([finished_plot()])
+  expect desk.press("6").contains("Total: 70 bundles of 25, with 3% spares.")
+  screen = desk.press("cDupont\rs10\rb50\r")
+  expect screen.contains("order for Dupont")
+    and screen.contains("38 bundles of 50, with 10% spares")
+  expect desk.press(down.repeat(100)).contains("19     89   88.00")
+}
+
+test "an unfinished plot holds up the order, and is named" {
+  var desk = Desk([finished_plot(), Plot { ..finished_plot("Le Clos"), drought: none }])
+  screen = desk.press("6")
+  expect screen.contains("Le Clos: The drought risk") and not screen.contains("w write")
+}
+
+const answers: List<Text> = ["7\r", "45\r", "30 80\r", "side 3\r", "\r", down]
+
+test "no keys leave the selection off the form, at any size of screen" (
+  choices: List<u8>,
+  columns: u8,
+  rows: u8,
+) {
+  var desk = Desk([finished_plot()])
+  desk.session.resize((Int(columns), Int(rows) / 4))
+  _ = desk.render()
+  for choice in choices {
+    events = desk.session.active_events()
+    at = Int(choice) % (events.size + answers.size)
+    if at < events.size {
+      desk.session.send_event(events[at])
+    } else {
+      desk.session.send_keys(answers[at - events.size])
+    }
+
+    _ = desk.render()
+    expect desk.state.place.plot < max(desk.state.form.plots.size, 1)
+  }
 }
