@@ -34,25 +34,34 @@ pub fn Problem.message(self) -> Text {
   }
 }
 
-pub fn lay_out(corners: [Corner], planting: Planting) -> Layout {
-  // The sides go right round the plot. Each has the margin, and the turning room if rows end there.
-  claim if succeeds {
-    result.sides.size == corners.size and every at, side in result.sides {
-      side.to == result.sides[(at + 1) % corners.size].from
-        and side.strip >= planting.side_margin.units * 10
-        and if has_turning_strip(side.from, side.to) {
-          side.strip >= planting.turning_room.units * 10
-        }
-    }
+// The side meets the rows at 30° or more, since it rises by at least half its length.
+spec fn ends_rows(side: Side) -> Bool {
+  run = side.to.along - side.from.along
+  rise = side.to.across - side.from.across
+  4 * rise * rise >= run * run + rise * rise
+}
+
+// The sides go right round the plot. Each has the margin, and the turning room if rows end there.
+// The vines are inside those sides and clear of them, at the planting's spacings.
+pub spec fn follows(layout: Layout, corners: [Corner], planting: Planting) -> Bool {
+  sides = layout.sides
+  grid = Grid {
+    row_spacing: planting.row_spacing.units * 10,
+    vine_spacing: planting.vine_spacing.units * 10,
+    turning_room: planting.turning_room.units * 10,
   }
 
-  claim if succeeds {
-    rows.is_sound(result.rows, result.sides, Grid {
-      row_spacing: planting.row_spacing.units * 10,
-      vine_spacing: planting.vine_spacing.units * 10,
-      turning_room: planting.turning_room.units * 10,
-    })
-  }
+  rows.is_sound(layout.rows, sides, grid)
+    and sides.size == corners.size
+    and every at, side in sides {
+      side.to == sides[(at + 1) % sides.size].from
+        and side.strip >= planting.side_margin.units * 10
+        and if ends_rows(side) { side.strip >= grid.turning_room }
+    }
+}
+
+pub fn lay_out(corners: [Corner], planting: Planting) -> Layout {
+  claim if succeeds { follows(result, corners, planting) }
 
   if outline.find_flaw(corners) is some(flaw) { fail Problem.outline(flaw) }
   axes = axes_for(corners, planting.direction)
@@ -82,11 +91,10 @@ fn millimetres(length: Metres) -> Int { length.units * 10 }
 // the benefit of this many.
 const rounding_allowance = 2
 
-// Whether the side meets the rows at 30° or more, which is when it rises by half its length.
 fn has_turning_strip(from: Point, to: Point) -> Bool {
   run = to.along - from.along
   rise = (to.across - from.across).abs() + rounding_allowance
-  4 * rise * rise >= run * run + rise * rise
+  3 * rise * rise >= run * run
 }
 
 fn side_between(from: Point, to: Point, planting: Planting) -> Side {

@@ -28,10 +28,12 @@ pub fn Unfinished.message(self) -> Text {
 }
 
 pub fn draw_up(entered: Form, nursery: Tables) -> Order {
-  // Every plot is on the order, with a rootstock that suits it.
+  // Every plot is on the order, with its own count and a rootstock that suits it.
   claim if succeeds {
     result.plans.size == entered.plots.size and every at, settled in result.plans {
-      settled.plot == entered.plots[at] and plan.suits_its_plot(settled, nursery)
+      settled.plot == entered.plots[at]
+        and plan.counts_its_plot(settled)
+        and plan.suits_its_plot(settled, nursery)
     }
   }
 

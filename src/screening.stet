@@ -18,7 +18,7 @@ pub spec fn is_within_limits(rootstock: Rootstock, soil: Soil, grape: Grape) -> 
   soil.active_lime <= rootstock.active_lime
     and (if soil.total_lime is some(total) { total <= rootstock.total_lime })
     and (if soil.ipc is some(index) { index <= rootstock.ipc })
-    and soil.drought.level <= rootstock.drought.level
+    and Int(soil.drought) <= Int(rootstock.drought)
     and grape.grafts.get(rootstock.name) is some(:good | :fair)
 }
 
