@@ -75,7 +75,16 @@ fn parse_rootstocks(text: Str) -> List<Rootstock> {
     fail header.mistake("the columns must be {rootstock_columns.join(", ")}")
   }
 
-  lines.map(line => Rootstock {
+  lines.map(line => parse_rootstock(line))
+}
+
+fn parse_rootstock(line: Line) -> Rootstock {
+  // This would most likely mean that the two were swapped, which would let a weak rootstock pass.
+  if line.figure(1) > line.figure(2) {
+    fail line.mistake("active lime can't be more than total lime")
+  }
+
+  Rootstock {
     name: line.cells[0],
     active_lime: Percent.of(line.figure(1)) else fail line.mistake("active lime must be 0 to 100"),
     total_lime: Percent.of(line.figure(2)) else fail line.mistake("total lime must be 0 to 100"),
@@ -84,7 +93,7 @@ fn parse_rootstocks(text: Str) -> List<Rootstock> {
       else fail line.mistake("drought must be low, moderate, high or severe"),
     vigour: Vigour.from_name(line.cells[5].lower_ascii())
       else fail line.mistake("vigour must be low, medium or high"),
-  })
+  }
 }
 
 fn parse_grapes(text: Str, rootstocks: [Rootstock]) -> List<Grape> {

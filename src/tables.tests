@@ -33,7 +33,8 @@ test "a French spreadsheet's export is read" {
 test "a limit that's missing or wrong is refused, and never guessed" {
   expect mistake_in("SO4,,35,30,low,low")
     == `rootstocks.csv, line 2: "" isn't a number with at most two decimals`
-  expect mistake_in("SO4,170,35,30,low,low").ends_with("active lime must be 0 to 100")
+  expect mistake_in("SO4,170,350,30,low,low").ends_with("active lime must be 0 to 100")
+  expect mistake_in("SO4,35,17,30,low,low").ends_with("can't be more than total lime")
   expect mistake_in("SO4,17,35,30,dry,low").contains("drought must be")
   expect mistake_in("SO4,17,35,30,low").ends_with("expected 6 cells")
   expect mistake_in("{so4}so4,40,60,60,low,low").ends_with(`line 3: "so4" is listed twice`)
