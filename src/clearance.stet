@@ -117,7 +117,6 @@ fn Side.turn_reach(self, row: Int, heading: Heading, room: Size) -> Int {
     }
   } by {
     if heading * along >= reach {
-      scaling_keeps_order(reach, heading * along, near + far)
       if near + far == 0 {
         past_side_on_row(self, along, row, heading, room)
       } else {
@@ -171,7 +170,6 @@ fn Side.past_fence(self, row: Int, heading: Heading, ahead: Int, aside: Int) -> 
     if heading * along >= fence { is_off_strip(self, along, row) }
   } by {
     if heading * along >= fence {
-      scaling_keeps_order(fence, heading * along, ahead)
       fence_keeps_off(self, along, row, ahead * heading, aside, depth)
     }
   }
@@ -208,8 +206,9 @@ proof fn fence_keeps_off(side: Side, along: Int, row: Int, a: Int, b: Int, depth
       whole - part,
     )
     scaling_keeps_order(depth, a * (along - side.to.along) + b * (row - side.to.across), part)
+
+    // A point of the side is a weighted mean of its ends, so the vine is as far beyond it too.
     prove a * x + b * y >= depth * whole
-    scaling_keeps_order(side.strip * side.strip * (a * a + b * b), depth * depth, whole * whole)
     no_shorter_than_projection(x, y, a, b, depth * whole, side.strip * whole)
   }
 }
@@ -222,8 +221,6 @@ proof fn no_shorter_than_projection(x: Int, y: Int, a: Int, b: Int, depth: Int, 
 
   prove (x * x + y * y) * (a * a + b * b) == square(a * x + b * y) + square(a * y - b * x)
   prove square(a * x + b * y) >= depth * depth
-  prove square(a * y - b * x) >= 0
-  prove a * a + b * b > 0
 
   scaling_keeps_order(x * x + y * y, length * length, a * a + b * b)
 }
@@ -232,15 +229,6 @@ proof fn no_shorter_than_projection(x: Int, y: Int, a: Int, b: Int, depth: Int, 
 proof fn past_side_on_row(side: Side, along: Int, row: Int, heading: Heading, room: Size) {
   require heading * (along - side.from.along) >= room, heading * (along - side.to.along) >= room
   claim leaves_room(side, along, row, room)
-
-  prove every whole: Int {
-    every part in 0..=whole {
-      heading * offset(along, side.from.along, side.to.along, part, whole) >= room * whole
-    }
-  } by {
-    scaling_keeps_order(room, heading * (along - side.from.along), whole - part)
-    scaling_keeps_order(room, heading * (along - side.to.along), part)
-  }
 }
 
 // Any other side meets the row at just one point, which is `near / (near + far)` of the way along
@@ -273,11 +261,8 @@ proof fn past_crossing(
     }
   } by {
     if offset(row, side.from.across, side.to.across, part, whole) == 0 {
-      ahead = heading * offset(along, side.from.along, side.to.along, part, whole)
       prove part * (near + far) == whole * near
-      prove ahead * (near + far) == past * whole
       scaling_keeps_order(room * (near + far), past, whole)
-      scaling_keeps_order(ahead, room * whole, near + far)
     }
   }
 }

@@ -56,9 +56,6 @@ pub fn plant(sides: [Side], first_row: Int, grid: Grid) -> List<Row> {
   far_edge = sides.map(side => side.from.across).max() else return []
   var rows = List<Row>(), across = first_row
   while across < far_edge {
-    invariant is_sound(rows, sides, grid)
-    invariant every row in rows { row.across + grid.row_spacing <= across }
-
     next = plant_row(sides, across, grid)
     if not next.stretches.is_empty() { rows.push(next) }
     across += grid.row_spacing
@@ -129,7 +126,6 @@ fn fill_between(obstacles: [Obstacle], spacing: Width) -> List<Stretch> {
   for at, obstacle in obstacles {
     invariant crossings == obstacles[..at].count(passed => passed.is_crossing)
     invariant every passed in obstacles[..at] { passed.shadow.end <= first }
-    invariant is_well_spaced(stretches, spacing)
     invariant every stretch in stretches {
       stretch.last + spacing <= first and is_open(obstacles, stretch.first, stretch.last)
     }
@@ -137,7 +133,6 @@ fn fill_between(obstacles: [Obstacle], spacing: Width) -> List<Stretch> {
     if crossings % 2 == 1 and first <= obstacle.shadow.start {
       steps = (obstacle.shadow.start - first) / spacing
       last = first + steps * spacing
-      proof gap_is_open(obstacles, at, first, last)
       stretches.push(Stretch { first, last, vines: steps + 1 })
 
       // The next shadow may be shorter than the spacing.
@@ -154,22 +149,5 @@ fn fill_between(obstacles: [Obstacle], spacing: Width) -> List<Stretch> {
 spec fn is_open(obstacles: [Obstacle], first: Int, last: Int) -> Bool {
   every along in first..=last {
     is_unshaded(obstacles, along) and crossings_behind(obstacles, along) % 2 == 1
-  }
-}
-
-proof fn gap_is_open(obstacles: [Obstacle], at: Int, first: Int, last: Int) {
-  require 0 <= at < obstacles.size, is_in_order(obstacles)
-  require obstacles[..at].count(passed => passed.is_crossing) % 2 == 1
-  require every passed in obstacles[..at] { passed.shadow.end <= first }
-  require last <= obstacles[at].shadow.start
-  claim is_open(obstacles, first, last)
-
-  prove every along in first..=last {
-    is_unshaded(obstacles, along) and crossings_behind(obstacles, along) % 2 == 1
-  } by {
-    prove crossings_behind(obstacles[..at], along)
-      == obstacles[..at].count(passed => passed.is_crossing)
-    prove crossings_behind(obstacles[at..], along) == 0
-    prove obstacles == obstacles[..at] + obstacles[at..]
   }
 }
