@@ -155,10 +155,13 @@ test "an unfinished plot holds up the order, and is named" {
   expect screen.contains("Le Clos: The drought risk") and not screen.contains("w write")
 }
 
+// Each choice draws a frame, so their number is bounded.
+type Choices = List<u8> where it.size <= 200
+
 const answers: List<Text> = ["7\r", "45\r", "30 80\r", "side 3\r", "\r", down]
 
 test "no keys leave the selection off the form, at any size of screen" (
-  choices: List<u8>,
+  choices: Choices,
   columns: u8,
   rows: u8,
 ) {
