@@ -47,11 +47,7 @@ const sample_rootstocks: [u8] = embed "../tables/rootstocks.csv"
 const sample_grafts: [u8] = embed "../tables/grafts.csv"
 
 pub fn sample() -> Tables {
-  parsed = parse(sample_rootstocks.utf8_lossy(), sample_grafts.utf8_lossy()) catch e {
-    panic("{e}")
-  }
-
-  Tables { ..parsed, is_sample: true }
+  parse(sample_rootstocks.utf8_lossy(), sample_grafts.utf8_lossy()) catch e { panic("{e}") }
 }
 
 pub data Mistake { file: Text, line: Size, problem: Text }
@@ -61,8 +57,10 @@ pub Mistake is Shown {
 }
 
 pub fn parse(rootstocks_csv: Str, grafts_csv: Str) -> Tables {
+  // A copy of the sample that nobody has changed is still the sample.
+  is_sample = rootstocks_csv.bytes == sample_rootstocks and grafts_csv.bytes == sample_grafts
   rootstocks = parse_rootstocks(rootstocks_csv)
-  Tables { grapes: parse_grapes(grafts_csv, rootstocks), rootstocks }
+  Tables { grapes: parse_grapes(grafts_csv, rootstocks), rootstocks, is_sample }
 }
 
 const rootstock_columns: List<Text> = [

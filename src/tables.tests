@@ -61,3 +61,7 @@ test "any text is read or refused without a panic" (rootstock_lines: Text, graft
   _ = mistake_in(rootstock_lines)
   _ = mistake_in(so4, grafts)
 }
+
+test "an unchanged copy of the sample is still called the sample" {
+  expect parse(sample_rootstocks.utf8_lossy(), sample_grafts.utf8_lossy()).is_sample
+}
