@@ -50,6 +50,7 @@ test "a plot isn't laid out if its outline or its direction is wrong" {
 // geometry with the program.
 type Spot = (F64, F64)
 
+fn post(corner: Corner) -> Spot { (F64(corner.east), F64(corner.north)) }
 fn minus(a: Spot, b: Spot) -> Spot { (a.0 - b.0, a.1 - b.1) }
 fn dot(a: Spot, b: Spot) -> F64 { a.0 * b.0 + a.1 * b.1 }
 fn cross(a: Spot, b: Spot) -> F64 { a.0 * b.1 - a.1 * b.0 }
@@ -64,7 +65,7 @@ fn distance_to_segment(spot: Spot, a: Spot, b: Spot) -> F64 {
 
 // Whether a vine may stand here, with every clearance made longer by `slack`.
 fn may_plant(spot: Spot, shape: [Corner], planting: Planting, heading: Spot, slack: F64) -> Bool {
-  posts = shape.map(corner => (F64(corner.east), F64(corner.north)))
+  posts = shape.map(post)
   room = max(F64(planting.turning_room) + slack, 0.0)
   ahead = (spot.0 + heading.0 * room, spot.1 + heading.1 * room)
   behind = (spot.0 - heading.0 * room, spot.1 - heading.1 * room)
@@ -99,52 +100,126 @@ fn spot_at(layout: Layout, along: Int, across: Int) -> Spot {
   (F64(east), F64(north))
 }
 
+// The line that NOTES.md says the rows are spaced from: a spot on it, and the way that it runs.
+data Baseline { start: Spot, heading: Spot }
+
+fn Baseline.new(shape: [Corner], direction: Direction) -> Baseline {
+  posts = shape.map(post)
+  match direction {
+    :bearing(degrees) => {
+      heading = (F64(degrees).to_radians().sin(), F64(degrees).to_radians().cos())
+      leftmost = posts.min_by(spot => cross(spot, heading)) else panic("there are no corners")
+      Baseline { start: leftmost, heading }
+    }
+    :along_side(side) => {
+      start = posts[side]
+      line = minus(posts[(side + 1) % posts.size], start)
+      var area_on_left = 0.0
+      for at, spot in posts {
+        area_on_left += cross(minus(spot, start), minus(posts[(at + 1) % posts.size], start))
+      }
+
+      scale = if area_on_left > 0.0 { -length(line) } else { length(line) }
+      Baseline { start, heading: (line.0 / scale, line.1 / scale) }
+    }
+  }
+}
+
+fn Baseline.ahead(self, spot: Spot) -> F64 { dot(minus(spot, @start), @heading) }
+fn Baseline.right(self, spot: Spot) -> F64 { cross(minus(spot, @start), @heading) }
+
+fn Baseline.spot(self, ahead: F64, right: F64) -> Spot {
+  (
+    @start.0 + ahead * @heading.0 + right * @heading.1,
+    @start.1 + ahead * @heading.1 - right * @heading.0,
+  )
+}
+
+// The surveyor is told only where each vine stands. That's to the centimetre, which sets the slack.
+// The plot has to be under 120 m wide.
+fn survey(shape: [Corner], planting: Planting) {
+  layout = lay_out(shape, planting)
+  base = Baseline(shape, planting.direction)
+  stated = F64(layout.axes.bearing()).to_radians()
+  expect length(minus((stated.sin(), stated.cos()), base.heading)) < 0.0051.to_radians()
+
+  (margin, row_step) = (F64(planting.side_margin), F64(planting.row_spacing))
+  step = F64(planting.vine_spacing)
+
+  // How far ahead each vine is, by how many row spacings it's to the right of the margin.
+  var found = Map<Int, List<F64>>()
+  for row in layout.rows {
+    first = spot_at(layout, row.stretches[0].first, row.across)
+    line = nearest((base.right(first) - margin) / row_step)
+    expect found.all((earlier, _) => earlier < line)
+    edit vines = found.get_or_insert(line, [])
+    for stretch in row.stretches {
+      for vine in 0..stretch.vines {
+        spot = spot_at(layout, stretch.first + vine * planting.vine_spacing.units * 10, row.across)
+        expect may_plant(spot, shape, planting, base.heading, -0.01)
+        expect (base.right(spot) - (margin + F64(line) * row_step)).abs() < 0.01
+        if vines.last() is some(previous) { expect base.ahead(spot) - previous > step - 0.015 }
+        vines.push(base.ahead(spot))
+      }
+    }
+  }
+
+  reach = nearest(120.0 / row_step)
+  for line in -reach..=reach {
+    vines = found.get(line) else []
+    for sample in -80..80 {
+      ahead = 1.5 * F64(sample)
+      if not vines.any(vine => (vine - ahead).abs() < step + 0.01) {
+        spot = base.spot(ahead, margin + F64(line) * row_step)
+        expect not may_plant(spot, shape, planting, base.heading, 0.02)
+      }
+    }
+  }
+}
+
+// Where a plot's middle is.
+table Site      | east: Metres | north: Metres {
+  local_grid    | 0            | 0
+  lambert_93    | 840_123.45   | 6_660_987.65
+  edge_of_range | -9_999_900   | 9_999_900
+}
+
 // A jagged plot, with corners from 5 m to 56 m from its middle.
-fn star(radii: [u8]) -> List<Corner> {
+fn star(radii: [u8], site: Site, is_clockwise: Bool) -> List<Corner> {
   List.filled_by(radii.size, at => {
-    angle = tau * F64(at) / F64(radii.size)
+    angle = tau * F64(if is_clockwise { -at } else { at }) / F64(radii.size)
     centimetres = 500.0 + 20.0 * F64(radii[at] *% 101)
     Corner {
-      east: Metres.units(nearest(centimetres * angle.cos())),
-      north: Metres.units(nearest(centimetres * angle.sin())),
+      east: site.east + Metres.units(nearest(centimetres * angle.cos())),
+      north: site.north + Metres.units(nearest(centimetres * angle.sin())),
     }
   })
 }
 
+type SideOfStar = Int where 0 <= it < 9
+
 test "a surveyor finds every vine in a good spot, and no good ground left bare" (
   radii: [u8; 9],
+  site: Site,
+  is_clockwise: Bool,
   bearing: Bearing,
+  side: SideOfStar,
   lengths: [u8; 4],
 ) {
-  shape = star(radii)
-  planting = Planting {
-    direction: :bearing(bearing),
-    row_spacing: Metres.units(200 + Int(lengths[0])),
-    vine_spacing: Metres.units(80 + Int(lengths[1])),
-    turning_room: Metres.units(3 * Int(lengths[2])),
-    side_margin: Metres.units(1 + Int(lengths[3])),
+  for direction in [Direction.bearing(bearing), Direction.along_side(side)] {
+    survey(star(radii, site, is_clockwise), Planting {
+      direction,
+      row_spacing: Metres.units(200 + Int(lengths[0])),
+      vine_spacing: Metres.units(80 + Int(lengths[1])),
+      turning_room: Metres.units(3 * Int(lengths[2])),
+      side_margin: Metres.units(1 + Int(lengths[3])),
+    })
   }
+}
 
-  heading = (F64(bearing).to_radians().sin(), F64(bearing).to_radians().cos())
-  layout = lay_out(shape, planting)
-  (step, row_step) = (planting.vine_spacing.units * 10, planting.row_spacing.units * 10)
-
-  // Positions are given to the centimetre, so that's the slack.
-  for row in layout.rows {
-    for stretch in row.stretches {
-      for vine in 0..stretch.vines {
-        spot = spot_at(layout, stretch.first + vine * step, row.across)
-        expect may_plant(spot, shape, planting, heading, -0.01)
-      }
-    }
-  }
-
-  for across in first_row(layout.sides.map(side => side.from), planting)..120_000 by row_step {
-    stretches = layout.rows.filter(row => row.across == across).flat_map(row => row.stretches)
-    for along in -120_000..120_000 by 1500 {
-      if not stretches.any(stretch => stretch.first - step < along < stretch.last + step) {
-        expect not may_plant(spot_at(layout, along, across), shape, planting, heading, 0.02)
-      }
-    }
-  }
+test "a surveyor agrees for each side of a Lambert-93 plot, whichever way round it's entered" {
+  shape = star([2, 7, 4, 5, 9, 2, 1, 10, 12], :lambert_93, each(false, true))
+  planting = Planting { direction: :along_side(each(0..9)) }
+  expect lay_out(shape, planting).vines() > 1000
+  survey(shape, planting)
 }
