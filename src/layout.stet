@@ -16,8 +16,11 @@ pub data Planting {
 }
 
 // Where the rows are measured from, and the unit vector that they run along. `across` is to the
-// right of that.
+// right of that. A vector of any other length would stretch the plot, and its clearances with it.
 pub type Axes { origin: Corner, east: F64, north: F64 }
+  where east.abs() <= 1.001
+    and north.abs() <= 1.001
+    and (east * east + north * north - 1.0).abs() <= 1e-13
 
 pub type Layout {
   pub readonly axes: Axes,
@@ -41,8 +44,24 @@ spec fn ends_rows(side: Side) -> Bool {
   4 * rise * rise >= run * run + rise * rise
 }
 
-// The sides go right round the plot. Each has the margin, and the turning room if rows end there.
-// The vines are inside those sides and clear of them, at the planting's spacings.
+// Walking this far along the rows and across them ends within `slack` millimetres of `place`, both
+// east and north.
+spec fn Axes.leads_to(self, along: Int, across: Int, place: (Metres, Metres), slack: F64) -> Bool {
+  east = F64(place.0.units - @origin.east.units) * 10.0
+  north = F64(place.1.units - @origin.north.units) * 10.0
+  (F64(along) * @east + F64(across) * @north - east).abs() <= slack
+    and (F64(along) * @north - F64(across) * @east - north).abs() <= slack
+}
+
+// Rounding may move a point half a millimetre along the rows, and as much across them.
+spec fn Axes.is_at_corner(self, point: Point, corner: Corner) -> Bool {
+  opaque
+  @leads_to(point.along, point.across, (corner.east, corner.north), 1.1)
+}
+
+// The sides join the plot's own corners, to within a millimetre. Each has the margin, and the
+// turning room if rows end there. The vines are inside those sides and clear of them, at the
+// planting's spacings.
 pub spec fn follows(layout: Layout, corners: [Corner], planting: Planting) -> Bool {
   sides = layout.sides
   grid = Grid {
@@ -54,7 +73,8 @@ pub spec fn follows(layout: Layout, corners: [Corner], planting: Planting) -> Bo
   rows.is_sound(layout.rows, sides, grid)
     and sides.size == corners.size
     and every at, side in sides {
-      side.to == sides[(at + 1) % sides.size].from
+      layout.axes.is_at_corner(side.from, corners[at])
+        and side.to == sides[(at + 1) % sides.size].from
         and side.strip >= planting.side_margin.units * 10
         and if ends_rows(side) { side.strip >= grid.turning_room }
     }
@@ -141,16 +161,22 @@ fn axes_toward(origin: Corner, target: Corner) -> Axes {
 }
 
 fn Axes.point(self, corner: Corner) -> Point {
-  east = F64(millimetres(corner.east - @origin.east))
-  north = F64(millimetres(corner.north - @origin.north))
-  Point {
-    along: nearest(east * @east + north * @north),
-    across: nearest(east * @north - north * @east),
-  }
+  claim @is_at_corner(result, corner)
+
+  east = F64((corner.east - @origin.east).units) * 10.0
+  north = F64((corner.north - @origin.north).units) * 10.0
+  along = nearest(east * @east + north * @north)
+  across = nearest(east * @north - north * @east)
+  proof turning_back_undoes_turning(@east, @north, east, north, F64(along), F64(across))
+  Point { along, across }
 }
 
 // Returns (east, north), in the coordinates that the corners were given in.
 pub fn Axes.position(self, along: Int, across: Int) -> (Metres, Metres) {
+  // No two coordinates are this far apart.
+  require along.abs() <= 100_000_000_000, across.abs() <= 100_000_000_000
+  claim @leads_to(along, across, result, 5.01)
+
   east = F64(along) * @east + F64(across) * @north
   north = F64(along) * @north - F64(across) * @east
   (
@@ -164,5 +190,29 @@ pub fn Axes.bearing(self) -> Bearing {
 }
 
 fn nearest(number: F64) -> Int {
+  claim F64(result) == number.round()
+
   number.round().to_int() else panic("a plot's measurements are finite")
+}
+
+// (x, y) was turned to face along the unit vector (e, n), and rounded. Turning it back gives (x, y)
+// again, but for the two roundings.
+proof fn turning_back_undoes_turning(e: F64, n: F64, x: F64, y: F64, along: F64, across: F64) {
+  require e.abs() <= 1.001, n.abs() <= 1.001, (e * e + n * n - 1.0).abs() <= 1e-13
+  require x.abs() <= 3e10, y.abs() <= 3e10, along.abs() <= 1e11, across.abs() <= 1e11
+  require (along - (x * e + y * n)).abs() <= 0.501, (across - (x * n - y * e)).abs() <= 0.501
+  claim (along * e + across * n - x).abs() <= 1.1
+  claim (along * n - across * e - y).abs() <= 1.1
+
+  (ahead, aside) = (x * e + y * n, x * n - y * e)
+  prove (ahead * e + aside * n - x).abs() <= 0.01
+  prove (ahead * n - aside * e - y).abs() <= 0.01
+  prove ((along - ahead) * e).abs() <= 0.51
+  prove ((along - ahead) * n).abs() <= 0.51
+  prove ((across - aside) * e).abs() <= 0.51
+  prove ((across - aside) * n).abs() <= 0.51
+  prove (along * e - ahead * e).abs() <= 0.52
+  prove (along * n - ahead * n).abs() <= 0.52
+  prove (across * e - aside * e).abs() <= 0.52
+  prove (across * n - aside * n).abs() <= 0.52
 }
