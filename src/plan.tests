@@ -29,3 +29,20 @@ test "an unfinished plot says what it lacks" {
   expect rootstock_for(Plot { ..plot, drought: none }) fails :no_drought
   expect rootstock_for(Plot { ..plot, total_lime: 17 }) fails :active_over_total
 }
+
+test "only a graft that's known to take is recommended, though the files' orders differ" {
+  nursery = tables.parse(
+    """
+      rootstock,active lime,total lime,ipc,drought,vigour
+      41 B,40,60,60,high,medium
+      333 EM,40,60,60,high,medium
+      Fercal,40,60,60,high,medium
+      """,
+    "grape,Fercal,41 B\nChardonnay,good,no",
+  )
+
+  screened = screen(finished_plot(), nursery)
+  expect screened.recommended.map(rootstock => rootstock.name) == ["Fercal"]
+  expect screened.ruled_out.flat_map(rootstock => screened.needs.reasons(rootstock))
+    == ["incompatible with Chardonnay", "no record of a graft with Chardonnay"]
+}

@@ -56,7 +56,41 @@ pub Mistake is Shown {
   fn text(self) -> Text { "{@file}, line {@line}: {@problem}" }
 }
 
+// Each of the rootstock's hard limits is what the line says in that limit's own column.
+spec fn is_rootstock_on(line: Line, rootstock: Rootstock) -> Bool {
+  opaque
+  line.cells is [name, active_lime, total_lime, ipc, drought, ..]
+    and rootstock.name == name
+    and units.read<Figure>(active_lime) == some(rootstock.active_lime)
+    and units.read<Figure>(total_lime) == some(rootstock.total_lime)
+    and units.read<Figure>(ipc) == some(rootstock.ipc)
+    and rootstock.drought.name == drought.lower_ascii()
+}
+
+// Each line is a grape, and each of its grafts is what it says in a column that's headed by that
+// rootstock, whatever order the two files are in.
+spec fn are_grapes_on(lines: [Line], grapes: [Grape], header: Line) -> Bool {
+  grapes.size == lines.size and every at, grape in grapes {
+    cells = lines[at].cells
+    cells.get(0) == some(grape.name) and every name, graft in grape.grafts {
+      any column in 1..min(header.cells.size, cells.size) {
+        unicode.name_key(name) == unicode.name_key(header.cells[column])
+          and graft.cell == cells[column].lower_ascii()
+      }
+    }
+  }
+}
+
 pub fn parse(rootstocks_csv: Str, grafts_csv: Str) -> Tables {
+  claim if succeeds and read_lines(rootstocks_file, rootstocks_csv) returns (_, lines) {
+    result.rootstocks.size == lines.size
+      and every at, rootstock in result.rootstocks { is_rootstock_on(lines[at], rootstock) }
+  }
+
+  claim if succeeds and read_lines(grafts_file, grafts_csv) returns (header, lines) {
+    are_grapes_on(lines, result.grapes, header)
+  }
+
   // A copy of the sample that nobody has changed is still the sample.
   is_sample = rootstocks_csv.bytes == sample_rootstocks and grafts_csv.bytes == sample_grafts
   rootstocks = parse_rootstocks(rootstocks_csv)
@@ -77,6 +111,8 @@ fn parse_rootstocks(text: Str) -> List<Rootstock> {
 }
 
 fn parse_rootstock(line: Line) -> Rootstock {
+  claim if succeeds { is_rootstock_on(line, result) }
+
   // This would most likely mean that the two were swapped, which would let a weak rootstock pass.
   if line.figure(1) > line.figure(2) {
     fail line.mistake("active lime can't be more than total lime")
@@ -96,25 +132,47 @@ fn parse_rootstock(line: Line) -> Rootstock {
 
 fn parse_grapes(text: Str, rootstocks: [Rootstock]) -> List<Grape> {
   (header, lines) = read_lines(grafts_file, text)
+  columns = parse_columns(header, rootstocks)
+  lines.map(line => parse_grape(line, columns))
+}
+
+fn is_same_name(a: Str, b: Str) -> Bool { unicode.name_key(a) == unicode.name_key(b) }
+
+// The rootstock that heads each column after the first, as its own table spells it.
+fn parse_columns(header: Line, rootstocks: [Rootstock]) -> List<Text> {
+  claim if succeeds {
+    result.size == header.cells.size - 1
+      and every at, name in result { is_same_name(name, header.cells[at + 1]) }
+  }
+
   var columns = List<Text>()
   for title in header.cells[1..] {
-    rootstock = rootstocks.first_where(
-      known => unicode.name_key(known.name) == unicode.name_key(title)
-    ) else fail header.mistake("\"{title}\" isn't in {rootstocks_file}")
+    rootstock = rootstocks.first_where(known => is_same_name(known.name, title))
+      else fail header.mistake("\"{title}\" isn't in {rootstocks_file}")
     if columns.has(rootstock.name) { fail header.mistake("\"{title}\" is listed twice") }
     columns.push(rootstock.name)
   }
 
-  lines.map(line => {
-    var grafts = Map<Text, Graft>()
-    for at, name in columns {
-      word = line.cells[at + 1].lower_ascii()
-      grafts[name] = Graft.all.first_where(graft => graft.cell == word)
-        else fail line.mistake("the graft on {name} must be good, fair, no or blank")
-    }
+  columns
+}
 
-    Grape { name: line.cells[0], grafts }
-  })
+fn parse_grape(line: Line, columns: [Text]) -> Grape {
+  claim if succeeds {
+    line.cells.get(0) == some(result.name) and every name, graft in result.grafts {
+      any at in 1..min(columns.size + 1, line.cells.size) {
+        name == columns[at - 1] and graft.cell == line.cells[at].lower_ascii()
+      }
+    }
+  }
+
+  var grafts = Map<Text, Graft>()
+  for at, name in columns {
+    word = line.cells[at + 1].lower_ascii()
+    grafts[name] = Graft.all.first_where(graft => graft.cell == word)
+      else fail line.mistake("the graft on {name} must be good, fair, no or blank")
+  }
+
+  Grape { name: line.cells[0], grafts }
 }
 
 type Line { file: Text, number: Size, cells: List<Text> }

@@ -35,6 +35,8 @@ test "a limit that's missing or wrong is refused, and never guessed" {
     == `rootstocks.csv, line 2: "" isn't a number with at most two decimals`
   expect mistake_in("SO4,170,350,30,low,low").ends_with("active lime must be 0 to 100")
   expect mistake_in("SO4,35,17,30,low,low").ends_with("can't be more than total lime")
+  expect mistake_in("SO4,17,350,30,low,low").ends_with("total lime must be 0 to 100")
+  expect mistake_in(",17,35,30,low,low").ends_with("the name is missing")
   expect mistake_in("SO4,17,35,30,dry,low").contains("drought must be")
   expect mistake_in("SO4,17,35,30,low").ends_with("expected 6 cells")
   expect mistake_in("{so4}so4,40,60,60,low,low").ends_with(`line 3: "so4" is listed twice`)
@@ -64,4 +66,57 @@ test "any text is read or refused without a panic" (rootstock_lines: Text, graft
 
 test "an unchanged copy of the sample is still called the sample" {
   expect parse(sample_rootstocks.utf8_lossy(), sample_grafts.utf8_lossy()).is_sample
+}
+
+// The words are spelled out here as README.md gives them.
+const graft_words: List<(Text, Graft)> = [
+  ("good", :good),
+  ("fair", :fair),
+  ("no", :incompatible),
+  ("", :untried),
+]
+
+test "a graft goes to the rootstock that heads its column, whatever order the files are in" {
+  rootstock_lines = "{header}A,1,2,3,low,low\nB,1,2,3,low,low\nC,1,2,3,low,low\n"
+  titles = each("A,B,C", "A,C,B", "B,A,C", "B,C,A", "C,A,B", "C,B,A", "C,A", "B")
+  names = titles.split(',').list()
+
+  // There's a grape for each way to fill three cells.
+  var text = "grape,{titles}", expected = List<Grape>()
+  for number in 0..64 {
+    var grape = Grape { name: "Grape {number}", grafts: Map() }
+    text.add("\n{grape.name}")
+    for at, name in names {
+      (word, graft) = graft_words[(number >> (2 * at)) % 4]
+      text.add(",{word}")
+      grape.grafts[name] = graft
+    }
+
+    expected.push(grape)
+  }
+
+  expect parse(rootstock_lines, text).grapes == expected
+}
+
+type Listed = List<Rootstock> where 1 <= it.size <= 20
+
+test "every rootstock's limits are read back as they were written" (
+  listed: Listed,
+  is_french: Bool,
+) {
+  var text = copy header, expected = List<Rootstock>()
+  for at, drawn in listed {
+    rootstock = Rootstock {
+      ..drawn,
+      name: "R{at}",
+      total_lime: max(drawn.active_lime, drawn.total_lime),
+    }
+
+    text.add("{rootstock.name},{rootstock.active_lime},{rootstock.total_lime},{rootstock.ipc},")
+    text.add("{rootstock.drought.name},{rootstock.vigour.name}\n")
+    expected.push(rootstock)
+  }
+
+  if is_french { text = text.replace(",", ";").replace(".", ",") }
+  expect parse(text, "grape,R0\nSyrah,good").rootstocks == expected
 }
