@@ -3,7 +3,7 @@ import printf
 import unicode
 import ./bundles { BundleSize }
 import ./form { Form, Plot }
-import ./layout { Direction }
+import ./layout { Direction, Planting }
 import ./outline { Corner }
 import ./tables { Drought, Tables, Vigour }
 import ./units {
@@ -64,7 +64,65 @@ pub fn Field.get(self, entered: Form, at: Size) -> Text {
   }
 }
 
+// The plot's field has the value that the text gives it, and the rest of the plot is as it was.
+spec fn Field.is_set_on_plot(self, before: Plot, after: Plot, text: Str) -> Bool {
+  (was, now) = (before.planting, after.planting)
+  length = units.read<Metres>(text)
+  share = units.read<Figure>(text.trim_suffix("%"))
+  match self {
+    :plot_name => after == Plot { ..before, name: text }
+    :direction => after == Plot { ..before, planting: Planting { ..was, direction: now.direction } }
+    :row_spacing => length == some(now.row_spacing)
+      and after == Plot { ..before, planting: Planting { ..was, row_spacing: now.row_spacing } }
+    :vine_spacing => length == some(now.vine_spacing)
+      and after == Plot { ..before, planting: Planting { ..was, vine_spacing: now.vine_spacing } }
+    :turning_room => length == some(now.turning_room)
+      and after == Plot { ..before, planting: Planting { ..was, turning_room: now.turning_room } }
+    :side_margin => length == some(now.side_margin)
+      and after == Plot { ..before, planting: Planting { ..was, side_margin: now.side_margin } }
+    :grape => after == Plot { ..before, grape: text }
+    :active_lime => after.active_lime is some(lime)
+      and share == some(lime)
+      and after == Plot { ..before, active_lime: lime }
+    :total_lime => (if after.total_lime is some(lime) {
+      share == some(lime)
+    } else {
+      text.is_empty()
+    }) and after == Plot { ..before, total_lime: after.total_lime }
+    :ipc => (if after.ipc is some(index) {
+      units.read<Figure>(text) == some(index)
+    } else {
+      text.is_empty()
+    }) and after == Plot { ..before, ipc: after.ipc }
+    :drought => after.drought is some(drought)
+      and drought.name == text
+      and after == Plot { ..before, drought }
+    :vigour => after.vigour.name == text and after == Plot { ..before, vigour: after.vigour }
+    :customer | :spare_rate | :bundle_size => after == before
+  }
+}
+
 pub fn Field.set(self, edit entered: Form, at: Size, typed: Str) {
+  // What's typed for one plot never lands on another.
+  claim form.keeps_other_plots(old entered, entered, at)
+  claim if succeeds and at < (old entered).plots.size and at < entered.plots.size {
+    @is_set_on_plot((old entered).plots[at], entered.plots[at], tidy(typed))
+  }
+
+  claim if succeeds and self is :spare_rate {
+    units.read<Figure>(tidy(typed).trim_suffix("%")) == some(entered.spare_rate)
+  } else {
+    entered.spare_rate == (old entered).spare_rate
+  }
+
+  claim if succeeds and self is :bundle_size {
+    tidy(typed).trim().to_int() == some(entered.bundle_size)
+  } else {
+    entered.bundle_size == (old entered).bundle_size
+  }
+
+  claim if fails { entered == old entered }
+
   text = tidy(typed)
   edit plots = entered.plots
   match self {

@@ -21,6 +21,8 @@ test "a value outside a field's range is refused" {
     each("0", "0.09", "100.01", "-1", "", "1.005"),
   ) fails Refused {}
   expect after_typing(:side_margin, "0") fails Refused {}
+  expect after_typing(:turning_room, each("-1", "100.01")) fails Refused {}
+  expect after_typing(each(Field.total_lime, Field.ipc), each("-1", "n/a", "%")) fails Refused {}
   expect after_typing(:direction, each("361", "-1", "side 0", "side", "north")) fails Refused {}
   expect after_typing(:active_lime, each("", "101", "-1")) fails Refused {}
   expect after_typing(:bundle_size, each("0", "2.5")) fails Refused {}
@@ -42,6 +44,24 @@ test "typing into one field leaves the others alone" (field: Field, typed: Text)
     field.set(edit entered, 0, text) catch _ { expect entered == before }
     expect Field.all.all(other => other == field or other.get(entered, 0) == other.get(before, 0))
   }
+}
+
+// Something for each field that finished_plot and a new form don't have, as the field shows it.
+table new_value(field: Field) -> Str {
+  :plot_name          => "La Côte"
+  :direction          => "side 2"
+  :grape              => "Syrah"
+  :drought or :vigour => "high"
+  else                => "7"
+}
+
+test "what's typed goes to the plot that it's for, and to no other" {
+  (field, at) = (each(Field.all), each(0..3))
+  before = Form { plots: [finished_plot("A"), finished_plot("B"), finished_plot("C")] }
+  var entered = copy before
+  field.set(edit entered, at, new_value(field))
+  expect field.get(entered, at) == new_value(field)
+  for other, plot in entered.plots { expect other == at or plot == before.plots[other] }
 }
 
 test "a corner is two numbers" {

@@ -30,6 +30,12 @@ pub data Plot {
   chosen_rootstock: Text? = none,
 }
 
+// No plot is added or lost, and only the one at this index may have changed.
+pub spec fn keeps_other_plots(before: Form, after: Form, at: Int) -> Bool {
+  after.plots.size == before.plots.size
+    and every other, plot in after.plots { other == at or plot == before.plots[other] }
+}
+
 // Rows that follow a side keep to it as the corners before it come and go.
 pub fn Plot.insert_corner(edit self, at: Size, corner: Corner) {
   if @planting.direction is :along_side(side) and at <= side < @corners.size {
