@@ -39,6 +39,8 @@ pub fn draw_up(entered: Form, nursery: Tables) -> Order {
 
   claim if succeeds {
     covers(result.lines, result.plans, entered.spare_rate, entered.bundle_size)
+      and result.spare_rate == entered.spare_rate
+      and result.bundle_size == entered.bundle_size
   }
 
   if entered.plots.is_empty() { fail Unfinished.no_plots }

@@ -10,18 +10,30 @@ import ./tables { Rootstock }
 import ./units { Spacing, plain }
 
 pub fn write(drawn: Order) -> Text {
+  // Neither the bundles nor any plot is left off the page.
+  claim result.contains(bundle_table(drawn))
+  claim every settled in drawn.plans { result.contains(plot_section(settled)) }
+
   var parts: List<Text> = [heading(title(drawn.customer), "=")]
   if drawn.uses_sample_tables {
     parts.push("Screened against the SAMPLE tables, and not a nursery's own.\n")
   }
 
   parts.push(bundle_table(drawn))
-  for settled in drawn.plans {
-    parts.push(heading(settled.plot.name, "-"))
-    parts.push(plot_facts(settled))
-    parts.append(recommendations(settled))
-    parts.push(row_list(settled.layout, settled.plot.planting.vine_spacing))
-  }
+  parts.push(total_line(drawn))
+  parts.append(drawn.plans.map(settled => plot_section(settled)))
+  paragraphs(parts)
+}
+
+fn plot_section(settled: Plan) -> Text {
+  var parts: List<Text> = [heading(settled.plot.name, "-"), plot_facts(settled)]
+  parts.append(recommendations(settled))
+  parts.push(row_list(settled.layout, settled.plot.planting.vine_spacing))
+  paragraphs(parts)
+}
+
+fn paragraphs(parts: [Text]) -> Text {
+  claim every part in parts { result.contains(part) }
 
   parts.join("\n")
 }
@@ -38,6 +50,18 @@ fn heading(text: Str, rule: Str) -> Text {
 fn line(text: Str) -> Text { "{replace_control_chars(text)}\n" }
 
 fn bundle_table(drawn: Order) -> Text {
+  unicode.format_table(bundle_cells(drawn), [:left, :left, :right, :right, :right, :right, :right])
+}
+
+fn bundle_cells(drawn: Order) -> List<List<Text>> {
+  // Below the titles, each kind of plant has a line with its own number of bundles.
+  claim result.size == drawn.lines.size + 1 and every at, ordered in drawn.lines {
+    result[at + 1] is [grape, rootstock, _, _, count, ..]
+      and grape == ordered.kind.grape
+      and rootstock == ordered.kind.rootstock
+      and count.to_int() == some(ordered.packing.bundles)
+  }
+
   var cells: List<List<Text>> = [
     ["Grape", "Rootstock", "Vines", "Spares", "Bundles", "Plants", "Left over"],
   ]
@@ -54,9 +78,12 @@ fn bundle_table(drawn: Order) -> Text {
     ])
   }
 
+  cells
+}
+
+fn total_line(drawn: Order) -> Text {
   total = drawn.lines.sum(ordered => ordered.packing.bundles)
-  unicode.format_table(cells, [:left, :left, :right, :right, :right, :right, :right])
-    + "\nTotal: {units.count(total, "bundle")} of {drawn.bundle_size}, with {plain(drawn.spare_rate)}% spares.\n"
+  "Total: {units.count(total, "bundle")} of {drawn.bundle_size}, with {plain(drawn.spare_rate)}% spares.\n"
 }
 
 fn plot_facts(settled: Plan) -> Text {

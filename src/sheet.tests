@@ -1,5 +1,8 @@
+import ./bundles { BundleSize }
 import ./form { Form, Plot }
+import ./layout { Planting }
 import ./samples { corners, finished_plot }
+import ./units { Bearing, Metres, Percent }
 
 const rootstocks_csv = """
   rootstock,active lime,total lime,ipc,drought,vigour
@@ -71,4 +74,109 @@ test "an order says if it rests on the sample tables, or on the adviser's choice
 test "a name can't add a line to the order" {
   plot = finished_plot("Clos\nTotal: 1 bundle")
   expect write(order.draw_up(Form { plots: [plot] }, tables.sample())).count("\nTotal:") == 1
+}
+
+// What follows is a clerk's check of a written order, from its text and the form alone. There are
+// few kinds of plant, so that plots often share their bundles.
+table Plant    | grape: Str | rootstock: Str {
+  gamay_so4    | "Gamay"    | "SO4"
+  gamay_fercal | "Gamay"    | "Fercal"
+  syrah_so4    | "Syrah"    | "SO4"
+}
+
+data Sketch { plant: Plant, length: u8, bearing: Bearing, spacing: u8 }
+type Sketches = List<Sketch> where 1 <= it.size <= 6
+
+// The notch cuts some of the rows in two.
+fn Sketch.plot(self, name: Str) -> Plot {
+  end = 60 + Int(@length)
+  Plot {
+    ..finished_plot(name),
+    corners: corners([(0, 0), (end, 0), (end, 40), (40, 40), (30, 15), (20, 40), (0, 40)]),
+    planting: Planting {
+      direction: :bearing(@bearing),
+      vine_spacing: Metres.units(80 + Int(@spacing)),
+    },
+    grape: @plant.grape,
+    active_lime: 10,
+    chosen_rootstock: @plant.rootstock,
+  }
+}
+
+// The words on each line of the table that follows this caption, without its titles.
+fn table_after(text: Str, caption: Str) -> List<List<Text>> {
+  rest = text.cut_text(caption).1 else panic("the order lacks {caption}")
+  rest.cut_text("\n\n").0.lines()[1..].map(row => row.words().map(word => Text(word)))
+}
+
+fn figure(word: Str) -> F64 { word.to_float() else panic("{word} isn't a number") }
+
+// Returns the vines on the row list, each of whose lines has to agree with itself.
+fn listed_vines(section: Str, spacing: Spacing) -> Int {
+  var total = 0
+  for words in table_after(section, "from the first vine to the last:\n") {
+    [_, count, length, east, north, to_east, to_north] = words else panic("{words} isn't a row")
+    vines = count.to_int() else panic("{count} isn't a count")
+    expect Metres.read(length) == spacing * (vines - 1)
+    span = (figure(to_east) - figure(east)).hypot(figure(to_north) - figure(north))
+    expect (span - figure(length)).abs() < 0.015  // Both ends are rounded to the centimetre.
+    total += vines
+  }
+
+  total
+}
+
+fn audit(sketches: [Sketch], spare_rate: Percent, bundle_size: BundleSize) {
+  plots = List.filled_by(sketches.size, at => sketches[at].plot("Plot {at}"))
+  text = write(order.draw_up(Form { spare_rate, bundle_size, plots }, tables.sample()))
+  sections = text.split_text("\nPlot ").list()
+  expect sections.size == plots.size + 1
+
+  var needed = Map<Plant, Int>()
+  for at, plot in plots {
+    (section, plant) = (sections[at + 1], sketches[at].plant)
+    vines = listed_vines(section, plot.planting.vine_spacing)
+    expect vines == layout.lay_out(plot.corners, plot.planting).vines()
+    expect section.starts_with("{at}\n------\n\nPlant         {plant.grape} on {plant.rootstock}\n")
+    expect section.contains("\nVines         {vines}, ")
+    expect section.contains("the adviser's choice:\n  {plant.rootstock} ")
+    needed.get_or_insert(plant, 0) += vines
+  }
+
+  var expected = List<Text>(), total = 0
+  for plant, vines in needed {
+    var spares = 0, count = 0
+    while spares * 10_000 < vines * spare_rate.units { spares += 1 }
+    while count * bundle_size < vines + spares { count += 1 }
+    plants = count * bundle_size
+    expected.push(
+      "{plant.grape} {plant.rootstock} {vines} {spares} {count} {plants} {plants - vines - spares}"
+    )
+    total += count
+  }
+
+  expect table_after(text, "a nursery's own.\n\n").map(words => words.join(" ")) == expected
+  noun = if total == 1 { "bundle" } else { "bundles" }
+  expect text.contains("\nTotal: {total} {noun} of {bundle_size}, with {plain(spare_rate)}% spares")
+}
+
+test "a clerk finds every plot on the order, and bundles that cover its row list" (
+  sketches: Sketches,
+  spare_rate: Percent,
+  bundle_size: BundleSize,
+) {
+  audit(sketches, spare_rate, bundle_size)
+}
+
+test "a clerk agrees with an order of four plots, where the first and the last share bundles" {
+  audit(
+    List.filled_by(4, at => Sketch {
+      plant: Plant.all[at % 3],
+      length: u8(at * 10),
+      bearing: 90,
+      spacing: 20,
+    }),
+    3,
+    25,
+  )
 }
