@@ -47,15 +47,26 @@ spec fn are_needs_of(needs: Needs, plot: Plot, nursery: Tables) -> Bool {
     and plot.grape == some(needs.grape.name)
 }
 
-// The plan's rootstock is a recommended one, and all of those pass the plot's hard limits.
-pub spec fn suits_its_plot(plan: Plan, nursery: Tables) -> Bool {
-  needs = plan.screening.needs
-  are_needs_of(needs, plan.plot, nursery)
-    and plan.screening.recommended.has(plan.rootstock)
-    and every rootstock in plan.screening.recommended {
+// Of the nursery's rootstocks, just those that pass the plot's hard limits are recommended.
+pub spec fn screens_for(screened: Screening, plot: Plot, nursery: Tables) -> Bool {
+  needs = screened.needs
+  are_needs_of(needs, plot, nursery)
+    and (every rootstock in screened.recommended {
       nursery.rootstocks.has(rootstock)
         and screening.is_within_limits(rootstock, needs.soil, needs.grape)
+    })
+    and every rootstock in nursery.rootstocks {
+      if screening.is_within_limits(rootstock, needs.soil, needs.grape) {
+        screened.recommended.has(rootstock)
+      }
     }
+}
+
+// The plan's rootstock is a recommended one, and the adviser's if they chose one.
+pub spec fn suits_its_plot(plan: Plan, nursery: Tables) -> Bool {
+  screens_for(plan.screening, plan.plot, nursery)
+    and plan.screening.recommended.has(plan.rootstock)
+    and if plan.plot.chosen_rootstock is some(name) { plan.rootstock.name == name }
 }
 
 // The plan's count is that of the vines in a sound layout of its plot.
@@ -77,6 +88,8 @@ pub fn settle(plot: Plot, nursery: Tables) -> Plan {
 }
 
 pub fn screen(plot: Plot, nursery: Tables) -> Screening {
+  claim if succeeds { screens_for(result, plot, nursery) }
+
   name = plot.grape else fail Gap.no_grape
   grape = nursery.grape(name) else fail Gap.unknown_grape(name)
   soil = Soil {

@@ -22,7 +22,20 @@ pub data Sheet { text: Text, lines: List<Text> }
 
 pub data Results { plots: List<PlotResults>, sheet: Outcome<Sheet> }
 
+// The pages show a plot before there's an order, so they don't get these guarantees from one.
+spec fn are_results_of(found: PlotResults, plot: Plot, nursery: Tables) -> Bool {
+  opaque
+  (if found.layout is :ready(laid_out) { layout.follows(laid_out, plot.corners, plot.planting) })
+    and if found.screening is :ready(screened) { plan.screens_for(screened, plot, nursery) }
+}
+
 pub fn work_out(entered: Form, nursery: Tables) -> Results {
+  claim result.plots.size == entered.plots.size
+    and every at, found in result.plots { are_results_of(found, entered.plots[at], nursery) }
+  claim if result.sheet is :ready(ready) {
+    ready.text == sheet.write(order.draw_up(entered, nursery))
+  }
+
   Results {
     plots: entered.plots.map(plot => work_out_plot(plot, nursery)),
     sheet: work_out_sheet(entered, nursery),
@@ -36,6 +49,8 @@ fn work_out_sheet(entered: Form, nursery: Tables) -> Outcome<Sheet> {
 }
 
 fn work_out_plot(plot: Plot, nursery: Tables) -> PlotResults {
+  claim are_results_of(result, plot, nursery)
+
   PlotResults {
     layout: {
       :ready(layout.lay_out(plot.corners, plot.planting))
