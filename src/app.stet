@@ -42,6 +42,8 @@ pub type App {
   pub written: Frozen<Text>? = none,
   history: List<Frozen<Snapshot>> = [],
 }
+  // What's shown, and so what's written, is never left over from an earlier form.
+  claim identical(@results.value, results.work_out(@form, @tables.value))
 
 pub fn App.new(entered: Form, nursery: Tables) -> App {
   App {
@@ -96,8 +98,16 @@ pub fn App.begin(edit self, target: Target) {
   }
 }
 
+// Every plot is still there, and only the one that was selected may have changed.
+spec fn App.keeps_unselected_plots(self, before: App) -> Bool {
+  @form.plots.size >= before.form.plots.size
+    and every at, plot in before.form.plots { at == before.place.plot or @form.plots[at] == plot }
+}
+
 // An entry that's refused stays open, to be corrected.
 pub fn App.submit(edit self) {
+  claim @keeps_unselected_plots(old self)
+
   entry = @entry.take() else return
   @apply(entry.target, entry.text) catch fields.Refused(_) {
     @entry = Entry { ..entry, is_refused: true }
@@ -133,6 +143,8 @@ fn App.apply(edit self, target: Target, text: Str) {
 }
 
 pub fn App.remove_plot(edit self) {
+  claim @form.plots == (old @form.plots).without(old @place.plot)
+
   var changed = @form
   removed = changed.plots.remove(@place.plot)
   @change_to(changed)
@@ -141,6 +153,8 @@ pub fn App.remove_plot(edit self) {
 }
 
 pub fn App.remove_corner(edit self) {
+  claim @keeps_unselected_plots(old self)
+
   var changed = @form
   changed.plots[@place.plot].remove_corner(@place.line)
   @change_to(changed)
@@ -149,6 +163,8 @@ pub fn App.remove_corner(edit self) {
 
 // With none, the plot goes back to getting the best recommendation.
 pub fn App.choose_rootstock(edit self, name: Text?) {
+  claim @keeps_unselected_plots(old self)
+
   var changed = @form
   changed.plots[@place.plot].chosen_rootstock = name
   @change_to(changed)

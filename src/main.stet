@@ -12,6 +12,7 @@ import extra/term_ui as ui
 import ./app { App }
 import ./folder { Failure }
 import ./form { Form }
+import ./results
 import ./tables
 import ./view
 
@@ -22,6 +23,9 @@ data Options {
 }
 
 Options is cli.Cli { folder as "FOLDER", tables as "--tables FOLDER" }
+
+// No other code writes an order, so the claim on `write_order` covers them all.
+claim never uses folder.save_order except [State.write_order]
 
 // How long the program has to finish after a signal such as SIGTERM.
 const time_to_stop = 5s
@@ -48,6 +52,12 @@ fn State.autosave(edit self, path: Path) {
 }
 
 fn State.write_order(edit self, path: Path) {
+  // What's saved is the order for the form as it stands.
+  claim before folder.save_order(_, text) {
+    results.work_out(old @app.form, (old @app.tables).value).sheet is :ready(sheet)
+      and text == sheet.text
+  }
+
   :ready(sheet) = @app.results.sheet else panic("the key is only offered for a finished order")
   folder.save_order(path, sheet.text) catch e {
     @app.notice = "The order wasn't written: {e}"

@@ -3,6 +3,7 @@ import extra/tui { Frame }
 import ./form { Form, Plot }
 import ./samples { corners, finished_plot }
 import ./tables
+import ./units { Figure, Metres }
 
 const up = "\x1b[A"
 const down = "\x1b[B"
@@ -180,4 +181,112 @@ test "no keys leave the selection off the form, at any size of screen" (
     _ = desk.render()
     expect desk.state.place.plot < max(desk.state.form.plots.size, 1)
   }
+}
+
+// What an adviser does to one of several plots. The few figures lie on both sides of the limits.
+type Task =
+  | active_lime(Level)
+  | total_lime(Level)
+  | ipc(Level)
+  | turning_room(Level)
+  | drought(tables.Drought)
+  | plant_gamay
+  | move_corner(Level)
+  | add_corner
+  | delete_corner
+  | use_the_best
+  | delete_plot
+  | undo
+
+type Level = Int where 1 <= it <= 4
+type Tasks = List<(u8, Task)> where it.size <= 30
+
+// Does the task to a plain list of plots, and returns the keys that do it on the screen.
+fn Task.model(self, edit plots: List<Plot>, at: Size) -> Text {
+  edit plot = plots[at]
+  match self {
+    :active_lime(level) => {
+      plot.active_lime = Figure(level * 11)
+      "4{down}\r{level * 11}\r"
+    }
+    :total_lime(level) => {
+      plot.total_lime = Figure(level * 16)
+      "4{down.repeat(2)}\r{level * 16}\r"
+    }
+    :ipc(level) => {
+      plot.ipc = Figure(level * 35)
+      "4{down.repeat(3)}\r{level * 35}\r"
+    }
+    :turning_room(level) => {
+      plot.planting.turning_room = Metres(level)
+      "3{down.repeat(3)}\r{level}\r"
+    }
+    :drought(risk) => {
+      plot.drought = risk
+      "4{down.repeat(4)}\r{risk.name[..1]}\r"
+    }
+    :plant_gamay => {
+      plot.grape = "Gamay"
+      "4\rg\r"
+    }
+    :move_corner(level) => {
+      _ = plot.corners.pop() else return "2\r"
+      plot.corners.append(corners([(-level, 60)]))
+      "2\r-{level} 60\r"
+    }
+    :add_corner => {
+      plot.corners.append(corners([(-20, 25)]))
+      "2a-20 25\r\r"
+    }
+    :delete_corner => {
+      _ = plot.corners.pop()
+      "2d"
+    }
+    :use_the_best => {
+      plot.chosen_rootstock = none
+      "5b"
+    }
+    :delete_plot => {
+      plots.remove(at)
+      "d"
+    }
+    :undo => "u"
+  }
+}
+
+test "with several plots, the form agrees with a plain list of them" (tasks: Tasks) {
+  var plots: List<Plot> =
+    ["A", "B", "C", "D"].map(name => Plot { ..finished_plot(name), chosen_rootstock: "Fercal" })
+  var desk = Desk(plots), history = List<List<Plot>>()
+  for (number, task) in tasks {
+    if plots.is_empty() { return }
+    at = Int(number) % plots.size
+    before = copy plots
+    _ = desk.press("1{up.repeat(3)}{down.repeat(at)}{task.model(edit plots, at)}")
+    if task is :undo {
+      plots = history.pop() else before
+    } else if plots != before {
+      history.push(before)
+    }
+
+    expect desk.state.form == Form { plots }
+  }
+}
+
+test "the pages show and change the selected plot, and the order has them all" {
+  half = corners([(0, 0), (50, 0), (50, 50), (0, 50)])
+  var desk = Desk([finished_plot(), Plot { ..finished_plot("Le Clos"), corners: half }])
+  expect desk.press("{down}3").contains("741 vines in 19 rows on 0.2500 ha")
+
+  soil = desk.press("4{down}\r30\r")
+  expect soil.contains("30%") and soil.contains("✗ 161-49 C        active lime")
+  expect desk.press("5{down}\r").contains("● Fercal          ordered, your choice")
+
+  list = desk.press("1").words().list().join(" ")
+  expect list.contains("Les Crais 1691 Chardonnay on 161-49 C")
+  expect list.contains("Le Clos 741 Chardonnay on Fercal")
+
+  sheet = desk.press("6")
+  expect sheet.contains("Chardonnay  161-49 C    1691      51       70    1750          8")
+  expect sheet.contains("Chardonnay  Fercal       741      23       31     775         11")
 }
