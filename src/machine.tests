@@ -1,8 +1,16 @@
 // These tests run copies of the program on a simulated machine.
+import json
 import tasks
 import extra/tui
-import server/scenarios { HostProcess, becomes_true, run_command, start_command }
+import server/scenarios {
+  HostProcess, becomes_true, read_file, run_command, start_command, write_file,
+}
+import ./form { Form, Plot }
 import ./main
+import ./order
+import ./samples { finished_plot }
+import ./sheet
+import ./tables
 
 fn with_machine(scene: fn()) {
   scenarios.run(
@@ -51,5 +59,33 @@ test "the nursery's own tables replace the sample, and bad ones stop the program
       .starts_with("vine-order: rootstocks.csv, line 1: ")
     expect run_command("dupont --tables absent").stderr.contains("no such file")
     press(start_command("dupont --tables own", has_terminal: true), "aA\r4\r", "Tannat")
+  })
+}
+
+test "whatever fails, the form and the order are each the old one or the new one" with scenarios {
+  before = Form { plots: [finished_plot(), finished_plot("Le Clos")] }
+  after = Form { plots: [finished_plot(), Plot { ..finished_plot("Le Clos"), active_lime: 30 }] }
+  sheets = [before, after].map(entered => sheet.write(order.draw_up(entered, tables.sample())))
+  with_machine(() => {
+    write_file("dupont/form.json", json.encode(before))
+    write_file("dupont/order.txt", sheets[0])
+    var is_success = false
+    simulate(() => {
+      program = start_command("dupont", has_terminal: true)
+      program.type_text("\x1b[B4\x1b[B\r30\r6w")
+      _ = tasks.sleep(1s)
+      program.type_text("q")
+      is_success = program.wait_for_exit(1m) == 0
+    })
+
+    saved = json.decode_strict<Form>(read_file("dupont/form.json") else panic("the form is lost"))
+    expect saved == after or (saved == before and not is_success)
+    expect read_file("dupont/order.txt") is some(written) and sheets.has(written)
+
+    // The adviser can start again, and write the order for the form that was kept.
+    again = start_command("dupont", has_terminal: true)
+    again.type_text("6wq")
+    expect again.wait_for_exit(1m) == 0
+    expect read_file("dupont/order.txt") == sheets[if saved == before { 0 } else { 1 }]
   })
 }
