@@ -125,6 +125,11 @@ test "rootstocks appear once the grape, the lime and the drought are in" {
   expect screen.contains("● 140 Ru") and screen.contains("✗ 110 R           graft")
 }
 
+test "a letter jumps to the next choice that begins with it, even from one that does" {
+  expect plots_after("4\rg\r")[0].grape == "Gamay"
+  expect plots_after("4\rg\r\rg\r")[0].grape == "Grenache"
+}
+
 test "the adviser may choose among the recommended rootstocks, and no others" {
   var desk = Desk([finished_plot()])
   expect desk.press("5").contains("Why 161-49 C is recommended")
@@ -190,7 +195,7 @@ type Task =
   | ipc(Level)
   | turning_room(Level)
   | drought(tables.Drought)
-  | plant_gamay
+  | next_grape_with_g
   | move_corner(Level)
   | add_corner
   | delete_corner
@@ -225,8 +230,8 @@ fn Task.model(self, edit plots: List<Plot>, at: Size) -> Text {
       plot.drought = risk
       "4{down.repeat(4)}\r{risk.name[..1]}\r"
     }
-    :plant_gamay => {
-      plot.grape = "Gamay"
+    :next_grape_with_g => {
+      plot.grape = if plot.grape == "Gamay" { "Grenache" } else { "Gamay" }
       "4\rg\r"
     }
     :move_corner(level) => {
