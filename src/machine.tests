@@ -62,6 +62,18 @@ test "the nursery's own tables replace the sample, and bad ones stop the program
   })
 }
 
+test "the Order page says whether order.txt is that of the form as it stands" with scenarios {
+  with_machine(() => {
+    write_file("dupont/form.json", json.encode(Form { plots: [finished_plot()] }))
+    program = start_command("dupont", has_terminal: true)
+    press(program, "6", "hasn't been written")
+    press(program, "w", "written and up to date")
+    press(program, "s10\r", "out of date")
+    press(program, "u", "written and up to date")
+    press(program, "1aLe Clos\r6", "out of date")
+  })
+}
+
 test "whatever fails, the form and the order are each the old one or the new one" with scenarios {
   before = Form { plots: [finished_plot(), finished_plot("Le Clos")] }
   after = Form { plots: [finished_plot(), Plot { ..finished_plot("Le Clos"), active_lime: 30 }] }

@@ -71,6 +71,24 @@ test "an order says if it rests on the sample tables, or on the adviser's choice
   expect text.contains("SAMPLE tables") and text.contains("the adviser's choice:\n  Fercal")
 }
 
+test "each plot's measurements are its own" {
+  planting = Planting {
+    direction: :bearing(0),
+    row_spacing: 2,
+    vine_spacing: 0.5,
+    turning_room: 10,
+    side_margin: 1,
+  }
+
+  entered = Form { plots: [finished_plot(), Plot { ..finished_plot("Le Clos"), planting }] }
+  expect write(order.draw_up(entered, tables.sample())).contains("""
+    Vines         3050, 0.50 m apart
+    Rows          50, 2.00 m apart, bearing 0°
+    Turning room  10.00 m
+    Side margin   1.00 m
+    """)
+}
+
 test "a name can't add a line to the order" {
   plot = finished_plot("Clos\nTotal: 1 bundle")
   expect write(order.draw_up(Form { plots: [plot] }, tables.sample())).count("\nTotal:") == 1

@@ -295,3 +295,22 @@ test "the pages show and change the selected plot, and the order has them all" {
   expect sheet.contains("Chardonnay  161-49 C    1691      51       70    1750          8")
   expect sheet.contains("Chardonnay  Fercal       741      23       31     775         11")
 }
+
+test "an entry opens on the selected plot's own value, and undo goes back to that plot" {
+  plots: List<Plot> = [
+    finished_plot(),
+    Plot {
+      ..finished_plot("Le Clos"),
+      corners: corners([(0, 0), (90, 0), (0, 70)]),
+      active_lime: 30,
+    },
+  ]
+  expect plots_after("{down}4{down}\r\r2\r\r", plots) == plots
+  expect plots_after("{down}4{down}\r35\r1{up}u\r33\r", plots).map(plot => plot.active_lime)
+    == [18, 33]
+}
+
+test "the reasons for a rootstock that's ruled out aren't headed as a recommendation" {
+  var desk = Desk([finished_plot()])
+  expect desk.press("5{down.repeat(20)}").contains("Why Kober 5 BB is ruled out")
+}
