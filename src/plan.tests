@@ -7,6 +7,10 @@ test "a plot gets the best recommendation, unless the adviser chose another" {
   expect rootstock_for(Plot { ..finished_plot(), chosen_rootstock: "Fercal" }) == "Fercal"
 }
 
+test "the best recommendation follows the vigour that the plot wants" {
+  expect rootstock_for(Plot { ..finished_plot(), vigour: :high }) == "333 EM"
+}
+
 test "a choice can't get past a hard limit" {
   name = each("SO4", "not in the tables")
   expect rootstock_for(Plot { ..finished_plot(), chosen_rootstock: name }) fails :choice_ruled_out(

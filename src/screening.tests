@@ -47,6 +47,40 @@ test "a good graft counts most, then lime in hand, then vigour" {
     == ["161-49 C", "Fercal", "333 EM", "420 A", "41 B", "140 Ru"]
 }
 
+test "each merit outweighs all those after it, and the table's order settles a tie" {
+  // The soil's lime is at exactly four fifths of each of these limits.
+  soil = Soil { active_lime: 20, total_lime: 40, ipc: 80, drought: :moderate }
+  best = Rootstock {
+    name: "best",
+    active_lime: 25,
+    total_lime: 50,
+    ipc: 100,
+    drought: :high,
+    vigour: :low,
+  }
+
+  near_lime = each(
+    Rootstock { ..best, active_lime: 24.99 },
+    Rootstock { ..best, total_lime: 49.99 },
+    Rootstock { ..best, ipc: 99.99 },
+  )
+  ranked: List<Rootstock> = [
+    best,
+    Rootstock { ..best, name: "as good" },
+    Rootstock { ..best, name: "thirsty", drought: :moderate },
+    Rootstock { ..best, name: "strong", vigour: :medium },
+    Rootstock { ..best, name: "stronger and thirsty", vigour: :high, drought: :moderate },
+    Rootstock { ..near_lime, name: "near its lime" },
+    Rootstock { ..near_lime, name: "all three", vigour: :high, drought: :moderate },
+    Rootstock { ..best, name: "fair" },
+  ]
+
+  var grape = Grape { name: "Syrah", grafts: Map.of(ranked, known => (known.name, Graft.good)) }
+  grape.grafts["fair"] = :fair
+  listed = ranked[2..].reversed() + ranked[..2]
+  expect screen(listed, Needs { soil, grape, vigour: :low }).recommended == ranked
+}
+
 test "the reasons give each figure beside its limit" {
   screening = screened("Merlot", Soil { active_lime: 22.5, ipc: 45, drought: :moderate })
   expect reasons_for("161-49 C", screening) == [
