@@ -205,6 +205,8 @@ proof fn fence_keeps_off(side: Side, along: Int, row: Int, a: Int, b: Int, depth
       a * (along - side.from.along) + b * (row - side.from.across),
       whole - part,
     )
+
+    // The other end has the rest of the weight.
     scaling_keeps_order(depth, a * (along - side.to.along) + b * (row - side.to.across), part)
 
     // A point of the side is a weighted mean of its ends, so the vine is as far beyond it too.

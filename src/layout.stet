@@ -59,9 +59,8 @@ spec fn Axes.is_at_corner(self, point: Point, corner: Corner) -> Bool {
   @leads_to(point.along, point.across, (corner.east, corner.north), 1.1)
 }
 
-// The sides join the plot's own corners, to within a millimetre. Each has the margin, and the
-// turning room if rows end there. The vines are inside those sides and clear of them, at the
-// planting's spacings.
+// The sides join the plot's own corners. Each has the margin, and the turning room if rows end
+// there. The vines are inside those sides and clear of them, at the planting's spacings.
 pub spec fn follows(layout: Layout, corners: [Corner], planting: Planting) -> Bool {
   sides = layout.sides
   grid = Grid {
@@ -207,6 +206,8 @@ proof fn turning_back_undoes_turning(e: F64, n: F64, x: F64, y: F64, along: F64,
   (ahead, aside) = (x * e + y * n, x * n - y * e)
   prove (ahead * e + aside * n - x).abs() <= 0.01
   prove (ahead * n - aside * e - y).abs() <= 0.01
+
+  // Each rounding is scaled by a part of the unit vector, which can't make it grow.
   prove ((along - ahead) * e).abs() <= 0.51
   prove ((along - ahead) * n).abs() <= 0.51
   prove ((across - aside) * e).abs() <= 0.51
