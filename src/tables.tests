@@ -1,3 +1,8 @@
+import ./form { Form }
+import ./order
+import ./samples { finished_plot }
+import ./sheet
+
 const header = "rootstock,active lime,total lime,ipc,drought,vigour\n"
 const so4 = "SO4,17,35,30,moderate,high\n"
 
@@ -119,4 +124,24 @@ test "every rootstock's limits are read back as they were written" (
 
   if is_french { text = text.replace(",", ";").replace(".", ",") }
   expect parse(text, "grape,R0\nSyrah,good").rootstocks == expected
+}
+
+// The line of an order that warns of the sample, if it has one.
+fn sample_warning(rootstocks_csv: Str, grafts_csv: Str) -> Text? {
+  drawn = order.draw_up(Form { plots: [finished_plot()] }, parse(rootstocks_csv, grafts_csv))
+  sheet.write(drawn).lines().first_where(line => line.contains("SAMPLE")).map(line => Text(line))
+}
+
+test "an order warns of the sample when a spreadsheet has saved it again" {
+  limits = sample_rootstocks.utf8_lossy().replace(",", ";").replace("\n", "\r\n")
+  expect sample_warning(limits, sample_grafts.utf8_lossy())
+    == "Screened against the SAMPLE tables, and not a nursery's own."
+}
+
+test "an order warns of the sample when only the other file has been filled in" {
+  limits = sample_rootstocks.utf8_lossy()
+  expect sample_warning(limits, "grape,161-49 C\nChardonnay,good")
+    == "Screened against the SAMPLE rootstocks.csv, and not a nursery's own."
+  expect sample_warning(limits.replace("SO4,17", "SO4,16"), sample_grafts.utf8_lossy())
+    == "Screened against the SAMPLE grafts.csv, and not a nursery's own."
 }
