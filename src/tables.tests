@@ -145,3 +145,42 @@ test "an order warns of the sample when only the other file has been filled in" 
   expect sample_warning(limits.replace("SO4,17", "SO4,16"), sample_grafts.utf8_lossy())
     == "Screened against the SAMPLE grafts.csv, and not a nursery's own."
 }
+
+// How a spreadsheet might save a table, without a change to what it says.
+data Export { is_french: Bool, is_quoted: Bool, in_capitals: Bool, has_decimals: Bool, turn: u8 }
+
+fn Export.of(self, original: [u8]) -> Text {
+  text = original.utf8_lossy()
+  lines = text.lines()
+  first = 1 + Int(@turn) % (lines.size - 1)
+  (lines[..1] + lines[first..] + lines[1..first])
+    .map(line => line.split(',').map(cell => @cell(cell)).join(if @is_french { ";" } else { "," }))
+    .join(if @is_french { "\r\n" } else { "\n" })
+}
+
+fn Export.cell(self, original: Str) -> Text {
+  var text = if @in_capitals { unicode.upper(original) } else { Text(original) }
+  if @has_decimals and original.to_int() is not none {
+    text.add(if @is_french { ",00" } else { ".00" })
+  }
+
+  if @is_quoted { "\"{text}\"" } else { text }
+}
+
+table warning_for(has_own_limits: Bool, has_own_grafts: Bool) -> Str? {
+  false | false => "Screened against the SAMPLE tables, and not a nursery's own."
+  false | true  => "Screened against the SAMPLE rootstocks.csv, and not a nursery's own."
+  true  | false => "Screened against the SAMPLE grafts.csv, and not a nursery's own."
+  true  | true  => none
+}
+
+test "an order names just the files that still say what the sample does, however they're saved" (
+  export: Export,
+) {
+  (has_own_limits, has_own_grafts) = (each(false, true), each(false, true))
+  limits = sample_rootstocks.replace("SO4,17", if has_own_limits { "SO4,16" } else { "SO4,17" })
+  grafts =
+    sample_grafts.replace("Syrah,good", if has_own_grafts { "Syrah,no" } else { "Syrah,good" })
+  expect sample_warning(export.of(limits), export.of(grafts))
+    == warning_for(has_own_limits, has_own_grafts)
+}
