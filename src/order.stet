@@ -13,7 +13,7 @@ pub type Order {
   pub readonly customer: Text,
   pub readonly spare_rate: Percent,
   pub readonly bundle_size: BundleSize,
-  pub readonly uses_sample_tables: Bool,
+  pub readonly sample_files: List<Text>,
   pub readonly plans: List<Plan>,
   pub readonly lines: List<Line>,
 }
@@ -53,7 +53,7 @@ pub fn draw_up(entered: Form, nursery: Tables) -> Order {
     customer: entered.customer,
     spare_rate: entered.spare_rate,
     bundle_size: entered.bundle_size,
-    uses_sample_tables: nursery.is_sample,
+    sample_files: nursery.sample_files,
     lines: lines_for(plans, entered.spare_rate, entered.bundle_size),
     plans,
   }

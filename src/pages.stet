@@ -229,7 +229,8 @@ fn ranking(edit state: App, screened: Screening) {
 }
 
 fn rootstocks_title(state: App) -> Text {
-  if state.tables.is_sample { "Rootstocks (sample tables)" } else { "Rootstocks" }
+  sampled = tables.name_files(state.tables.sample_files) else return "Rootstocks"
+  "Rootstocks (sample {sampled})"
 }
 
 fn verdict_line(state: App, screened: Screening, rootstock: Rootstock) {

@@ -15,8 +15,8 @@ pub fn write(drawn: Order) -> Text {
   claim every settled in drawn.plans { result.contains(plot_section(settled)) }
 
   var parts: List<Text> = [heading(title(drawn.customer), "=")]
-  if drawn.uses_sample_tables {
-    parts.push("Screened against the SAMPLE tables, and not a nursery's own.\n")
+  if tables.name_files(drawn.sample_files) is some(sampled) {
+    parts.push("Screened against the SAMPLE {sampled}, and not a nursery's own.\n")
   }
 
   parts.push(bundle_table(drawn))

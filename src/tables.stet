@@ -36,12 +36,22 @@ pub data Rootstock {
 // `grafts` goes by the rootstock's name.
 pub data Grape { name: Text, grafts: Map<Text, Graft> }
 
-pub data Tables { rootstocks: List<Rootstock>, grapes: List<Grape>, is_sample: Bool = false }
+// `sample_files` names the files that still say what the sample does.
+pub data Tables { rootstocks: List<Rootstock>, grapes: List<Grape>, sample_files: List<Text> }
 
 pub fn Tables.grape(self, name: Str) -> Grape? { @grapes.first_where(grape => grape.name == name) }
 
 pub const rootstocks_file = "rootstocks.csv"
 pub const grafts_file = "grafts.csv"
+
+// What a warning calls these files, if there are any.
+pub fn name_files(files: [Text]) -> Text? {
+  match files {
+    [] => none
+    [file] => file
+    else => "tables"
+  }
+}
 
 const sample_rootstocks: [u8] = embed "../tables/rootstocks.csv"
 const sample_grafts: [u8] = embed "../tables/grafts.csv"
@@ -91,10 +101,30 @@ pub fn parse(rootstocks_csv: Str, grafts_csv: Str) -> Tables {
     are_grapes_on(lines, result.grapes, header)
   }
 
-  // A copy of the sample that nobody has changed is still the sample.
-  is_sample = rootstocks_csv.bytes == sample_rootstocks and grafts_csv.bytes == sample_grafts
   rootstocks = parse_rootstocks(rootstocks_csv)
-  Tables { grapes: parse_grapes(grafts_csv, rootstocks), rootstocks, is_sample }
+  grapes = parse_grapes(grafts_csv, rootstocks)
+  Tables { sample_files: find_sample_files(rootstocks, grapes), rootstocks, grapes }
+}
+
+// This goes by what the files say, since a spreadsheet changes their bytes just by saving them.
+fn find_sample_files(rootstocks: [Rootstock], grapes: [Grape]) -> List<Text> {
+  sampled = parse_rootstocks(sample_rootstocks.utf8_lossy())
+  sampled_grapes = parse_grapes(sample_grafts.utf8_lossy(), sampled)
+  var files = List<Text>()
+  if limits_in(rootstocks) == limits_in(sampled) { files.push(rootstocks_file) }
+  if grafts_in(grapes) == grafts_in(sampled_grapes) { files.push(grafts_file) }
+  files
+}
+
+// This and `grafts_in` leave out the order of a table, and the case of its names.
+fn limits_in(rootstocks: [Rootstock]) -> Set<Rootstock> {
+  Set.of(rootstocks.map(known => Rootstock { ..known, name: unicode.name_key(known.name) }))
+}
+
+fn grafts_in(grapes: [Grape]) -> Set<(Text, Text, Graft)> {
+  Set.of(grapes.flat_map(grape => grape.grafts.map((name, graft) => {
+    (unicode.name_key(grape.name), unicode.name_key(name), graft)
+  })))
 }
 
 const rootstock_columns: List<Text> = [

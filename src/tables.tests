@@ -1,4 +1,4 @@
-import ./form { Form }
+import ./form { Form, Plot }
 import ./order
 import ./samples { finished_plot }
 import ./sheet
@@ -12,7 +12,7 @@ fn mistake_in(rootstock_lines: Str, grafts: Str = "grape,SO4\nSyrah,good") -> Te
 }
 
 test "the sample tables can be read" {
-  expect sample().rootstocks.size == 15 and sample().is_sample
+  expect sample().rootstocks.size == 15 and sample().sample_files == [rootstocks_file, grafts_file]
   expect sample().grape("Mourvèdre") is some(grape) and grape.grafts["140 Ru"] == :incompatible
 }
 
@@ -32,7 +32,7 @@ test "a French spreadsheet's export is read" {
     },
   ]
   expect tables.grapes.map(grape => grape.grafts["SO4"]) == [:fair, :untried]
-  expect not tables.is_sample
+  expect tables.sample_files.is_empty()
 }
 
 test "a limit that's missing or wrong is refused, and never guessed" {
@@ -70,7 +70,8 @@ test "any text is read or refused without a panic" (rootstock_lines: Text, graft
 }
 
 test "an unchanged copy of the sample is still called the sample" {
-  expect parse(sample_rootstocks.utf8_lossy(), sample_grafts.utf8_lossy()).is_sample
+  expect parse(sample_rootstocks.utf8_lossy(), sample_grafts.utf8_lossy()).sample_files
+    == [rootstocks_file, grafts_file]
 }
 
 // The words are spelled out here as README.md gives them.
@@ -128,7 +129,9 @@ test "every rootstock's limits are read back as they were written" (
 
 // The line of an order that warns of the sample, if it has one.
 fn sample_warning(rootstocks_csv: Str, grafts_csv: Str) -> Text? {
-  drawn = order.draw_up(Form { plots: [finished_plot()] }, parse(rootstocks_csv, grafts_csv))
+  nursery = parse(rootstocks_csv, grafts_csv)
+  plot = Plot { ..finished_plot(), grape: nursery.grapes[0].name }
+  drawn = order.draw_up(Form { plots: [plot] }, nursery)
   sheet.write(drawn).lines().first_where(line => line.contains("SAMPLE")).map(line => Text(line))
 }
 

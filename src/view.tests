@@ -314,3 +314,8 @@ test "the reasons for a rootstock that's ruled out aren't headed as a recommenda
   var desk = Desk([finished_plot()])
   expect desk.press("5{down.repeat(20)}").contains("Why Kober 5 BB is ruled out")
 }
+
+test "the rootstocks' title says that they're from the sample" {
+  var desk = Desk([finished_plot()])
+  expect desk.press(each("4", "5")).contains("Rootstocks (sample tables)")
+}
