@@ -98,3 +98,27 @@ test "an order that can't be written says so" {
   Stdin.after(2s, "q")
   expect main() == 0 and Stdout.out.contains("wasn't written") and not io.exists("dupont/order.txt")
 }
+
+test "an order that can't be written isn't a success, even if q comes before the screen is drawn" {
+  run_as_written()
+  Stdin.after(1s, "{whole_plot}q")
+  expect main() == 0
+
+  Fs.free_bytes = 0
+  Stdin.after(1s, "6wq")
+  expect main() == 1 and Log.lines.any(line => line.contains("wasn't written"))
+}
+
+test "a write that fails after replacing order.txt doesn't leave the old order trusted" {
+  run_as_written()
+  Stdin.after(1s, "{whole_plot}6wq")
+  expect main() == 0
+
+  // The first sync to fail is the one after the new file is renamed into place.
+  Fs.syncs_before_failure = 2
+  Stdin.after(1s, "6s50\rwuq")
+  code = main()
+  expect io.read_text("dupont/order.txt").contains("50% spares")
+  expect folder.load_form("dupont").spare_rate == 3
+  expect code == 1 and Log.lines.any(line => line.contains("wasn't written"))
+}
