@@ -2,6 +2,9 @@
 import sockets { FakeSignals }
 import system { FakeDisk, FakeEnv, FakeLog, FakeStdin, FakeStdout }
 import unix { FakeTerminal }
+import ./order
+import ./samples { finished_plot }
+import ./sheet
 
 with Env = FakeEnv { vars: Map(), arguments: ["dupont"] },
   Fs, Disk, FileInfo, FileControl = FakeDisk.new(),
@@ -121,4 +124,35 @@ test "a write that fails after replacing order.txt doesn't leave the old order t
   expect io.read_text("dupont/order.txt").contains("50% spares")
   expect folder.load_form("dupont").spare_rate == 3
   expect code == 1 and Log.lines.any(line => line.contains("wasn't written"))
+}
+
+table Step    | keys: Str {
+  write       | "w"
+  few_spares  | "s1\r"
+  many_spares | "s50\r"
+  undo        | "u"
+}
+
+type Steps = List<Step> where it.size <= 8
+
+// How many changes the disk lets through before each of its failures.
+type Respite = Int where 0 <= it <= 15
+type Respites = List<Respite> where it.size <= 3
+
+test "after w, a quiet success means that order.txt is the saved form's order" (
+  steps: Steps,
+  respites: Respites,
+) {
+  run_as_written()  // The disk's failures are drawn above, so that no key is lost.
+  io.make_folders("dupont")
+  folder.save_form("dupont", Form { plots: [finished_plot()] })
+  Fs.failing_changes = respites.map(respite => Int(respite))
+  Stdin.after(1s, "6w{steps.map(step => step.keys).join("")}q")
+  is_quiet_success = main() == 0 and Log.lines.is_empty()
+
+  if respites.is_empty() and steps.last() is none | some(:write) { expect is_quiet_success }
+  if is_quiet_success {
+    drawn = order.draw_up(folder.load_form("dupont"), tables.sample())
+    expect folder.load_order("dupont") == sheet.write(drawn)
+  }
 }
