@@ -23,4 +23,5 @@
 - The grape, the active lime and the drought risk have to be entered. Total lime and IPC are checked only if they're given, and the reasons say when they aren't. A figure that equals a limit passes.
 - If the adviser's choice of rootstock stops being recommended, it isn't replaced. That holds up the whole order, as any unfinished plot does.
 - order.txt is only replaced by `w`. If the form has changed since, the Order page says so, and so does the program as it exits.
+- If the last `w` failed, the Order page says so until one succeeds, and quitting reports it and exits with 1.
 - An order can be open in only one copy of the program. A damaged form.json or table stops the program, and is left as it is.

@@ -30,6 +30,9 @@ pub data Place { page: Page = :plots, plot: Size = 0, line: Size = 0 }
 
 data Snapshot { form: Form, place: Place }
 
+// What's known of order.txt. A write that failed may have left the old order or the new one.
+pub type OrderFile = missing | holds(Frozen<Text>) | write_failed(reason: Text)
+
 // The event loop copies this for each key, so its large parts are shared.
 pub type App {
   pub readonly tables: Frozen<Tables>,
@@ -38,8 +41,7 @@ pub type App {
   pub place: Place = Place {},
   pub entry: Entry? = none,
   pub notice: Text = "",
-  // What order.txt holds, if there is one.
-  pub written: Frozen<Text>? = none,
+  pub order_file: OrderFile = :missing,
   history: List<Frozen<Snapshot>> = [],
 }
   // What's shown, and so what's written, is never left over from an earlier form.
@@ -171,6 +173,6 @@ pub fn App.choose_rootstock(edit self, name: Text?) {
 }
 
 pub fn App.is_written_order_stale(self) -> Bool {
-  written = @written else return false
+  :holds(written) = @order_file else return false
   not (@results.sheet is :ready(sheet) and sheet.text == written.value)
 }

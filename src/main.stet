@@ -58,13 +58,18 @@ fn State.write_order(edit self, path: Path) {
       and text == sheet.text
   }
 
+  // Afterwards, order.txt is only taken to hold an order if this call saved it.
+  claim if @app.order_file is :holds(written) {
+    any folder.save_order(_, text) returned _ { text == written.value }
+  }
+
   :ready(sheet) = @app.results.sheet else panic("the key is only offered for a finished order")
   folder.save_order(path, sheet.text) catch e {
-    @app.notice = "The order wasn't written: {e}"
+    @app.order_file = :write_failed("{e}")
     return
   }
 
-  @app.written = Frozen.of(sheet.text)
+  @app.order_file = :holds(Frozen.of(sheet.text))
 }
 
 // Takes over the terminal, runs the view until it ends, and then puts the terminal back.
@@ -94,11 +99,15 @@ fn run(options: Options) -> ui.Ending {
   _lock = folder.lock(path)
   saved = folder.load_form(path)
   var state = State { app: App.new(saved, nursery), saved }
-  state.app.written = folder.load_order(path).map(text => Frozen.of(text))
+  if folder.load_order(path) is some(text) { state.app.order_file = :holds(Frozen.of(text)) }
   ending = run_on_screen(edit state, path)
   state.save(path) catch e {
     Console.print(json.encode(state.app.form))
     fail Failure { message: "can't save form.json, so it's printed above: {e}" }
+  }
+
+  if state.app.order_file is :write_failed(reason) {
+    fail Failure { message: "the order wasn't written: {reason}" }
   }
 
   if state.app.is_written_order_stale() {

@@ -99,7 +99,7 @@ test "an order that can't be written says so" {
   Fs.free_bytes = 0
   Stdin.after(1s, "6w")
   Stdin.after(2s, "q")
-  expect main() == 0 and Stdout.out.contains("wasn't written") and not io.exists("dupont/order.txt")
+  expect main() == 1 and Stdout.out.contains("wasn't written") and not io.exists("dupont/order.txt")
 }
 
 test "an order that can't be written isn't a success, even if q comes before the screen is drawn" {
@@ -124,6 +124,17 @@ test "a write that fails after replacing order.txt doesn't leave the old order t
   expect io.read_text("dupont/order.txt").contains("50% spares")
   expect folder.load_form("dupont").spare_rate == 3
   expect code == 1 and Log.lines.any(line => line.contains("wasn't written"))
+}
+
+test "writing again makes up for a write that failed" {
+  run_as_written()
+  Stdin.after(1s, "{whole_plot}q")
+  expect main() == 0
+
+  Fs.failing_changes = [1]
+  Stdin.after(1s, "6w")
+  Stdin.after(2s, "wq")
+  expect main() == 0 and Stdout.out.contains("wasn't written") and io.exists("dupont/order.txt")
 }
 
 table Step    | keys: Str {

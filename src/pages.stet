@@ -265,12 +265,14 @@ pub fn order(edit state: App) -> Bool {
     }
   })
 
-  if state.written is none {
-    ui.label("order.txt hasn't been written.", style: styles.muted)
-  } else if state.is_written_order_stale() {
-    ui.label("order.txt is out of date.", style: styles.caution)
-  } else {
-    ui.label("order.txt is written and up to date.", style: styles.good)
+  match state.order_file {
+    :missing => ui.label("order.txt hasn't been written.", style: styles.muted)
+    :write_failed(reason) => ui.text("The order wasn't written: {reason}", style: styles.bad)
+    :holds(_) => if state.is_written_order_stale() {
+      ui.label("order.txt is out of date.", style: styles.caution)
+    } else {
+      ui.label("order.txt is written and up to date.", style: styles.good)
+    }
   }
 
   if is_asked(state, :char('c'), "customer") { state.begin(:field(:customer)) }
