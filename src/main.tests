@@ -167,3 +167,15 @@ test "after w, a quiet success means that order.txt is the saved form's order" (
     expect folder.load_order("dupont") == sheet.write(drawn)
   }
 }
+
+test "a plot that was copied in form.json has to be renamed before the order is written" {
+  run_as_written()
+  io.make_folders("dupont")
+  folder.save_form("dupont", Form { plots: [finished_plot("Le Clos"), finished_plot("Le Clos")] })
+  Stdin.after(1s, "6w")
+  Stdin.after(2s, "q")
+  expect main() == 0 and not io.exists("dupont/order.txt")
+
+  Stdin.after(1s, "rLe Pré\r6wq")
+  expect main() == 0 and io.exists("dupont/order.txt")
+}
