@@ -1,4 +1,5 @@
 // Gathers the plots into an order, with one line of bundles for each kind of plant.
+import unicode
 import ./bundles { BundleSize, Packing }
 import ./form { Form }
 import ./plan { Gap, Plan }
@@ -41,6 +42,15 @@ pub fn draw_up(entered: Form, nursery: Tables) -> Order {
     covers(result.lines, result.plans, entered.spare_rate, entered.bundle_size)
       and result.spare_rate == entered.spare_rate
       and result.bundle_size == entered.bundle_size
+  }
+
+  // The grower can tell which plot each part of the order is for, wherever the form came from.
+  claim if succeeds {
+    every at, plot in entered.plots {
+      not plot.name.is_blank() and every earlier in 0..at {
+        unicode.name_key(entered.plots[earlier].name) != unicode.name_key(plot.name)
+      }
+    }
   }
 
   if entered.plots.is_empty() { fail Unfinished.no_plots }
