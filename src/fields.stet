@@ -148,13 +148,8 @@ pub fn Field.set(self, edit entered: Form, at: Size, typed: Str) {
 
 fn tidy(typed: Str) -> Text { printf.replace_control_chars(unicode.trim(typed)) }
 
-// The order tells plots apart only by their names.
 fn free_name(plots: [Plot], at: Size, name: Str) -> Text {
-  if name.is_empty() { fail Refused {} }
-  for other, plot in plots {
-    if other != at and unicode.name_key(plot.name) == unicode.name_key(name) { fail Refused {} }
-  }
-
+  if not form.is_free_name(plots, at, name) { fail Refused {} }
   name
 }
 

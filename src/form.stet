@@ -1,5 +1,6 @@
 // All that the adviser has entered, which may not be enough for an order yet.
 import json { Json }
+import unicode
 import ./bundles { BundleSize }
 import ./layout { Planting }
 import ./outline { Corner }
@@ -34,6 +35,17 @@ pub data Plot {
 pub spec fn keeps_other_plots(before: Form, after: Form, at: Int) -> Bool {
   after.plots.size == before.plots.size
     and every other, plot in after.plots { other == at or plot == before.plots[other] }
+}
+
+// Whether the plot at this index may have this name. The order tells plots apart only by their
+// names.
+pub fn is_free_name(plots: [Plot], at: Size, name: Str) -> Bool {
+  key = unicode.name_key(name)
+  for other, plot in plots {
+    if other != at and unicode.name_key(plot.name) == key { return false }
+  }
+
+  not name.is_blank()
 }
 
 // Rows that follow a side keep to it as the corners before it come and go.

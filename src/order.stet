@@ -19,11 +19,12 @@ pub type Order {
   pub readonly lines: List<Line>,
 }
 
-pub type Unfinished = no_plots | plot(name: Text, gap: Gap)
+pub type Unfinished = no_plots | unclear_name(at: Size) | plot(name: Text, gap: Gap)
 
 pub fn Unfinished.message(self) -> Text {
   match self {
     :no_plots => "There are no plots yet."
+    :unclear_name(at) => "Plot {at + 1} in the list needs a name that no other plot has."
     :plot(name, gap) => "{name}: {gap.message()}"
   }
 }
@@ -55,7 +56,8 @@ pub fn draw_up(entered: Form, nursery: Tables) -> Order {
 
   if entered.plots.is_empty() { fail Unfinished.no_plots }
   var plans = List<Plan>()
-  for plot in entered.plots {
+  for at, plot in entered.plots {
+    if not form.is_free_name(entered.plots, at, plot.name) { fail Unfinished.unclear_name(at) }
     plans.push(plan.settle(plot, nursery) catch gap { fail Unfinished.plot(plot.name, gap) })
   }
 
