@@ -130,6 +130,11 @@ test "a letter jumps to the next choice that begins with it, even from one that 
   expect plots_after("4\rg\r\rg\r")[0].grape == "Grenache"
 }
 
+test "typing a grape's name picks that grape" {
+  expect plots_after("4\rSyrah\r")[0].grape == "Syrah"
+  expect plots_after("4\rsemillon\r")[0].grape == "Sémillon"
+}
+
 test "the adviser may choose among the recommended rootstocks, and no others" {
   var desk = Desk([finished_plot()])
   expect desk.press("5").contains("Why 161-49 C is recommended")
