@@ -135,6 +135,36 @@ test "typing a grape's name picks that grape" {
   expect plots_after("4\rsemillon\r")[0].grape == "Sémillon"
 }
 
+// With so few letters, names often repeat one, or begin with another name.
+type Letter = a | b | c
+type Spelling = List<Letter> where 1 <= it.size <= 4
+type Spellings = List<Spelling> where 1 <= it.size <= 8
+
+test "a choice that's typed in full is the one that's picked, whichever was selected" (
+  spellings: Spellings,
+  selected: u8,
+  wanted: u8,
+) {
+  choices = Set.of(spellings.map(letters => letters.map(letter => letter.name).join(""))).keys()
+  name = choices[Int(wanted) % choices.size]
+  var desk = Desk([finished_plot()])
+  desk.state.entry = Entry {
+    target: :field(:grape),
+    text: choices[Int(selected) % choices.size],
+    choices,
+  }
+
+  _ = desk.press("{name}\r")
+  expect desk.state.plot().grape == name
+}
+
+test "each choice on the form can be typed" {
+  (line, field) = each((0, fields.Field.grape), (4, fields.Field.drought), (5, fields.Field.vigour))
+  for choice in field.choices(tables.sample()) {
+    expect field.get(Form { plots: plots_after("4{down.repeat(line)}\r{choice}\r") }, 0) == choice
+  }
+}
+
 test "the adviser may choose among the recommended rootstocks, and no others" {
   var desk = Desk([finished_plot()])
   expect desk.press("5").contains("Why 161-49 C is recommended")
