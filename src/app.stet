@@ -21,6 +21,8 @@ pub data Entry {
   target: Target,
   text: Text = "",
   choices: List<Text> = [],
+  // What's been typed of a choice's name.
+  spelled: Text = "",
   is_untouched: Bool = true,
   is_refused: Bool = false,
 }

@@ -1,5 +1,5 @@
 // What's around every page: the title, the entry that's being made, and the help.
-import unicode
+import text_search
 import extra/term_ui as ui
 import extra/tui
 import ./app { App, Entry, Page }
@@ -112,7 +112,7 @@ fn picked_entry(edit entry: Entry) -> Bool {
   )
   ui.on_event(event => {
     :key(:char(letter), :plain) = event else return false
-    at = next_starting_with(choices, at, letter) else at
+    at = follow_letter(edit entry.spelled, choices, at, letter)
     true
   })
 
@@ -120,10 +120,28 @@ fn picked_entry(edit entry: Entry) -> Bool {
   ui.is_pressed(:enter, help: "pick")
 }
 
-fn next_starting_with(choices: [Text], current: Size, letter: Char) -> Size? {
-  for step in 1..=choices.size {
-    at = (current + step) % choices.size
-    if unicode.lower(choices[at]).starts_with(unicode.lower("{letter}")) { return at }
+// Returns the choice to select. A letter carries on with the name that's being spelled if it can,
+// and otherwise begins another. Case and accents don't count.
+fn follow_letter(edit spelled: Text, choices: [Text], current: Size, letter: Char) -> Size {
+  names = choices.map(choice => text_search.fold(choice))
+  typed = text_search.fold("{letter}")
+
+  // The selection may have been moved since the last letter.
+  if not names[current].starts_with(spelled) { spelled.clear() }
+  spelled.add(typed)
+  if names.find(spelled) is some(at) { return at }
+  if spelled != typed and names.find_where(name => name.starts_with(spelled)) is some(at) {
+    return at
+  }
+
+  spelled = typed
+  next_starting_with(names, current, typed) else current
+}
+
+fn next_starting_with(names: [Text], current: Size, start: Str) -> Size? {
+  for step in 1..=names.size {
+    at = (current + step) % names.size
+    if names[at].starts_with(start) { return at }
   }
 
   none

@@ -135,6 +135,12 @@ test "typing a grape's name picks that grape" {
   expect plots_after("4\rsemillon\r")[0].grape == "Sémillon"
 }
 
+test "a letter that doesn't carry on with the selected name begins another" {
+  expect plots_after("4\rgv\r")[0].grape == "Viognier"
+  expect plots_after("4\rgr\r")[0].grape == "Grenache"
+  expect plots_after("4\rg{down.repeat(2)}r\r")[0].grape == "Riesling"
+}
+
 // With so few letters, names often repeat one, or begin with another name.
 type Letter = a | b | c
 type Spelling = List<Letter> where 1 <= it.size <= 4
