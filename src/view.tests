@@ -54,6 +54,10 @@ test "typing replaces an entry's old text, unless that's edited first" {
   expect names_after("aClos\rr\x7fu\r") == ["Clou"]
 }
 
+test "typing still replaces the old text after Ctrl-L has redrawn the screen" {
+  expect plots_after("3{down.repeat(2)}\r\x0c2\r")[0].planting.vine_spacing == 2
+}
+
 test "an entry that's refused stays open" {
   var desk = Desk()
   expect desk.press("aA\raa\r").contains("Not accepted. A name that no other plot has")
