@@ -58,6 +58,23 @@ test "typing still replaces the old text after Ctrl-L has redrawn the screen" {
   expect plots_after("3{down.repeat(2)}\r\x0c2\r")[0].planting.vine_spacing == 2
 }
 
+test "of the Ctrl keys, just those that edit the text or move in it keep the old text" {
+  letter = Char(u8(each(0..26)) + 'a')
+  var desk = Desk([finished_plot("Le Clos")])
+  _ = desk.press("r")
+  desk.session.send_event(:key(:char(letter), :ctrl))
+  _ = desk.press("2\r")
+  expect desk.state.plot().name == match letter {
+    'a' => "2Le Clos"
+    'b' => "Le Clo2s"
+    'c' => "Le Clos"  // It quits.
+    'e' | 'f' | 'k' | 'y' => "Le Clos2"
+    'h' => "Le Clo2"
+    'w' => "Le 2"
+    else => "2"
+  }
+}
+
 test "an entry that's refused stays open" {
   var desk = Desk()
   expect desk.press("aA\raa\r").contains("Not accepted. A name that no other plot has")
