@@ -154,7 +154,8 @@ fn replace_on_first_key(edit entry: Entry) {
     match event {
       :key(:char(typed), :plain) => entry.text = "{typed}"
       :paste(pasted) => entry.text = pasted.words().list().join(" ")
-      :key(:left | :right | :home | :end | :backspace | :char(_), _) => {
+      :key(:left | :right | :home | :end | :backspace, _)
+          | :key(:char('a' | 'b' | 'e' | 'f' | 'h' | 'k' | 'u' | 'w' | 'y'), :ctrl) => {
         entry.is_untouched = false
         return false
       }

@@ -67,7 +67,7 @@ test "of the Ctrl keys, just those that edit the text or move in it keep the old
   expect desk.state.plot().name == match letter {
     'a' => "2Le Clos"
     'b' => "Le Clo2s"
-    'c' => "Le Clos"  // It quits.
+    'c' | 'z' => "Le Clos"  // A Session takes no more keys once it has quit or been suspended.
     'e' | 'f' | 'k' | 'y' => "Le Clos2"
     'h' => "Le Clo2"
     'w' => "Le 2"
