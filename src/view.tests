@@ -217,6 +217,19 @@ test "the order follows the customer, the spares and the bundle size, and scroll
   expect desk.press(down.repeat(100)).contains("19     89   88.00")
 }
 
+test "the Order page shows what's left over, even for the sample's longest names" {
+  var desk = Desk([
+    Plot {
+      ..finished_plot(),
+      grape: "Cabernet Sauvignon",
+      active_lime: 3,
+      drought: :low,
+      chosen_rootstock: "Riparia Gloire",
+    },
+  ])
+  expect desk.press("6").words().has("8")
+}
+
 test "an unfinished plot holds up the order, and is named" {
   var desk = Desk([finished_plot(), Plot { ..finished_plot("Le Clos"), drought: none }])
   screen = desk.press("6")
