@@ -230,6 +230,26 @@ test "the Order page shows what's left over, even for the sample's longest names
   expect desk.press("6").words().has("8")
 }
 
+type NameLength = Int where 1 <= it <= 40
+
+test "the Order page has every word of the order at 80 columns, however long the names" (
+  grape_length: NameLength,
+  rootstock_length: NameLength,
+) {
+  (grape, rootstock) = ("G".repeat(grape_length), "R".repeat(rootstock_length))
+  nursery = tables.parse(
+    "rootstock,active lime,total lime,ipc,drought,vigour\n{rootstock},40,60,60,high,low",
+    "grape,{rootstock}\n{grape},good",
+  )
+  entered = Form { plots: [Plot { ..finished_plot(), grape }] }
+
+  // The screen is tall enough that nothing has to be scrolled.
+  var desk = Desk { state: App.new(entered, nursery), session: ui.Session.new((80, 70), theme) }
+  shown = desk.press("6").replace("│", " ").words().list().join(" ")
+  expect desk.state.results.sheet is :ready(sheet)
+    and shown.contains(sheet.text.words().list().join(" "))
+}
+
 test "an unfinished plot holds up the order, and is named" {
   var desk = Desk([finished_plot(), Plot { ..finished_plot("Le Clos"), drought: none }])
   screen = desk.press("6")
