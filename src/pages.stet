@@ -260,7 +260,7 @@ pub fn order(edit state: App) -> Bool {
         "sheet",
         sheet.lines.size,
         takes_focus: state.entry is none,
-        at => ui.label(sheet.lines[at]),
+        at => ui.text(sheet.lines[at]),
       )
     }
   })
