@@ -26,7 +26,11 @@ pub data Results { plots: List<PlotResults>, sheet: Outcome<Sheet> }
 spec fn are_results_of(found: PlotResults, plot: Plot, nursery: Tables) -> Bool {
   opaque
   (if found.layout is :ready(laid_out) { layout.follows(laid_out, plot.corners, plot.planting) })
-    and if found.screening is :ready(screened) { plan.screens_for(screened, plot, nursery) }
+    and (if found.screening is :ready(screened) { plan.screens_for(screened, plot, nursery) })
+    and if found.rootstock is :ready(name) {
+      found.screening is :ready(screened)
+        and any passed in screened.recommended { passed.name == name }
+    }
 }
 
 pub fn work_out(entered: Form, nursery: Tables) -> Results {
