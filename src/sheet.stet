@@ -11,7 +11,7 @@ import ./units { Spacing, plain }
 
 pub fn write(drawn: Order) -> Text {
   // Neither the bundles nor any plot is left off the page.
-  claim result.contains(bundle_table(drawn))
+  claim result.contains(unicode.format_table(bundle_cells(drawn), bundle_alignments))
   claim every settled in drawn.plans { result.contains(plot_section(settled)) }
 
   var parts: List<Text> = [heading(title(drawn.customer), "=")]
@@ -49,8 +49,18 @@ fn heading(text: Str, rule: Str) -> Text {
 // Names may come from a file, and mustn't be able to add lines of their own.
 fn line(text: Str) -> Text { "{replace_control_chars(text)}\n" }
 
+const bundle_alignments: List<unicode.Align> = [
+  :left,
+  :left,
+  :right,
+  :right,
+  :right,
+  :right,
+  :right,
+]
+
 fn bundle_table(drawn: Order) -> Text {
-  unicode.format_table(bundle_cells(drawn), [:left, :left, :right, :right, :right, :right, :right])
+  unicode.format_table(bundle_cells(drawn), bundle_alignments)
 }
 
 fn bundle_cells(drawn: Order) -> List<List<Text>> {
