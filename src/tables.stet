@@ -77,17 +77,19 @@ spec fn is_rootstock_on(line: Line, rootstock: Rootstock) -> Bool {
     and rootstock.drought.name == drought.lower_ascii()
 }
 
-// Each line is a grape, and each of its grafts is what it says in a column that's headed by that
-// rootstock, whatever order the two files are in.
+// Each line is a grape, with a graft for every column. Each graft is what the line says in a column
+// that's headed by that rootstock, whatever order the two files are in.
 spec fn are_grapes_on(lines: [Line], grapes: [Grape], header: Line) -> Bool {
   grapes.size == lines.size and every at, grape in grapes {
     cells = lines[at].cells
-    cells.get(0) == some(grape.name) and every name, graft in grape.grafts {
-      any column in 1..min(header.cells.size, cells.size) {
-        unicode.name_key(name) == unicode.name_key(header.cells[column])
-          and graft.cell == cells[column].lower_ascii()
+    cells.get(0) == some(grape.name)
+      and grape.grafts.size == header.cells.size - 1
+      and every name, graft in grape.grafts {
+        any column in 1..min(header.cells.size, cells.size) {
+          unicode.name_key(name) == unicode.name_key(header.cells[column])
+            and graft.cell == cells[column].lower_ascii()
+        }
       }
-    }
   }
 }
 
@@ -171,8 +173,9 @@ fn is_same_name(a: Str, b: Str) -> Bool { unicode.name_key(a) == unicode.name_ke
 // The rootstock that heads each column after the first, as its own table spells it.
 fn parse_columns(header: Line, rootstocks: [Rootstock]) -> List<Text> {
   claim if succeeds {
-    result.size == header.cells.size - 1
-      and every at, name in result { is_same_name(name, header.cells[at + 1]) }
+    result.size == header.cells.size - 1 and every at, name in result {
+      is_same_name(name, header.cells[at + 1]) and not result[..at].has(name)
+    }
   }
 
   var columns = List<Text>()
@@ -193,6 +196,10 @@ fn parse_grape(line: Line, columns: [Text]) -> Grape {
         name == columns[at - 1] and graft.cell == line.cells[at].lower_ascii()
       }
     }
+  }
+
+  claim if succeeds and (every at, name in columns { not columns[..at].has(name) }) {
+    result.grafts.size == columns.size
   }
 
   var grafts = Map<Text, Graft>()
