@@ -32,6 +32,9 @@ pub fn load_form(folder: Path) -> Form {
 }
 
 pub fn save_form(folder: Path, entered: Form) {
+  // It saves nothing besides the form, so it can't touch the order.
+  claim io.save.calls.size <= 1
+
   io.save("{folder}/form.json", json.pretty(json.encode(entered)) + "\n")
 }
 

@@ -26,6 +26,7 @@ Options is cli.Cli { folder as "FOLDER", tables as "--tables FOLDER" }
 
 // No other code writes an order, so the claim on `write_order` covers them all.
 claim never uses folder.save_order except [State.write_order]
+claim never uses files except [files.read, folder.lock, folder.save_form, folder.save_order]
 
 // How long the program has to finish after a signal such as SIGTERM.
 const time_to_stop = 5s
