@@ -111,6 +111,17 @@ spec fn App.keeps_unselected_plots(self, before: App) -> Bool {
 // An entry that's refused stays open, to be corrected.
 pub fn App.submit(edit self) {
   claim @keeps_unselected_plots(old self)
+  claim if @entry is some(open) and open.is_refused { @form == old @form }
+
+  // A value that's accepted goes in its own field, and the rest of the plot is as it was.
+  spec at = (old @place).plot
+  claim if old @entry is some(made)
+      and made.target is :field(field)
+      and @entry is none
+      and at < (old @form).plots.size
+      and at < @form.plots.size {
+    field.is_set_on_plot((old @form).plots[at], @form.plots[at], fields.tidy(made.text))
+  }
 
   entry = @entry.take() else return
   @apply(entry.target, entry.text) catch fields.Refused(_) {
@@ -158,6 +169,7 @@ pub fn App.remove_plot(edit self) {
 
 pub fn App.remove_corner(edit self) {
   claim @keeps_unselected_plots(old self)
+  claim @plot().corners == (old self).plot().corners.without(old @place.line)
 
   var changed = @form
   changed.plots[@place.plot].remove_corner(@place.line)
@@ -168,6 +180,7 @@ pub fn App.remove_corner(edit self) {
 // With none, the plot goes back to getting the best recommendation.
 pub fn App.choose_rootstock(edit self, name: Text?) {
   claim @keeps_unselected_plots(old self)
+  claim @plot() == Plot { ..(old self).plot(), chosen_rootstock: name }
 
   var changed = @form
   changed.plots[@place.plot].chosen_rootstock = name

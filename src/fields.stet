@@ -65,7 +65,7 @@ pub fn Field.get(self, entered: Form, at: Size) -> Text {
 }
 
 // The plot's field has the value that the text gives it, and the rest of the plot is as it was.
-spec fn Field.is_set_on_plot(self, before: Plot, after: Plot, text: Str) -> Bool {
+pub spec fn Field.is_set_on_plot(self, before: Plot, after: Plot, text: Str) -> Bool {
   (was, now) = (before.planting, after.planting)
   length = units.read<Metres>(text)
   share = units.read<Figure>(text.trim_suffix("%"))
@@ -146,7 +146,7 @@ pub fn Field.set(self, edit entered: Form, at: Size, typed: Str) {
   }
 }
 
-fn tidy(typed: Str) -> Text { printf.replace_control_chars(unicode.trim(typed)) }
+pub fn tidy(typed: Str) -> Text { printf.replace_control_chars(unicode.trim(typed)) }
 
 fn free_name(plots: [Plot], at: Size, name: Str) -> Text {
   if not form.is_free_name(plots, at, name) { fail Refused {} }
