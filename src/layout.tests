@@ -223,3 +223,31 @@ test "a surveyor agrees for each side of a Lambert-93 plot, whichever way round 
   expect lay_out(shape, planting).vines() > 1000
   survey(shape, planting)
 }
+
+type Depth = Int where 1 <= it <= 40
+type Eighth = Int where 0 <= it < 8
+type HalfMetres = Int where 1 <= it <= 12
+
+// Five strips of land side by side, each 12 m wide. On a star, a row hardly ever runs exactly along
+// a side or through a corner, but here it often does.
+fn comb(depths: [Depth; 5]) -> List<Corner> {
+  var pegs: List<(Int, Int)> = [(60, 0), (0, 0)]
+  for at, depth in depths { pegs.extend([(12 * at, depth), (12 * at + 12, depth)]) }
+  pegs.dedup()
+  corners(pegs)
+}
+
+test "a surveyor agrees on plots with square corners and round measurements" (
+  depths: [Depth; 5],
+  eighth: Eighth,
+  room: HalfMetres,
+  margin: HalfMetres,
+) {
+  for direction in [Direction.bearing(units.Degrees(45 * eighth)), Direction.along_side(eighth)] {
+    survey(comb(depths), Planting {
+      direction,
+      turning_room: Metres.units(50 * (room - 1)),
+      side_margin: Metres.units(50 * margin),
+    })
+  }
+}
