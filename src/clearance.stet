@@ -200,6 +200,8 @@ proof fn fence_keeps_off(side: Side, along: Int, row: Int, a: Int, b: Int, depth
   } by {
     x = offset(along, side.from.along, side.to.along, part, whole)
     y = offset(row, side.from.across, side.to.across, part, whole)
+
+    // The first end weighs less, the further along the side the point is.
     scaling_keeps_order(
       depth,
       a * (along - side.from.along) + b * (row - side.from.across),

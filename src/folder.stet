@@ -32,7 +32,7 @@ pub fn load_form(folder: Path) -> Form {
 }
 
 pub fn save_form(folder: Path, entered: Form) {
-  // It saves nothing besides the form, so it can't touch the order.
+  // No second file, such as the order, is saved along with the form.
   claim io.save.calls.size <= 1
 
   io.save("{folder}/form.json", json.pretty(json.encode(entered)) + "\n")

@@ -154,6 +154,7 @@ fn replace_on_first_key(edit entry: Entry) {
     match event {
       :key(:char(typed), :plain) => entry.text = "{typed}"
       :paste(pasted) => entry.text = pasted.words().list().join(" ")
+      // These are the keys that a text input edits or moves with.
       :key(:left | :right | :home | :end | :backspace, _)
           | :key(:char('a' | 'b' | 'e' | 'f' | 'h' | 'k' | 'u' | 'w' | 'y'), :ctrl) => {
         entry.is_untouched = false
