@@ -1,10 +1,7 @@
 # Notes
 
 ## Open questions
-- **What is in the nursery's tables?** SPEC.md gives none. The program reads them from two CSV files, and has a sample built in. The sample's figures are only illustrative, so an order that was screened against it says so. A file counts as the nursery's own once anything in it differs, even if its other figures are still the sample's.
 - **Should an order remember its tables?** It doesn't. If it's reopened without `--tables`, it's screened against the sample, and `w` writes it, with the warning, on a rootstock that the nursery's own limits may rule out. The form could record its tables, or `w` could refuse the sample.
-- **Where is a turning strip on an irregular plot?** It could be measured along the row, or square to the side where the row ends. The program keeps both clear. A side that meets the rows at about 30° or more has a strip as wide as the turning room. Any other side has only the side margin, but a row that runs into it still stops a full turning room short. So with 6 m of turning room, a vine can be 2.9 m from a side at 29°, measured square to it. The safer reading is a full strip on every side where a row ends.
-- **Are bundles counted by plot or by order?** Plots that get the same grape on the same rootstock share their bundles, so that less than one bundle of each kind of plant is left over.
 - **Which way do rows run when their side is split?** When a corner is added on the side that they follow, they follow its first half. When one of its corners is deleted, they follow the side that replaces it. So deleting corner 1 of a rectangle and typing it again turns rows that followed side 1 by 90°. The form could ask for the direction again.
 - **Should a grape that isn't listed be refused?** In a list of choices, a letter that doesn't carry on with a name jumps to another, and Enter picks whatever is highlighted. With the sample, typing Pinot Gris ends on Sauvignon Blanc. Enter could be refused until what's typed matches.
 
@@ -18,15 +15,18 @@
 
 ## Other rules
 - When rows follow a side, one of them runs a side margin from it. With a bearing, they're spaced from a line that's a side margin from the leftmost corner. They're numbered from the left, looking along the bearing that the order gives, and a row with no vine has no number.
+- A side that meets the rows at about 30° or more has a full turning strip, and any other has only the side margin. Every row stops a full turning room short of the boundary. So with 6 m of turning room, a vine can be 2.9 m from a side at 29°, measured square to it. A full strip wherever a row ends would cost the plot 0 0, 100 0, 100 50, 0 47 about a tenth of its vines.
 - Each stretch of a row begins at the first spot that's clear, so vines needn't line up across the rows. A vine may stand exactly on the edge of a strip.
 - Rows that follow a side keep to it when corners are added or deleted.
 - A plot is one piece of ground with no holes. Corners that are over 10 km apart are refused as a typing slip.
 - Numbers have at most two decimals. Spacings are 0.10 m to 100 m, the turning room 0 to 100 m, and the side margin 0.01 m to 100 m.
 - A new plot has rows 2.5 m apart along side 1, vines 1 m apart, 6 m of turning room and a 1.5 m margin. A new order has 3% spares, which are rounded up to a whole plant, and bundles of 25.
 - The grape, the active lime and the drought risk have to be entered. Total lime and IPC are checked only if they're given, and the reasons say when they aren't. A figure that equals a limit passes.
+- The nursery supplies its own tables. The sample stays built in, and an order that was screened against it says so. One changed cell makes a file the nursery's own.
+- Plots with the same grape and rootstock share their bundles.
 - If the adviser's choice of rootstock stops being recommended, it isn't replaced. That holds up the whole order, as any unfinished plot does.
 - A plot whose name is blank or the same as another's, as in a form.json that was edited by hand, holds up the order until it's renamed. So does one whose grape the tables now spell differently, until it's picked again.
-- A change is saved within a quarter of a second, and at exit. A kill in that time loses it, even if `w` has written its order.
+- A change is saved within a quarter of a second, and at exit. A kill may lose the last quarter of a second of changes, even if `w` has written their order.
 - order.txt is only replaced by `w`. If the form has changed since, the Order page says so, and so does the program as it exits.
 - If the last `w` failed, the Order page says so until one succeeds, and quitting reports it and exits with 1.
 - An order can be open in only one copy of the program. A damaged form.json or table stops the program, and is left as it is.
