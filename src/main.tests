@@ -179,3 +179,47 @@ test "a plot that was copied in form.json has to be renamed before the order is 
   Stdin.after(1s, "rLe Pré\r6wq")
   expect main() == 0 and io.exists("dupont/order.txt")
 }
+
+const sample_rootstocks: [u8] = embed "../tables/rootstocks.csv"
+const sample_grafts: [u8] = embed "../tables/grafts.csv"
+
+// The sample, except that 161-49 C stands 15% active lime, and Viognier on Fercal is fair.
+fn save_nursery_tables(path: Path) {
+  io.make_folders(path)
+  io.save("{path}/rootstocks.csv", sample_rootstocks.replace("161-49 C,25", "161-49 C,15"))
+  io.save("{path}/grafts.csv", "{sample_grafts.utf8_lossy().trim_end().trim_suffix("good")}fair")
+}
+
+// Runs the program on the order in dupont, and returns its exit code. A start that's refused reads
+// no keys, so they're dropped afterwards.
+fn start(tables_folder: Text?, keys: Str = "q") -> u8 {
+  Env.arguments = ["dupont"]
+  if tables_folder is some(name) { Env.arguments.append(["--tables", name]) }
+  Log.lines.clear()
+  Stdout.out.clear()
+  Stdin.input = copy keys.bytes
+  code = main()
+  Stdin.input.clear()
+  code
+}
+
+fn is_refused_for_lack_of(tables_folder: Str) -> Bool {
+  before = copy Fs.files
+  start(none, "6wq") == 1
+    and Log.lines.any(line => line.contains("--tables") and line.contains(tables_folder))
+    and Fs.files == before
+}
+
+test "an order that was written with the nursery's tables doesn't open without them" {
+  run_as_written()
+  save_nursery_tables("nursery")
+  expect start("nursery", "{whole_plot}6wq") == 0
+  written = io.read_text("dupont/order.txt")
+  expect written.contains("Gamay  41 B        1691      51       70")
+    and not written.contains("SAMPLE")
+
+  expect is_refused_for_lack_of("nursery")
+
+  // If order.txt were out of date, the log would say so.
+  expect start("nursery") == 0 and Log.lines.is_empty()
+}
