@@ -223,3 +223,51 @@ test "an order that was written with the nursery's tables doesn't open without t
   // If order.txt were out of date, the log would say so.
   expect start("nursery") == 0 and Log.lines.is_empty()
 }
+
+table Given | tables_folder: Str?     | is_valid: Bool {
+  no_option | none                    | true
+  nursery   | "nursery"               | true
+  spring    | "./printemps à Beaune/" | true
+  missing   | "nowhere"               | false
+  damaged   | "damaged"               | false
+}
+
+table Visit   | keys: Str {
+  look        | "q"
+  write       | "6wq"
+  change      | "6s10\rq"
+  undo_all    | "rLe Clos\rduuuq"
+  no_terminal | ""
+}
+
+type Starts = List<(Given, Visit)> where it.size <= 6
+
+test "an order opens on the sample just until it has been opened with a folder of tables" (
+  starts: Starts,
+) {
+  run_as_written()
+  save_nursery_tables("nursery")
+  save_nursery_tables("printemps à Beaune")
+  save_nursery_tables("damaged")
+  io.save("damaged/grafts.csv", "")
+  io.make_folders("dupont")
+  folder.save_form("dupont", Form { plots: [finished_plot()] })
+
+  var remembered: Text? = none
+  for (given, visit) in starts {
+    opens = given.is_valid
+      and visit is not :no_terminal
+      and (given.tables_folder is not none or remembered is none)
+    before = copy Fs.files
+    Terminal.attached = visit is not :no_terminal
+    expect start(given.tables_folder, visit.keys) == if opens { 0 } else { 1 }
+    if opens { remembered = given.tables_folder } else { expect Fs.files == before }
+
+    Terminal.attached = true
+    if remembered is some(name) {
+      expect is_refused_for_lack_of(name)
+    } else {
+      expect start(none) == 0
+    }
+  }
+}
