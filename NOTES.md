@@ -1,7 +1,6 @@
 # Notes
 
 ## Open questions
-- **Should an order remember its tables?** It doesn't. If it's reopened without `--tables`, it's screened against the sample, and `w` writes it, with the warning, on a rootstock that the nursery's own limits may rule out. The form could record its tables, or `w` could refuse the sample.
 - **Which way do rows run when their side is split?** When a corner is added on the side that they follow, they follow its first half. When one of its corners is deleted, they follow the side that replaces it. So deleting corner 1 of a rectangle and typing it again turns rows that followed side 1 by 90°. The form could ask for the direction again.
 - **Should a grape that isn't listed be refused?** In a list of choices, a letter that doesn't carry on with a name jumps to another, and Enter picks whatever is highlighted. With the sample, typing Pinot Gris ends on Sauvignon Blanc. Enter could be refused until what's typed matches.
 
@@ -12,6 +11,7 @@
 4. I'm never recommended or sent a rootstock that fails on my lime, my drought or my grape, whatever its other merits.
 5. My bundles cover the vines and the spares, with less than one bundle left over.
 6. No plot is left off my order.
+7. An order that remembers my tables is never screened against the built-in sample.
 
 ## Other rules
 - When rows follow a side, one of them runs a side margin from it. With a bearing, they're spaced from a line that's a side margin from the leftmost corner. They're numbered from the left, looking along the bearing that the order gives, and a row with no vine has no number.
@@ -23,6 +23,7 @@
 - A new plot has rows 2.5 m apart along side 1, vines 1 m apart, 6 m of turning room and a 1.5 m margin. A new order has 3% spares, which are rounded up to a whole plant, and bundles of 25.
 - The grape, the active lime and the drought risk have to be entered. Total lime and IPC are checked only if they're given, and the reasons say when they aren't. A figure that equals a limit passes.
 - The nursery supplies its own tables. The sample stays built in, and an order that was screened against it says so. One changed cell makes a file the nursery's own.
+- An order remembers its folder of tables as soon as it's on the screen, even if nothing else is changed. Undo never takes that back, and a start that fails remembers nothing.
 - Plots with the same grape and rootstock share their bundles.
 - If the adviser's choice of rootstock stops being recommended, it isn't replaced. That holds up the whole order, as any unfinished plot does.
 - A plot whose name is blank or the same as another's, as in a form.json that was edited by hand, holds up the order until it's renamed. So does one whose grape the tables now spell differently, until it's picked again.

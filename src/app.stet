@@ -48,6 +48,9 @@ pub type App {
 }
   // What's shown, and so what's written, is never left over from an earlier form.
   claim identical(@results.value, results.work_out(@form, @tables.value))
+  // No change and no undo makes the order forget its tables.
+  claim every earlier in @history { earlier.form.tables_folder == @form.tables_folder }
+  claim every method { @form.tables_folder == (old @form).tables_folder }
 
 pub fn App.new(entered: Form, nursery: Tables) -> App {
   App {
@@ -58,12 +61,16 @@ pub fn App.new(entered: Form, nursery: Tables) -> App {
 }
 
 fn App.set_form(edit self, take changed: Form) {
+  proved require changed.tables_folder == @form.tables_folder
+
   @results = Frozen.of(results.work_out(changed, @tables.value))
   @form = changed
 }
 
 // Makes a change that can be undone.
 fn App.change_to(edit self, take changed: Form) {
+  proved require changed.tables_folder == @form.tables_folder
+
   if changed == @form { return }
   @history.push(Frozen.of(Snapshot { form: @form, place: @place }))
   @set_form(changed)

@@ -12,6 +12,8 @@ pub data Form {
   spare_rate: Percent = 3,
   bundle_size: BundleSize = 25,
   plots: List<Plot> = [],
+  // The last --tables that the order was opened with, as it was given.
+  tables_folder: Text? = none,
 }
 
 Form is Json { is_saved = true }

@@ -62,6 +62,26 @@ test "the nursery's own tables replace the sample, and bad ones stop the program
   })
 }
 
+test "an order remembers its tables as soon as it's on the screen" with scenarios {
+  with_machine(() => {
+    program = start_command("dupont --tables own", has_terminal: true)
+    press(program, "", "no plots yet")
+    program.signal(:kill)
+    _ = program.wait_for_exit(1s)
+    expect run_command("dupont").stderr
+      == "vine-order: this order needs --tables. It was last opened with the tables in own\n"
+  })
+}
+
+test "a copy that's kept out doesn't give the order its tables" with scenarios {
+  with_machine(() => {
+    first = start_command("dupont", has_terminal: true)
+    press(first, "", "no plots yet")
+    expect start_command("dupont --tables own", has_terminal: true).wait_for_exit(1s) == 1
+    expect read_file("dupont/form.json") is none
+  })
+}
+
 test "the Order page says whether order.txt is that of the form as it stands" with scenarios {
   with_machine(() => {
     write_file("dupont/form.json", json.encode(Form { plots: [finished_plot()] }))

@@ -13,7 +13,7 @@ import ./app { App }
 import ./folder { Failure }
 import ./form { Form }
 import ./results
-import ./tables
+import ./tables { Tables }
 import ./view
 
 // Counts the vines for each plot, finds rootstocks that suit it, and writes the order in FOLDER.
@@ -27,6 +27,11 @@ Options is cli.Cli { folder as "FOLDER", tables as "--tables FOLDER" }
 // No other code writes an order, so the claim on `write_order` covers them all.
 claim never uses folder.save_order except [State.write_order]
 claim never uses files except [files.read, folder.lock, folder.save_form, folder.save_order]
+
+// The built-in sample is only for an order that remembers no tables of its own.
+claim before tables.sample() {
+  last folder.load_form returned saved and saved.tables_folder is none
+}
 
 // How long the program has to finish after a signal such as SIGTERM.
 const time_to_stop = 5s
@@ -46,10 +51,12 @@ fn State.save(edit self, path: Path) {
 }
 
 // The adviser can carry on after a failure, and the save is tried again.
+fn State.save_or_warn(edit self, path: Path) {
+  @save(path) catch e { @app.notice = "The form isn't saved: {e}" }
+}
+
 fn State.autosave(edit self, path: Path) {
-  if @saved != @app.form and ui.every("save", save_interval) {
-    @save(path) catch e { @app.notice = "The form isn't saved: {e}" }
-  }
+  if @saved != @app.form and ui.every("save", save_interval) { @save_or_warn(path) }
 }
 
 fn State.write_order(edit self, path: Path) {
@@ -76,6 +83,8 @@ fn State.write_order(edit self, path: Path) {
 // Takes over the terminal, runs the view until it ends, and then puts the terminal back.
 fn run_on_screen(edit state: State, path: Path) -> ui.Ending {
   (ending, received) = terminal.full_screen(time_to_stop, screen => with ScreenIo = screen.io() {
+    // The start can no longer fail, so the order can remember its tables.
+    state.save_or_warn(path)
     ui.run(edit state, screen_options, (edit draft, edit provider) => with ui.View = edit provider {
       if view.show(edit draft.app) { draft.write_order(path) }
       draft.autosave(path)
@@ -90,16 +99,28 @@ fn run_on_screen(edit state: State, path: Path) -> ui.Ending {
 }
 
 fn run(options: Options) -> ui.Ending {
-  nursery = if options.tables is some(given) {
+  // The form that's opened names the folder that was given, if there was one.
+  claim before App.new(opened, _) { opened.tables_folder == options.tables?.text() }
+
+  // These are read first, so that no folder is made for an order if they're wrong.
+  own_tables: Tables? = if options.tables is some(given) {
     folder.load_tables(given.path())
   } else {
-    tables.sample()
+    none
   }
 
   path = options.folder.path()
   _lock = folder.lock(path)
   saved = folder.load_form(path)
-  var state = State { app: App.new(saved, nursery), saved }
+  if own_tables is none and saved.tables_folder is some(name) {
+    fail Failure {
+      message: "this order needs --tables. It was last opened with the tables in {name}",
+    }
+  }
+
+  // The folder is on the form before there's any history, so undo can't take it off.
+  opened = Form { ..saved, tables_folder: options.tables?.text() }
+  var state = State { app: App.new(opened, own_tables else tables.sample()), saved }
   if folder.load_order(path) is some(text) { state.app.order_file = :holds(Frozen.of(text)) }
   ending = run_on_screen(edit state, path)
   state.save(path) catch e {

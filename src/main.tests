@@ -224,6 +224,52 @@ test "an order that was written with the nursery's tables doesn't open without t
   expect start("nursery") == 0 and Log.lines.is_empty()
 }
 
+// README.md's example, as it was saved before an order could remember its tables.
+const older_form = `{"customer":"","spare_rate":3.00,"bundle_size":25,"plots":[{"name":"Les Crais",`
+  + `"corners":[{"east":0.00,"north":0.00},{"east":100.00,"north":0.00},`
+  + `{"east":100.00,"north":50.00},{"east":0.00,"north":50.00}],`
+  + `"planting":{"direction":{"along_side":0},"row_spacing":2.50,"vine_spacing":1.00,`
+  + `"turning_room":6.00,"side_margin":1.50},`
+  + `"grape":"Gamay","active_lime":18.00,"drought":"moderate","vigour":"medium"}]}`
+
+test "an older order opens on the sample, and just opening it with tables changes that" {
+  run_as_written()
+  save_nursery_tables("nursery")
+  io.make_folders("dupont")
+  io.save("dupont/form.json", older_form)
+  expect start("nowhere") == 1
+  expect start(none, "6wq") == 0 and io.read_text("dupont/form.json") == older_form
+  expect io.read_text("dupont/order.txt").contains("Gamay on 161-49 C")
+
+  expect start("nursery") == 0 and is_refused_for_lack_of("nursery")
+}
+
+test "an order remembers its latest tables, however much is undone" {
+  run_as_written()
+  save_nursery_tables("nursery")
+  save_nursery_tables("spring")
+  expect start("nursery", "{whole_plot}6wq") == 0
+  expect start("spring", "rLe Clos\ruuuq") == 0 and saved_names() == ["Les Crais"]
+  expect is_refused_for_lack_of("spring")
+}
+
+test "an order is screened against its tables as they stand" {
+  run_as_written()
+  save_nursery_tables("nursery")
+  expect start("nursery", "{whole_plot}6wq") == 0
+  io.save("nursery/rootstocks.csv", sample_rootstocks.replace("161-49 C,25", "161-49 C,30"))
+  expect start("nursery", "6wq") == 0
+  expect io.read_text("dupont/order.txt").contains("Gamay on 161-49 C")
+}
+
+test "an order that can't save the name of its tables says so" {
+  run_as_written()
+  save_nursery_tables("nursery")
+  expect start(none, "{whole_plot}q") == 0
+  Fs.free_bytes = 0
+  expect start("nursery") == 1 and Log.lines.any(line => line.contains("can't save form.json"))
+}
+
 table Given | tables_folder: Str?     | is_valid: Bool {
   no_option | none                    | true
   nursery   | "nursery"               | true
