@@ -156,6 +156,24 @@ test "typing a grape's name picks that grape" {
   expect plots_after("4\rsemillon\r")[0].grape == "Sémillon"
 }
 
+fn gamay_plot() -> Plot { Plot { ..finished_plot(), grape: "Gamay" } }
+
+test "a name that isn't in a list of choices is refused" {
+  (line, name) = each((0, "Pinot Gris"), (0, "Grenache Blanc"), (4, "medium"))
+  var desk = Desk([gamay_plot()])
+  screen = desk.press("4{down.repeat(line)}\r{name}\r")
+  expect desk.state.plot() == gamay_plot()
+  expect screen.contains("Typed: \"{name}\"") and screen.contains("Not accepted.")
+}
+
+test "a name that's pasted into a list counts as typed" {
+  var desk = Desk([Plot { name: "A" }])
+  _ = desk.press("4\r")
+  desk.session.send_event(:paste("Pinot Gris\r"))
+  screen = desk.press("\r")
+  expect desk.state.plot().grape == none and screen.contains("Not accepted.")
+}
+
 test "a letter that doesn't carry on with the selected name begins another" {
   expect plots_after("4\rgv\r")[0].grape == "Viognier"
   expect plots_after("4\rgr\r")[0].grape == "Grenache"
