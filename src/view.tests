@@ -185,13 +185,12 @@ type Letter = a | b | c
 type Spelling = List<Letter> where 1 <= it.size <= 4
 type Spellings = List<Spelling> where 1 <= it.size <= 8
 
-test "a choice that's typed in full is the one that's picked, whichever was selected" (
-  spellings: Spellings,
-  selected: u8,
-  wanted: u8,
-) {
-  choices = Set.of(spellings.map(letters => letters.map(letter => letter.name).join(""))).keys()
-  name = choices[Int(wanted) % choices.size]
+fn choices_from(spellings: Spellings) -> List<Text> {
+  Set.of(spellings.map(letters => letters.map(letter => letter.name).join(""))).keys()
+}
+
+fn desk_with_list(spellings: Spellings, selected: u8) -> Desk {
+  choices = choices_from(spellings)
   var desk = Desk([finished_plot()])
   desk.state.entry = Entry {
     target: :field(:grape),
@@ -199,8 +198,66 @@ test "a choice that's typed in full is the one that's picked, whichever was sele
     choices,
   }
 
+  desk
+}
+
+test "a choice that's typed in full is the one that's picked, whichever was selected" (
+  spellings: Spellings,
+  selected: u8,
+  wanted: u8,
+) {
+  choices = choices_from(spellings)
+  name = choices[Int(wanted) % choices.size]
+  var desk = desk_with_list(spellings, selected)
   _ = desk.press("{name}\r")
   expect desk.state.plot().grape == name
+}
+
+// `letter` is what the key spells, without its case or accent.
+table ListKey | keys: Str | letter: Str {
+  a           | "a"       | "a"
+  capital_a   | "À"       | "a"
+  b           | "b"       | "b"
+  capital_b   | "B"       | "b"
+  c           | "c"       | "c"
+  cedilla     | "ç"       | "c"
+  backspace   | "\x7f"    | ""
+  up          | "\x1b[A"  | ""
+  down        | "\x1b[B"  | ""
+}
+
+type ListKeys = List<ListKey> where it.size <= 6
+
+test "whatever is typed in a list, Enter picks a choice that begins with it or is refused" (
+  spellings: Spellings,
+  selected: u8,
+  pressed: ListKeys,
+) {
+  var desk = desk_with_list(spellings, selected), typed = ""
+  for key in pressed {
+    match key {
+      :backspace => _ = typed.pop()
+      :up | :down => typed.clear()
+      else => typed.add(key.letter)
+    }
+  }
+
+  choices = choices_from(spellings)
+  var fitting = choices.filter(choice => choice.starts_with(typed))
+  if choices.has(typed) {
+    fitting = [typed]
+  } else if fitting.is_empty() and typed == typed[..1].repeat(typed.size) {
+    fitting = choices.filter(choice => choice.starts_with(typed[..1]))
+  }
+
+  screen = desk.press("{pressed.map(key => key.keys).join("")}\r")
+  if fitting.is_empty() {
+    expect desk.state.plot() == finished_plot() and screen.contains("Not accepted.")
+  } else {
+    expect desk.state.plot().grape is some(grape)
+      and fitting.has(grape)
+      and desk.state.entry is none
+  }
 }
 
 test "each choice on the form can be typed" {
