@@ -2,7 +2,6 @@
 
 ## Open questions
 - **Which way do rows run when their side is split?** When a corner is added on the side that they follow, they follow its first half. When one of its corners is deleted, they follow the side that replaces it. So deleting corner 1 of a rectangle and typing it again turns rows that followed side 1 by 90°. The form could ask for the direction again.
-- **Should a grape that isn't listed be refused?** In a list of choices, a letter that doesn't carry on with a name jumps to another, and Enter picks whatever is highlighted. With the sample, typing Pinot Gris ends on Sauvignon Blanc. Enter could be refused until what's typed matches.
 
 ## Rules that must always hold
 1. Every vine that's counted stands inside my plot.
@@ -12,6 +11,7 @@
 5. My bundles cover the vines and the spares, with less than one bundle left over.
 6. No plot is left off my order.
 7. An order that remembers my tables is never screened against the built-in sample.
+8. Typing a name never picks a choice that doesn't begin with it.
 
 ## Other rules
 - When rows follow a side, one of them runs a side margin from it. With a bearing, they're spaced from a line that's a side margin from the leftmost corner. They're numbered from the left, looking along the bearing that the order gives, and a row with no vine has no number.
@@ -22,6 +22,7 @@
 - Numbers have at most two decimals. Spacings are 0.10 m to 100 m, the turning room 0 to 100 m, and the side margin 0.01 m to 100 m.
 - A new plot has rows 2.5 m apart along side 1, vines 1 m apart, 6 m of turning room and a 1.5 m margin. A new order has 3% spares, which are rounded up to a whole plant, and bundles of 25.
 - The grape, the active lime and the drought risk have to be entered. Total lime and IPC are checked only if they're given, and the reasons say when they aren't. A figure that equals a limit passes.
+- In a list of choices, a space counts as a letter and a paste counts as typing. Backspace takes the selection back too. Home, End, Page Up and Page Down clear what was typed, as Up and Down do. A repeated letter stays typed, so `cch` is refused.
 - The nursery supplies its own tables. The sample stays built in, and an order that was screened against it says so. One changed cell makes a file the nursery's own.
 - An order remembers its folder of tables as soon as it's on the screen, even if nothing else is changed. Undo never takes that back, and a start that fails remembers nothing.
 - Plots with the same grape and rootstock share their bundles.

@@ -2,6 +2,7 @@
 import ./fields { Field }
 import ./form { Form, Plot }
 import ./results { PlotResults, Results }
+import ./spelling
 import ./tables { Tables }
 
 pub table Page | title: Str {
@@ -21,11 +22,23 @@ pub data Entry {
   target: Target,
   text: Text = "",
   choices: List<Text> = [],
-  // What's been typed of a choice's name.
+  // What's been typed of a choice's name, and the choice that was selected before that.
   spelled: Text = "",
+  spelled_from: Size = 0,
   is_untouched: Bool = true,
   is_refused: Bool = false,
 }
+
+pub fn Entry.selected(self) -> Size { @choices.find(@text) else 0 }
+
+// `typed` is all that's been typed so far. While no choice fits it, the selection stays put.
+pub fn Entry.spell(edit self, typed: Str) {
+  if @spelled.is_empty() { @spelled_from = @selected() }
+  (@spelled, @is_refused) = (typed, false)
+  if spelling.select(@choices, @spelled_from, typed) is some(at) { @text = @choices[at] }
+}
+
+pub fn Entry.clear_spelling(edit self) { (@spelled, @is_refused) = ("", false) }
 
 // Where the adviser is. `line` is the selected one in the page's own list.
 pub data Place { page: Page = :plots, plot: Size = 0, line: Size = 0 }
@@ -120,6 +133,11 @@ pub fn App.submit(edit self) {
   claim @keeps_unselected_plots(old self)
   claim if @entry is some(open) and open.is_refused { @form == old @form }
 
+  // Whatever is selected, a choice is never taken for a name that it doesn't fit.
+  claim if old @entry is some(made) and not spelling.fits(made.text, made.spelled) {
+    @entry is some(open) and open.is_refused
+  }
+
   // A value that's accepted goes in its own field, and the rest of the plot is as it was.
   spec at = (old @place).plot
   claim if old @entry is some(made)
@@ -131,7 +149,10 @@ pub fn App.submit(edit self) {
   }
 
   entry = @entry.take() else return
-  @apply(entry.target, entry.text) catch fields.Refused(_) {
+  {
+    if not spelling.fits(entry.text, entry.spelled) { fail fields.Refused {} }
+    @apply(entry.target, entry.text)
+  } catch fields.Refused(_) {
     @entry = Entry { ..entry, is_refused: true }
   }
 }

@@ -1,5 +1,4 @@
 // What's around every page: the title, the entry that's being made, and the help.
-import text_search
 import extra/term_ui as ui
 import extra/tui
 import ./app { App, Entry, Page }
@@ -101,51 +100,49 @@ fn typed_entry(edit entry: Entry) -> Bool {
 }
 
 fn picked_entry(edit entry: Entry) -> Bool {
+  spell_choice(edit entry)
   choices = entry.choices
-  current = choices.find(entry.text) else 0
-  var at = ui.list(
+  at = ui.list(
     "choices",
     choices.size,
-    current,
+    entry.selected(),
     height: :fixed(min(choices.size, 7)),
     item => ui.label(choices[item]),
   )
-  ui.on_event(event => {
-    :key(:char(letter), :plain) = event else return false
-    at = follow_letter(edit entry.spelled, choices, at, letter)
-    true
-  })
-
   entry.text = choices[at]
+
+  // The quotes show a space at either end, which counts as a letter.
+  ui.label(
+    if entry.spelled.is_empty() {
+      "Type a name, or use Up and Down"
+    } else {
+      "Typed: \"{entry.spelled}\""
+    }
+  )
   ui.is_pressed(:enter, help: "pick")
 }
 
-// Returns the choice to select. A letter carries on with the name that's being spelled if it can,
-// and otherwise begins another. Case and accents don't count.
-fn follow_letter(edit spelled: Text, choices: [Text], current: Size, letter: Char) -> Size {
-  names = choices.map(choice => text_search.fold(choice))
-  typed = text_search.fold("{letter}")
+// This sees keys before the list does, since an arrow at the end of the list moves nothing.
+fn spell_choice(edit entry: Entry) {
+  ui.intercept_keys(event => {
+    var typed = copy entry.spelled
+    match event {
+      :key(:char(letter), :plain) => typed.push_char(letter)
+      :paste(pasted) => typed.add(one_line(pasted))
+      :key(:backspace, _) | :key(:char('h'), :ctrl) => _ = typed.pop()
+      :key(:up | :down | :page_up | :page_down | :home | :end, _) => {
+        entry.clear_spelling()
+        return false
+      }
+      else => return false
+    }
 
-  // The selection may have been moved since the last letter.
-  if not names[current].starts_with(spelled) { spelled.clear() }
-  spelled.add(typed)
-  if names.find(spelled) is some(at) { return at }
-  if spelled != typed and names.find_where(name => name.starts_with(spelled)) is some(at) {
-    return at
-  }
-
-  spelled = typed
-  next_starting_with(names, current, typed) else current
+    entry.spell(typed)
+    true
+  })
 }
 
-fn next_starting_with(names: [Text], current: Size, start: Str) -> Size? {
-  for step in 1..=names.size {
-    at = (current + step) % names.size
-    if names[at].starts_with(start) { return at }
-  }
-
-  none
-}
+fn one_line(pasted: Str) -> Text { pasted.words().list().join(" ") }
 
 // As in a spreadsheet's cell. Otherwise, typing 2 over a spacing of 1 would make it 12.
 fn replace_on_first_key(edit entry: Entry) {
@@ -153,7 +150,7 @@ fn replace_on_first_key(edit entry: Entry) {
   ui.intercept_keys(event => {
     match event {
       :key(:char(typed), :plain) => entry.text = "{typed}"
-      :paste(pasted) => entry.text = pasted.words().list().join(" ")
+      :paste(pasted) => entry.text = one_line(pasted)
       // These are the keys that a text input edits or moves with.
       :key(:left | :right | :home | :end | :backspace, _)
           | :key(:char('a' | 'b' | 'e' | 'f' | 'h' | 'k' | 'u' | 'w' | 'y'), :ctrl) => {

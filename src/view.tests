@@ -172,12 +172,44 @@ test "a name that's pasted into a list counts as typed" {
   desk.session.send_event(:paste("Pinot Gris\r"))
   screen = desk.press("\r")
   expect desk.state.plot().grape == none and screen.contains("Not accepted.")
+  _ = desk.press("\x7f\x7f\x7f\x7f\r")
+  expect desk.state.plot().grape == "Pinot Noir"
 }
 
-test "a letter that doesn't carry on with the selected name begins another" {
-  expect plots_after("4\rgv\r")[0].grape == "Viognier"
+test "Backspace takes off the last letter, and the selection goes back with it" {
+  var desk = Desk([gamay_plot()])
+  screen = desk.press("4\rPinot Gris\r{each("\x7f", "\x08").repeat(4)}")
+  expect screen.contains(`Typed: "Pinot "`) and not screen.contains("Not accepted.")
+  _ = desk.press("\r")
+  expect desk.state.plot().grape == "Pinot Noir"
+
+  expect grape_after("ccc\x7f") == "Cabernet Sauvignon"
+  expect grape_after(each("\x7f", "sy\x7f\x7f", "sy\x7f\x7f\x7f")) == "Gamay"
+}
+
+// The grape that Enter picks after these keys, starting from Gamay, or none if it's refused.
+fn grape_after(keys: Str) -> Text? {
+  var desk = Desk([gamay_plot()])
+  if desk.press("4\r{keys}\r").contains("Not accepted.") { none } else { desk.state.plot().grape }
+}
+
+test "the start of a name picks it, and a repeated letter steps through the names" {
+  expect grape_after("semi") == "Sémillon" and grape_after("Syrah") == "Syrah"
+  expect grape_after(each("cc", "Cc", "cccccc")) == "Cabernet Sauvignon"
+  expect grape_after("cch") is none
+}
+
+test "a letter that doesn't carry on with the selected name is refused, unless an arrow came first" {
+  expect grape_after("gv") is none
   expect plots_after("4\rgr\r")[0].grape == "Grenache"
   expect plots_after("4\rg{down.repeat(2)}r\r")[0].grape == "Riesling"
+}
+
+test "a key that moves in the list clears what was typed, even at its end" {
+  (home, end) = ("\x1b[H", "\x1b[F")
+  expect grape_after(each("cax{up}", "sy{home}")) == "Cabernet Franc"
+  expect grape_after(each("vx{down}", "sy{end}")) == "Viognier"
+  expect grape_after("Pinot Gris\r{down}") == "Riesling"
 }
 
 // With so few letters, names often repeat one, or begin with another name.
