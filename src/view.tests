@@ -118,6 +118,26 @@ test "a corner is inserted, changed or deleted where it's selected" {
   expect plots_after("2ddddd\r")[0].corners.is_empty()
 }
 
+test "retyping an end of the side that the rows follow asks for their direction" {
+  var desk = Desk([finished_plot()])
+  screen = desk.press("2{up.repeat(3)}d2a0 0\r\r")
+  expect not screen.contains("vines in") and screen.contains("The row direction was cleared.")
+  expect desk.press("3\rside 4\r").contains("1691 vines in 19 rows")
+}
+
+test "retyping a triangle's other corner doesn't turn its rows, wherever it's put" {
+  var desk = Desk([finished_plot()])
+  _ = desk.press("2d3\rside 2\r")
+  before = desk.rows_and_bearing()
+  _ = desk.press("2{up.repeat(2)}d{each("", down)}a0 0\r\r")
+  expect desk.rows_and_bearing() == before
+}
+
+fn Desk.rows_and_bearing(self) -> (Size, units.Bearing) {
+  :ready(laid_out) = @state.plot_results().layout else panic("the plot has no rows")
+  (laid_out.rows.size, laid_out.axes.bearing())
+}
+
 test "crossed sides are reported, and nothing is counted" {
   var desk = Desk([finished_plot()])
   screen = desk.press("2\r120 20\r")
