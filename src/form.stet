@@ -50,8 +50,25 @@ pub fn is_free_name(plots: [Plot], at: Size, name: Str) -> Bool {
   not name.is_blank()
 }
 
+// The corners at the ends of the side that the rows follow, if the plot has that side.
+spec fn Plot.followed_side(self) -> (Corner, Corner)? {
+  if @corners.size >= 3 and @planting.direction is :along_side(side) and side < @corners.size {
+    (@corners[side], @corners[if side + 1 == @corners.size { 0 } else { side + 1 }])
+  } else {
+    none
+  }
+}
+
+// A bearing is kept, and rows that followed a side aren't moved to another.
+spec fn keeps_rows_from_turning(before: Plot, after: Plot) -> Bool {
+  if before.planting.direction is :bearing(_) { return after.planting == before.planting }
+  if before.followed_side() is some(was) and after.followed_side() is some(now) { now == was }
+}
+
 // Rows that follow a side keep to it as the corners before it come and go.
 pub fn Plot.insert_corner(edit self, at: Size, corner: Corner) {
+  claim keeps_rows_from_turning(old self, self)
+
   if @planting.direction is :along_side(side) and at <= side < @corners.size {
     @planting.direction = :along_side(side + 1)
   }
@@ -61,6 +78,8 @@ pub fn Plot.insert_corner(edit self, at: Size, corner: Corner) {
 
 // The two sides at the corner become one, and rows that followed either of them follow that.
 pub fn Plot.remove_corner(edit self, at: Size) {
+  claim keeps_rows_from_turning(old self, self)
+
   if @planting.direction is :along_side(side) and at <= side < @corners.size {
     if side > 0 {
       @planting.direction = :along_side(side - 1)
