@@ -1,7 +1,7 @@
 # Notes
 
 ## Open questions
-- **Which way do rows run when their side is split?** When a corner is added on the side that they follow, they follow its first half. When one of its corners is deleted, they follow the side that replaces it. So deleting corner 1 of a rectangle and typing it again turns rows that followed side 1 by 90°. The form could ask for the direction again.
+- **What happens to the rows of a plot that's cut down to fewer than three corners?** The direction is only cleared from three corners up, yet rule 9 has to hold. So the plot remembers how its rows ran. Once it has three corners again, they follow the side that's parallel to that, and if there's none, the direction is cleared. Always asking would be simpler.
 
 ## Rules that must always hold
 1. Every vine that's counted stands inside my plot.
@@ -12,12 +12,13 @@
 6. No plot is left off my order.
 7. An order that remembers my tables is never screened against the built-in sample.
 8. Typing a name never picks a choice that doesn't begin with it.
+9. Adding or deleting a corner never turns rows that were laid out: they run as before, or I'm asked again.
 
 ## Other rules
 - When rows follow a side, one of them runs a side margin from it. With a bearing, they're spaced from a line that's a side margin from the leftmost corner. They're numbered from the left, looking along the bearing that the order gives, and a row with no vine has no number.
 - A side that meets the rows at about 30° or more has a full turning strip, and any other has only the side margin. Every row stops a full turning room short of the boundary. So with 6 m of turning room, a vine can be 2.9 m from a side at 29°, measured square to it. A full strip wherever a row ends would cost the plot 0 0, 100 0, 100 50, 0 47 about a tenth of its vines.
 - Each stretch of a row begins at the first spot that's clear, so vines needn't line up across the rows. A vine may stand exactly on the edge of a strip.
-- Rows that follow a side keep to it when corners are added or deleted.
+- Rows that follow a side keep to it when its number changes, and go with it when a corner's figures are changed.
 - A plot is one piece of ground with no holes. Corners that are over 10 km apart are refused as a typing slip.
 - Numbers have at most two decimals. Spacings are 0.10 m to 100 m, the turning room 0 to 100 m, and the side margin 0.01 m to 100 m.
 - A new plot has rows 2.5 m apart along side 1, vines 1 m apart, 6 m of turning room and a 1.5 m margin. A new order has 3% spares, which are rounded up to a whole plant, and bundles of 25.

@@ -172,7 +172,7 @@ fn App.apply(edit self, target: Target, text: Str) {
       @change_to(changed)
     }
     :corner(at) => {
-      changed.plots[@place.plot].corners[at] = fields.read_corner(text)
+      changed.plots[@place.plot].move_corner(at, fields.read_corner(text))
       @change_to(changed)
     }
     // Each corner leads on to the next, until one is left blank.

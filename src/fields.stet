@@ -171,6 +171,8 @@ fn direction_text(direction: Direction) -> Text {
   match direction {
     :along_side(side) => "side {side + 1}"
     :bearing(degrees) => "{plain(degrees)}°"
+    :cleared => ""
+    :paused(_, _) => "side 1"  // the only one that two corners have
   }
 }
 

@@ -59,34 +59,66 @@ spec fn Plot.followed_side(self) -> (Corner, Corner)? {
   }
 }
 
-// A bearing is kept, and rows that followed a side aren't moved to another.
+// A bearing is kept. Rows that followed a side keep to it, unless the adviser is asked again.
 spec fn keeps_rows_from_turning(before: Plot, after: Plot) -> Bool {
-  if before.planting.direction is :bearing(_) { return after.planting == before.planting }
-  if before.followed_side() is some(was) and after.followed_side() is some(now) { now == was }
+  if before.planting.direction is :bearing(_) | :cleared {
+    return after.planting == before.planting
+  }
+
+  if before.followed_side() is some(was) {
+    match after.planting.direction {
+      :along_side(_) => after.followed_side() == was
+      :paused(from, to) => (from, to) == was and after.corners.size < 3
+      :cleared => true
+      :bearing(_) => false
+    }
+  }
 }
 
-// Rows that follow a side keep to it as the corners before it come and go.
+// A corner between the ends of the rows' side clears their direction. Otherwise they keep to that
+// side, whose number may change.
 pub fn Plot.insert_corner(edit self, at: Size, corner: Corner) {
   claim keeps_rows_from_turning(old self, self)
 
-  if @planting.direction is :along_side(side) and at <= side < @corners.size {
-    @planting.direction = :along_side(side + 1)
-  }
-
+  count = @corners.size
   @corners.insert(at, corner)
+  edit direction = @planting.direction
+  if direction is :along_side(side) and side < count {
+    if count >= 3 and at % count == (side + 1) % count {
+      direction = :cleared
+    } else if at <= side {
+      direction = :along_side(side + 1)
+    }
+  } else if direction is :paused(from, to) and @corners.size >= 3 {
+    parallel = outline.find_parallel_side(@corners, from, to)
+    direction = if parallel is some(side) { :along_side(side) } else { :cleared }
+  }
 }
 
-// The two sides at the corner become one, and rows that followed either of them follow that.
+// Deleting either end of the rows' side clears their direction.
 pub fn Plot.remove_corner(edit self, at: Size) {
   claim keeps_rows_from_turning(old self, self)
 
-  if @planting.direction is :along_side(side) and at <= side < @corners.size {
-    if side > 0 {
-      @planting.direction = :along_side(side - 1)
-    } else if @corners.size > 3 {
-      @planting.direction = :along_side(@corners.size - 2)
+  count = @corners.size
+  edit direction = @planting.direction
+  if direction is :along_side(side) and side < count {
+    end = (side + 1) % count
+    if count >= 3 and (at == side or at == end) {
+      direction = :cleared
+    } else if count == 3 {
+      direction = :paused(@corners[side], @corners[end])
+    } else if at <= side and side > 0 {
+      direction = :along_side(side - 1)
     }
   }
 
   @corners.remove(at)
+}
+
+// Rows go with their side when one of its ends is moved.
+pub fn Plot.move_corner(edit self, at: Size, corner: Corner) {
+  was = replace(edit @corners[at], corner)
+  if edit @planting.direction is :paused(from, to) {
+    if from == was { from = corner } else if to == was { to = corner }
+  }
 }

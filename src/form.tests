@@ -14,19 +14,67 @@ fn start_of_side(plot: Plot) -> Corner {
   plot.corners[side]
 }
 
-test "rows keep to their side when a corner is added" {
-  var plot = following(each(0..5))
+test "rows keep to their side when a corner is added, unless it's between that side's ends" {
+  (side, at) = (each(0..5), each(0..=5))
+  var plot = following(side)
   start = start_of_side(plot)
-  plot.insert_corner(each(0..=5), Corner { east: 1, north: 1 })
-  expect start_of_side(plot) == start
+  plot.insert_corner(at, Corner { east: 1, north: 1 })
+  if at == side + 1 or (side, at) == (4, 0) {
+    expect plot.planting.direction == :cleared
+  } else {
+    expect start_of_side(plot) == start
+  }
 }
 
-test "when a corner is deleted, rows keep to their side or to the one that replaces it" {
+test "rows keep to their side when a corner is deleted, unless it's one of that side's ends" {
   (side, removed) = (each(0..5), each(0..5))
   var plot = following(side)
-  start = plot.corners[if removed == side { (side + 4) % 5 } else { side }]
+  start = start_of_side(plot)
   plot.remove_corner(removed)
-  expect start_of_side(plot) == start
+  if removed == side or removed == (side + 1) % 5 {
+    expect plot.planting.direction == :cleared
+  } else {
+    expect start_of_side(plot) == start
+  }
+}
+
+test "a new plot needs no direction, even if its first two corners are corrected" {
+  [a, b, c] = corners([(0, 0), (100, 0), (100, 50)]) else panic("there are three")
+  var plot = Plot { name: "A", corners: [a, b] }
+  removed = each(0, 1)
+  plot.remove_corner(removed)
+  plot.insert_corner(1, [a, b][removed])
+  plot.insert_corner(each(1, 2), c)
+  expect plot.planting == Planting {}
+}
+
+fn direction_after_starting_again(typed: [(Int, Int)]) -> layout.Direction {
+  var plot = following(0)
+  for at in reverse 0..5 { plot.remove_corner(at) }
+  for at, corner in corners(typed) { plot.insert_corner(at, corner) }
+  plot.planting.direction
+}
+
+test "a plot that's emptied from its last corner and typed again asks only if its rows would turn" {
+  expect direction_after_starting_again([(0, 0), (80, 0), (80, 50), (0, 50)]) == :along_side(0)
+  expect direction_after_starting_again([(0, 0), (0, 50), (80, 50), (80, 0)]) == :along_side(1)
+  expect direction_after_starting_again([(0, 0), (80, 5), (80, 50), (0, 60)]) == :cleared
+}
+
+test "rows go with their side if it's moved while the plot has no other corner" {
+  var plot = following(0)
+  for at in reverse 2..5 { plot.remove_corner(at) }
+  plot.move_corner(each(0, 1), Corner { east: 50, north: 5 })
+  plot.insert_corner(2, Corner { east: 100, north: 50 })
+  expect plot.planting.direction == :along_side(0)
+}
+
+test "corners at opposite ends of the coordinates' range can be retyped" {
+  far = 10_000_000
+  var plot = Plot { name: "A", corners: corners([(-far, -far), (far, far), (far, -far)]) }
+  plot.remove_corner(2)
+  plot.insert_corner(1, corners([(-far, far)])[0])
+  expect plot.planting.direction == :along_side(2)
 }
 
 // On so small a grid, corners are often typed again, or fall in a line.

@@ -4,8 +4,14 @@ import ./outline { Corner, Flaw }
 import ./rows { Grid, Row }
 import ./units { Bearing, Margin, Metres, Spacing, TurningRoom }
 
-// A side has the index of the corner where it starts.
-pub type Direction = along_side(Size) | bearing(Bearing)
+pub type Direction =
+  // A side has the index of the corner where it starts.
+  | along_side(Size)
+  | bearing(Bearing)
+  // The side that the rows followed is gone, so the adviser has to give another direction.
+  | cleared
+  // Deletions have left too few corners to have sides. The rows ran between these two.
+  | paused(from: Corner, to: Corner)
 
 pub data Planting {
   direction: Direction = :along_side(0),
@@ -28,12 +34,16 @@ pub type Layout {
   pub readonly rows: List<Row>,
 }
 
-pub type Problem = outline(Flaw) | no_such_side(Size)
+pub type Problem = outline(Flaw) | no_such_side(Size) | no_direction(also: Flaw?)
 
 pub fn Problem.message(self) -> Text {
   match self {
     :outline(flaw) => flaw.message()
     :no_such_side(side) => "The rows follow side {side + 1}, which the plot doesn't have."
+    :no_direction(also) => {
+      request = "The row direction was cleared. Enter it on page 3."
+      if also is some(flaw) { "{request} {flaw.message()}" } else { request }
+    }
   }
 }
 
@@ -60,7 +70,8 @@ spec fn Axes.is_at_corner(self, point: Point, corner: Corner) -> Bool {
 }
 
 // The sides join the plot's own corners. Each has the margin, and the turning room if rows end
-// there. The vines are inside those sides and clear of them, at the planting's spacings.
+// there. The vines are inside those sides and clear of them, at the planting's spacings. A plot
+// with no direction has no layout.
 pub spec fn follows(layout: Layout, corners: [Corner], planting: Planting) -> Bool {
   sides = layout.sides
   grid = Grid {
@@ -69,7 +80,8 @@ pub spec fn follows(layout: Layout, corners: [Corner], planting: Planting) -> Bo
     turning_room: planting.turning_room.units * 10,
   }
 
-  rows.is_sound(layout.rows, sides, grid)
+  planting.direction is :along_side(_) | :bearing(_)
+    and rows.is_sound(layout.rows, sides, grid)
     and sides.size == corners.size
     and every at, side in sides {
       layout.axes.is_at_corner(side.from, corners[at])
@@ -82,7 +94,15 @@ pub spec fn follows(layout: Layout, corners: [Corner], planting: Planting) -> Bo
 pub fn lay_out(corners: [Corner], planting: Planting) -> Layout {
   claim if succeeds { follows(result, corners, planting) }
 
-  if outline.find_flaw(corners) is some(flaw) { fail Problem.outline(flaw) }
+  if outline.find_flaw(corners) is some(flaw) {
+    // The change that clears a direction may spoil the outline too, and mustn't be hidden by that.
+    fail if planting.direction is :cleared {
+      Problem.no_direction(flaw)
+    } else {
+      Problem.outline(flaw)
+    }
+  }
+
   axes = axes_for(corners, planting.direction)
   points = corners.map(corner => axes.point(corner))
   sides = List.filled_by(
@@ -147,6 +167,7 @@ fn axes_for(corners: [Corner], direction: Direction) -> Axes {
       // Keep the plot on the right, so that rows are numbered away from this side.
       if outline.is_clockwise(corners) { axes_toward(a, b) } else { axes_toward(b, a) }
     }
+    :cleared | :paused(_, _) => fail Problem.no_direction(none)
   }
 }
 

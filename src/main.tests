@@ -180,6 +180,14 @@ test "a plot that was copied in form.json has to be renamed before the order is 
   expect main() == 0 and io.exists("dupont/order.txt")
 }
 
+test "a cleared row direction holds up the order, even after reopening" {
+  run_as_written()
+  expect start(none, "{whole_plot}2\x1b[A\x1b[A\x1b[Ad2a0 0\r\r6wq") == 0
+  expect start(none, "6wq") == 0 and not io.exists("dupont/order.txt")
+  expect start(none, "3\rside 4\r6wq") == 0
+  expect io.read_text("dupont/order.txt").contains("Gamay  161-49 C    1691")
+}
+
 const sample_rootstocks: [u8] = embed "../tables/rootstocks.csv"
 const sample_grafts: [u8] = embed "../tables/grafts.csv"
 

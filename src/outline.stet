@@ -49,6 +49,19 @@ pub fn find_flaw(corners: [Corner]) -> Flaw? {
 // In metres.
 pub fn distance(a: Corner, b: Corner) -> F64 { F64(b.east - a.east).hypot(F64(b.north - a.north)) }
 
+// The first side that runs parallel to the line between these two corners.
+pub fn find_parallel_side(corners: [Corner], from: Corner, to: Corner) -> Size? {
+  (east, north) = ((to.east - from.east).units, (to.north - from.north).units)
+  for side, a in corners {
+    b = corners[(side + 1) % corners.size]
+    if a != b and (b.east - a.east).units * north == (b.north - a.north).units * east {
+      return side
+    }
+  }
+
+  none
+}
+
 // Twice the triangle's area in square centimetres, which is negative if it runs clockwise.
 fn turn(a: Corner, b: Corner, c: Corner) -> Int {
   (b.east - a.east).units * (c.north - a.north).units

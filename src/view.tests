@@ -1,6 +1,7 @@
 // A Session runs the view with no terminal.
 import extra/tui { Frame }
 import ./form { Form, Plot }
+import ./outline { Corner }
 import ./samples { corners, finished_plot }
 import ./tables
 import ./units { Figure, Metres }
@@ -136,6 +137,33 @@ test "retyping a triangle's other corner doesn't turn its rows, wherever it's pu
 fn Desk.rows_and_bearing(self) -> (Size, units.Bearing) {
   :ready(laid_out) = @state.plot_results().layout else panic("the plot has no rows")
   (laid_out.rows.size, laid_out.axes.bearing())
+}
+
+test "a plot whose direction was cleared is drawn without a count, and each page says why" {
+  var desk = Desk([finished_plot()])
+  expect desk.press("2{up.repeat(3)}d").contains("N ↑")
+  expect desk.press(each("1", "2", "3", "6")).contains("The row direction was cleared.")
+  expect desk.press("1").words().has("–") and not desk.press("6").contains("w write")
+  expect desk.press("3\r\r").contains("Not accepted.")
+}
+
+test "a flaw in the outline doesn't hide that the direction was cleared" {
+  var desk = Desk([finished_plot()])
+  screen = desk.press("2d{up}d")
+  expect screen.contains("The row direction was cleared.") and screen.contains("at least three")
+}
+
+test "a bearing is never cleared" {
+  var desk = Desk([finished_plot()])
+  expect desk.press("3\r90\r2{up.repeat(3)}d2a0 0\r\r").contains("1691 vines")
+}
+
+test "one undo restores the corners and the direction, and other corners can be retyped freely" {
+  var desk = Desk([finished_plot()])
+  expect desk.press("2{up.repeat(3)}a50 -10\r\r").contains("The row direction was cleared.")
+  expect desk.press("u").contains("1691 vines") and desk.state.plot() == finished_plot()
+  expect not desk.press("2d").contains("cleared")
+  expect desk.press("a0 50\r\r").contains("1691 vines") and desk.state.plot() == finished_plot()
 }
 
 test "crossed sides are reported, and nothing is counted" {
@@ -428,6 +456,13 @@ type Task =
 type Level = Int where 1 <= it <= 4
 type Tasks = List<(u8, Task)> where it.size <= 30
 
+fn is_parallel(side: (Corner, Corner), rows: (Corner, Corner)) -> Bool {
+  ((a, b), (c, d)) = (side, rows)
+  a != b
+    and F64(b.east - a.east) * F64(d.north - c.north)
+      == F64(b.north - a.north) * F64(d.east - c.east)
+}
+
 // Does the task to a plain list of plots, and returns the keys that do it on the screen.
 fn Task.model(self, edit plots: List<Plot>, at: Size) -> Text {
   edit plot = plots[at]
@@ -457,16 +492,32 @@ fn Task.model(self, edit plots: List<Plot>, at: Size) -> Text {
       "4\rg\r"
     }
     :move_corner(level) => {
-      _ = plot.corners.pop() else return "2\r"
-      plot.corners.append(corners([(-level, 60)]))
+      was = plot.corners.pop() else return "2\r"
+      moved = Corner { east: Metres(-level), north: 60 }
+      plot.corners.push(moved)
+      match plot.planting.direction {
+        :paused(from, to) if from == was => plot.planting.direction = :paused(moved, to)
+        :paused(from, to) if to == was => plot.planting.direction = :paused(from, moved)
+        else => {}
+      }
+
       "2\r-{level} 60\r"
     }
     :add_corner => {
       plot.corners.append(corners([(-20, 25)]))
+      if plot.corners is [a, b, c] and plot.planting.direction is :paused(from, to) {
+        parallel = [(a, b), (b, c), (c, a)].find_where(side => is_parallel(side, (from, to)))
+        plot.planting.direction = if parallel is some(side) { :along_side(side) } else { :cleared }
+      }
+
       "2a-20 25\r\r"
     }
     :delete_corner => {
       _ = plot.corners.pop()
+      if plot.corners is [first, second] and plot.planting.direction is :along_side(_) {
+        plot.planting.direction = :paused(first, second)
+      }
+
       "2d"
     }
     :use_the_best => {
