@@ -68,3 +68,9 @@ test "a corner is two numbers" {
   expect corner_text(read_corner(each("120,5 -48", "120.50, -48", "120,5;-48"))) == "120.5 -48"
   expect read_corner(each("120,48", "1 2 3", "a b", "", "10000001 0")) fails Refused {}
 }
+
+test "a number in a corner can't begin with a comma" {
+  expect read_corner(each("120 ,48", ",120 48", "120;,48", "120, ,48")) fails Refused {}
+  expect read_corner("120, 48") == Corner { east: 120, north: 48 }
+  expect read_corner("120 0,48") == Corner { east: 120, north: 0.48 }
+}

@@ -119,6 +119,12 @@ test "a corner is inserted, changed or deleted where it's selected" {
   expect plots_after("2ddddd\r")[0].corners.is_empty()
 }
 
+test "a corner with a misplaced comma is refused, whether it's new or changed" {
+  var desk = Desk([finished_plot()])
+  expect desk.press("2{each("a", "\r")}120 ,48\r").contains("Not accepted.")
+  expect desk.state.plot() == finished_plot()
+}
+
 test "retyping an end of the side that the rows follow asks for their direction" {
   var desk = Desk([finished_plot()])
   screen = desk.press("2{up.repeat(3)}d2a0 0\r\r")
