@@ -74,3 +74,29 @@ test "a number in a corner can't begin with a comma" {
   expect read_corner("120, 48") == Corner { east: 120, north: 48 }
   expect read_corner("120 0,48") == Corner { east: 120, north: 0.48 }
 }
+
+table Mark  | text: Str {
+  space     | " "
+  comma     | ","
+  semicolon | ";"
+}
+
+type Marks = List<Mark> where it.size <= 4
+
+fn marks_text(marks: Marks) -> Text { marks.map(mark => mark.text).join("") }
+
+test "two whole numbers are read as themselves or refused, however they're punctuated" (
+  before: Marks,
+  east: i16,
+  between: Marks,
+  north: i16,
+  after: Marks,
+) {
+  typed = "{marks_text(before)}{east}{marks_text(between)}{north}{marks_text(after)}"
+  corner = read_corner(typed) catch _ {
+    expect between.is_empty() or typed.contains(",")
+    return
+  }
+
+  expect corner_text(corner) == "{east} {north}"
+}
