@@ -20,6 +20,7 @@
 - Each stretch of a row begins at the first spot that's clear, so vines needn't line up across the rows. A vine may stand exactly on the edge of a strip.
 - Rows that follow a side keep to it when its number changes, and go with it when a corner's figures are changed.
 - A plot is one piece of ground with no holes. Corners that are over 10 km apart are refused as a typing slip.
+- A corner in which a number begins with a comma, such as `120 ,48`, is refused. After a sign, as in `-,48`, it's a decimal comma.
 - Numbers have at most two decimals. Spacings are 0.10 m to 100 m, the turning room 0 to 100 m, and the side margin 0.01 m to 100 m.
 - A new plot has rows 2.5 m apart along side 1, vines 1 m apart, 6 m of turning room and a 1.5 m margin. A new order has 3% spares, which are rounded up to a whole plant, and bundles of 25.
 - The grape, the active lime and the drought risk have to be entered. Total lime and IPC are checked only if they're given, and the reasons say when they aren't. A figure that equals a limit passes.

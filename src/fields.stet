@@ -196,4 +196,8 @@ pub fn read_corner(typed: Str) -> Corner {
   Corner { east: coordinate(east), north: coordinate(north) }
 }
 
-fn coordinate(text: Str) -> Coordinate { Coordinate.of(number<Metres>(text)) else fail Refused {} }
+fn coordinate(text: Str) -> Coordinate {
+  // In "120 ,48", the comma was likelier meant to part the numbers than to make 0.48.
+  if text.starts_with(",") { fail Refused {} }
+  Coordinate.of(number<Metres>(text)) else fail Refused {}
+}
