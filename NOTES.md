@@ -18,7 +18,7 @@
 - When rows follow a side, one of them runs a side margin from it. With a bearing, they're spaced from a line that's a side margin from the leftmost corner. They're numbered from the left, looking along the bearing that the order gives, and a row with no vine has no number.
 - A side that meets the rows at about 30° or more has a full turning strip, and any other has only the side margin. Every row stops a full turning room short of the boundary. So with 6 m of turning room, a vine can be 2.9 m from a side at 29°, measured square to it. A full strip wherever a row ends would cost the plot 0 0, 100 0, 100 50, 0 47 about a tenth of its vines.
 - Each stretch of a row begins at the first spot that's clear, so vines needn't line up across the rows. A vine may stand exactly on the edge of a strip.
-- Rows that follow a side keep to it when its number changes, and go with it when a corner's figures are changed.
+- Rows that follow a side keep to it when its number changes, and go with it when a corner's figures are changed. The side from the last corner back to the first counts like any other, so a corner that's added at the end clears a direction that follows it.
 - A plot is one piece of ground with no holes. Corners that are over 10 km apart are refused as a typing slip.
 - A corner in which a number begins with a comma, such as `120 ,48`, is refused. After a sign, as in `-,48`, it's a decimal comma.
 - Numbers have at most two decimals. Spacings are 0.10 m to 100 m, the turning room 0 to 100 m, and the side margin 0.01 m to 100 m.
