@@ -91,12 +91,19 @@ fn App.change_to(edit self, take changed: Form) {
 
 pub fn App.can_undo(self) -> Bool { not @history.is_empty() }
 
+const undo_notice = "The last change was undone."
+
 // Goes back to where the change was made, so that the adviser sees what was undone.
 pub fn App.undo(edit self) {
   last = @history.pop() else return
   @set_form(last.form)
   @place = last.place
-  @notice = "The last change was undone."
+  @notice = undo_notice
+}
+
+// After another key, it could be taken to be about a later change.
+pub fn App.dismiss_undo_notice(edit self) {
+  if @notice == undo_notice { @notice.clear() }
 }
 
 pub fn App.open(edit self, page: Page) {

@@ -13,6 +13,12 @@ pub const theme = ui.Theme { inactive_selection: styles.selected }
 
 // Returns true when the adviser asks for the order to be written.
 pub fn show(edit state: App) -> Bool {
+  // This comes first, so that it sees every key, and it passes them all on.
+  ui.intercept_keys(_ => {
+    state.dismiss_undo_notice()
+    false
+  })
+
   var wants_order = false
   heading(state)
   match state.place.page {

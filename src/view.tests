@@ -91,6 +91,20 @@ test "each change can be undone, and the results follow" {
   expect desk.press("u").contains("1691")
 }
 
+test "the notice of an undo goes at the next key, even one that does nothing" {
+  var desk = Desk([finished_plot()])
+  expect desk.press("rLe Clos\ru").contains("The last change was undone.")
+  expect desk.press("").contains("The last change was undone.")
+  expect not desk.press(each("2", "r", "x", "u", down, escape)).contains("undone")
+}
+
+test "the key after an undo still works, and other notices outlast a key" {
+  var desk = Desk([finished_plot()])
+  expect desk.press("rA\rrB\ruu").contains("The last change was undone.")
+  expect desk.press("2").contains("Corners, in order") and desk.state.plot() == finished_plot()
+  expect desk.press("1d2").contains("Les Crais was deleted.")
+}
+
 test "the list has each plot's plant, or what it lacks" {
   var desk = Desk([finished_plot(), Plot { name: "Le Clos" }])
   screen = desk.press("")
