@@ -67,71 +67,71 @@ pub fn plant(sides: [Side], first_row: Int, grid: Grid) -> List<Row> {
 fn plant_row(sides: [Side], across: Int, grid: Grid) -> Row {
   claim result.across == across and is_sound_row(result, sides, grid)
 
-  obstacles = obstacles_on(sides, across, grid.turning_room)
-  Row { across, stretches: fill_between(obstacles, grid.vine_spacing) }
+  barriers = barriers_on(sides, across, grid.turning_room)
+  Row { across, stretches: fill_between(barriers, grid.vine_spacing) }
 }
 
 // A side's shadow on a row, and whether the row enters or leaves the plot there.
-data Obstacle { shadow: Shadow, is_crossing: Bool } where shadow.start < shadow.end
+data Barrier { shadow: Shadow, is_crossing: Bool } where shadow.start < shadow.end
 
-spec fn is_unshaded(obstacles: [Obstacle], along: Int) -> Bool {
-  every obstacle in obstacles { not (obstacle.shadow.start < along < obstacle.shadow.end) }
+spec fn is_unshaded(barriers: [Barrier], along: Int) -> Bool {
+  every barrier in barriers { not (barrier.shadow.start < along < barrier.shadow.end) }
 }
 
-spec fn crossings_behind(obstacles: [Obstacle], along: Int) -> Int {
-  obstacles.count(obstacle => obstacle.is_crossing and obstacle.shadow.end <= along)
+spec fn crossings_behind(barriers: [Barrier], along: Int) -> Int {
+  barriers.count(barrier => barrier.is_crossing and barrier.shadow.end <= along)
 }
 
-spec fn is_in_order(obstacles: [Obstacle]) -> Bool {
-  every at, obstacle in obstacles {
-    every earlier in 0..at { obstacles[earlier].shadow.start <= obstacle.shadow.start }
+spec fn is_in_order(barriers: [Barrier]) -> Bool {
+  every at, barrier in barriers {
+    every earlier in 0..at { barriers[earlier].shadow.start <= barrier.shadow.start }
   }
 }
 
-// Outside their shadows, the obstacles tell all that there is to know about the sides.
-spec fn stands_for(obstacles: [Obstacle], sides: [Side], row: Int, turning_room: Int) -> Bool {
+// Outside their shadows, the barriers tell all that there is to know about the sides.
+spec fn stands_for(barriers: [Barrier], sides: [Side], row: Int, turning_room: Int) -> Bool {
   every along: Int {
-    if is_unshaded(obstacles, along) {
+    if is_unshaded(barriers, along) {
       is_clear(sides, along, row, turning_room)
-        and crossings_behind(obstacles, along)
+        and crossings_behind(barriers, along)
           == sides.count(side => crosses_behind(side, along, row))
     }
   }
 }
 
-fn obstacles_on(sides: [Side], row: Int, turning_room: Size) -> List<Obstacle> {
+fn barriers_on(sides: [Side], row: Int, turning_room: Size) -> List<Barrier> {
   claim is_in_order(result) and stands_for(result, sides, row, turning_room)
 
-  var obstacles = List<Obstacle>()
+  var barriers = List<Barrier>()
   for at, side in sides {
-    invariant stands_for(obstacles, sides[..at], row, turning_room)
+    invariant stands_for(barriers, sides[..at], row, turning_room)
 
     if side.shadow(row, turning_room) is some(shadow) {
-      obstacles.push(Obstacle { shadow, is_crossing: side.crosses(row) })
+      barriers.push(Barrier { shadow, is_crossing: side.crosses(row) })
     }
   }
 
-  obstacles.sort_by(obstacle => obstacle.shadow.start)
-  obstacles
+  barriers.sort_by(barrier => barrier.shadow.start)
+  barriers
 }
 
 // Walks along a row, and plants each gap between shadows that's inside the plot.
-fn fill_between(obstacles: [Obstacle], spacing: Width) -> List<Stretch> {
-  proved require is_in_order(obstacles)
+fn fill_between(barriers: [Barrier], spacing: Width) -> List<Stretch> {
+  proved require is_in_order(barriers)
   claim is_well_spaced(result, spacing)
-  claim every stretch in result { is_open(obstacles, stretch.first, stretch.last) }
+  claim every stretch in result { is_open(barriers, stretch.first, stretch.last) }
 
-  entry = obstacles.first() else return []
+  entry = barriers.first() else return []
   var stretches = List<Stretch>(), first = entry.shadow.end, crossings = 0
-  for at, obstacle in obstacles {
-    invariant crossings == obstacles[..at].count(passed => passed.is_crossing)
-    invariant every passed in obstacles[..at] { passed.shadow.end <= first }
+  for at, barrier in barriers {
+    invariant crossings == barriers[..at].count(passed => passed.is_crossing)
+    invariant every passed in barriers[..at] { passed.shadow.end <= first }
     invariant every stretch in stretches {
-      stretch.last + spacing <= first and is_open(obstacles, stretch.first, stretch.last)
+      stretch.last + spacing <= first and is_open(barriers, stretch.first, stretch.last)
     }
 
-    if crossings % 2 == 1 and first <= obstacle.shadow.start {
-      steps = (obstacle.shadow.start - first) / spacing
+    if crossings % 2 == 1 and first <= barrier.shadow.start {
+      steps = (barrier.shadow.start - first) / spacing
       last = first + steps * spacing
       stretches.push(Stretch { first, last, vines: steps + 1 })
 
@@ -139,15 +139,15 @@ fn fill_between(obstacles: [Obstacle], spacing: Width) -> List<Stretch> {
       first = last + spacing
     }
 
-    first = max(first, obstacle.shadow.end)
-    if obstacle.is_crossing { crossings += 1 }
+    first = max(first, barrier.shadow.end)
+    if barrier.is_crossing { crossings += 1 }
   }
 
   stretches
 }
 
-spec fn is_open(obstacles: [Obstacle], first: Int, last: Int) -> Bool {
+spec fn is_open(barriers: [Barrier], first: Int, last: Int) -> Bool {
   every along in first..=last {
-    is_unshaded(obstacles, along) and crossings_behind(obstacles, along) % 2 == 1
+    is_unshaded(barriers, along) and crossings_behind(barriers, along) % 2 == 1
   }
 }
