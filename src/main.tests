@@ -252,6 +252,18 @@ test "an older order opens on the sample, and just opening it with tables change
   expect start("nursery") == 0 and is_refused_for_lack_of("nursery")
 }
 
+// README.md's example, as the program saved and wrote it before plots had obstacles.
+const form_before_obstacles: [u8] = embed "../test/before_obstacles/form.json"
+const order_before_obstacles: [u8] = embed "../test/before_obstacles/order.txt"
+
+test "a form from before obstacles gets the order that it always did, and so does a new one" {
+  run_as_written()
+  io.make_folders("dupont")
+  io.save("dupont/form.json", form_before_obstacles)
+  expect start(none, "{each("", "d{whole_plot}")}6wq") == 0
+  expect io.read("dupont/order.txt") == order_before_obstacles
+}
+
 test "an order remembers its latest tables, however much is undone" {
   run_as_written()
   save_nursery_tables("nursery")
