@@ -81,7 +81,7 @@ pub spec fn follows(layout: Layout, corners: [Corner], planting: Planting) -> Bo
   }
 
   planting.direction is :along_side(_) | :bearing(_)
-    and rows.is_sound(layout.rows, sides, grid)
+    and rows.is_sound(layout.rows, sides, [], grid)
     and sides.size == corners.size
     and every at, side in sides {
       layout.axes.is_at_corner(side.from, corners[at])
@@ -115,7 +115,7 @@ pub fn lay_out(corners: [Corner], planting: Planting) -> Layout {
     turning_room: millimetres(planting.turning_room),
   }
 
-  Layout { axes, sides, rows: rows.plant(sides, first_row(points, planting), grid) }
+  Layout { axes, sides, rows: rows.plant(sides, [], first_row(points, planting), grid) }
 }
 
 pub fn Layout.vines(self) -> Size { @rows.sum(row => row.vines()) }

@@ -3,15 +3,26 @@ import ./clearance { Shadow, Side, Width, crosses_behind, is_off_strip, leaves_r
 
 pub data Grid { row_spacing: Width, vine_spacing: Width, turning_room: Size }
 
+// An obstacle's sides, with its clearance as their strips. A point has one side of no length, and a
+// line has two, there and back. The turning room is 0 where the tractor passes.
+pub data Footprint { sides: List<Side>, turning_room: Size }
+
 // Vines that follow one another at the vine spacing, from `first` to `last`.
 pub data Stretch { first: Int, last: Int, vines: Size }
 
-// A row has several stretches if the boundary cuts into it.
+// A row has several stretches if the boundary or an obstacle cuts into it.
 pub data Row { across: Int, stretches: List<Stretch> }
 
 pub fn Row.vines(self) -> Size { @stretches.sum(stretch => stretch.vines) }
 
-// A spot is inside the plot if a straight walk away from it crosses the boundary an odd number of
+// Each side ends where the next begins, and the last where the first does.
+pub spec fn is_ring(sides: [Side]) -> Bool {
+  every at, side in sides {
+    side.to == sides[if at + 1 == sides.size { 0 } else { at + 1 }].from
+  }
+}
+
+// A spot is inside a ring of sides if a straight walk away from it crosses them an odd number of
 // times.
 spec fn is_inside(sides: [Side], along: Int, row: Int) -> Bool {
   sides.count(side => crosses_behind(side, along, row)) % 2 == 1
@@ -20,6 +31,18 @@ spec fn is_inside(sides: [Side], along: Int, row: Int) -> Bool {
 spec fn is_clear(sides: [Side], along: Int, row: Int, turning_room: Int) -> Bool {
   every side in sides {
     is_off_strip(side, along, row) and leaves_room(side, along, row, turning_room)
+  }
+}
+
+spec fn is_off_cleared_ground(sides: [Side], along: Int, row: Int) -> Bool {
+  opaque
+  not is_inside(sides, along, row) and every side in sides { is_off_strip(side, along, row) }
+}
+
+// The vine is off the obstacle's cleared ground, and so is its row for the turning room either way.
+spec fn Footprint.spares(self, along: Int, row: Int) -> Bool {
+  every spot: Int {
+    if (spot - along).abs() <= @turning_room { is_off_cleared_ground(@sides, spot, row) }
   }
 }
 
@@ -33,30 +56,34 @@ spec fn is_well_spaced(stretches: [Stretch], spacing: Int) -> Bool {
   }
 }
 
-spec fn is_sound_row(row: Row, sides: [Side], grid: Grid) -> Bool {
+spec fn is_sound_row(row: Row, sides: [Side], footprints: [Footprint], grid: Grid) -> Bool {
   is_well_spaced(row.stretches, grid.vine_spacing) and every stretch in row.stretches {
     every along in stretch.first..=stretch.last {
-      is_inside(sides, along, row.across) and is_clear(sides, along, row.across, grid.turning_room)
+      is_inside(sides, along, row.across)
+        and is_clear(sides, along, row.across, grid.turning_room)
+        and every footprint in footprints { footprint.spares(along, row.across) }
     }
   }
 }
 
-// Every vine is inside the plot and clear of the strips, and no two are closer than their spacing.
-pub spec fn is_sound(rows: [Row], sides: [Side], grid: Grid) -> Bool {
+// Every vine is inside the plot and clear of the strips and of each obstacle, and no two are closer
+// than their spacing.
+pub spec fn is_sound(rows: [Row], sides: [Side], footprints: [Footprint], grid: Grid) -> Bool {
   every at, row in rows {
-    is_sound_row(row, sides, grid)
+    is_sound_row(row, sides, footprints, grid)
       and every earlier in 0..at { rows[earlier].across + grid.row_spacing <= row.across }
   }
 }
 
 // Returns the rows from left to right, without those that have no room for a vine.
-pub fn plant(sides: [Side], first_row: Int, grid: Grid) -> List<Row> {
-  claim is_sound(result, sides, grid)
+pub fn plant(sides: [Side], footprints: [Footprint], first_row: Int, grid: Grid) -> List<Row> {
+  proved require every footprint in footprints { is_ring(footprint.sides) }
+  claim is_sound(result, sides, footprints, grid)
 
   far_edge = sides.map(side => side.from.across).max() else return []
   var rows = List<Row>(), across = first_row
   while across < far_edge {
-    next = plant_row(sides, across, grid)
+    next = plant_row(sides, footprints, across, grid)
     if not next.stretches.is_empty() { rows.push(next) }
     across += grid.row_spacing
   }
@@ -64,14 +91,15 @@ pub fn plant(sides: [Side], first_row: Int, grid: Grid) -> List<Row> {
   rows
 }
 
-fn plant_row(sides: [Side], across: Int, grid: Grid) -> Row {
-  claim result.across == across and is_sound_row(result, sides, grid)
+fn plant_row(sides: [Side], footprints: [Footprint], across: Int, grid: Grid) -> Row {
+  proved require every footprint in footprints { is_ring(footprint.sides) }
+  claim result.across == across and is_sound_row(result, sides, footprints, grid)
 
-  barriers = barriers_on(sides, across, grid.turning_room)
+  barriers = all_barriers_on(sides, footprints, across, grid.turning_room)
   Row { across, stretches: fill_between(barriers, grid.vine_spacing) }
 }
 
-// A side's shadow on a row, and whether the row enters or leaves the plot there.
+// A shadow on a row, and whether the row enters or leaves a ring of sides there.
 data Barrier { shadow: Shadow, is_crossing: Bool } where shadow.start < shadow.end
 
 spec fn is_unshaded(barriers: [Barrier], along: Int) -> Bool {
@@ -101,10 +129,13 @@ spec fn stands_for(barriers: [Barrier], sides: [Side], row: Int, turning_room: I
 
 fn barriers_on(sides: [Side], row: Int, turning_room: Size) -> List<Barrier> {
   claim is_in_order(result) and stands_for(result, sides, row, turning_room)
+  claim result.count(barrier => barrier.is_crossing) == sides.count(side => side.crosses(row))
 
   var barriers = List<Barrier>()
   for at, side in sides {
     invariant stands_for(barriers, sides[..at], row, turning_room)
+    invariant barriers.count(barrier => barrier.is_crossing)
+      == sides[..at].count(passed => passed.crosses(row))
 
     if side.shadow(row, turning_room) is some(shadow) {
       barriers.push(Barrier { shadow, is_crossing: side.crosses(row) })
@@ -113,6 +144,103 @@ fn barriers_on(sides: [Side], row: Int, turning_room: Size) -> List<Barrier> {
 
   barriers.sort_by(barrier => barrier.shadow.start)
   barriers
+}
+
+// The boundary's barriers and the obstacles'. Only the boundary's count as crossings, or two
+// obstacles that overlap would cancel out.
+fn all_barriers_on(
+  sides: [Side],
+  footprints: [Footprint],
+  row: Int,
+  turning_room: Size,
+) -> List<Barrier> {
+  proved require every footprint in footprints { is_ring(footprint.sides) }
+  claim is_in_order(result) and stands_for(result, sides, row, turning_room)
+  claim fences_off(result, footprints, row)
+
+  var barriers = barriers_on(sides, row, turning_room)
+  for at, footprint in footprints {
+    invariant stands_for(barriers, sides, row, turning_room)
+    invariant fences_off(barriers, footprints[..at], row)
+
+    barriers.append(footprint.barriers(row))
+  }
+
+  barriers.sort_by(barrier => barrier.shadow.start)
+  barriers
+}
+
+spec fn fences_off(barriers: [Barrier], footprints: [Footprint], row: Int) -> Bool {
+  every along: Int {
+    if is_unshaded(barriers, along) {
+      every footprint in footprints { footprint.spares(along, row) }
+    }
+  }
+}
+
+// These shade all that the obstacle takes from the row, including its inside.
+fn Footprint.barriers(self, row: Int) -> List<Barrier> {
+  proved require is_ring(@sides)
+  claim every barrier in result { not barrier.is_crossing }
+  claim every along: Int {
+    if is_unshaded(result, along) { @spares(along, row) }
+  }
+
+  cleared_ground(@sides, row).map(ground => Barrier {
+    shadow: Shadow { start: ground.start - @turning_room, end: ground.end + @turning_room },
+    is_crossing: false,
+  })
+}
+
+// The parts of the row that are inside these sides or on their strips. They may overlap.
+fn cleared_ground(sides: [Side], row: Int) -> List<Shadow> {
+  proved require is_ring(sides)
+  claim every along: Int {
+    if is_outside(result, along) { is_off_cleared_ground(sides, along, row) }
+  }
+
+  edges = barriers_on(sides, row, 0)
+  proof ring_crosses_evenly(sides, row)
+  var ground = List<Shadow>(), start = 0, crossings = 0
+  for at, edge in edges {
+    invariant crossings == edges[..at].count(passed => passed.is_crossing)
+    invariant if crossings % 2 == 1 and at < edges.size { start <= edges[at].shadow.start }
+    invariant every along: Int {
+      if is_outside(ground, along) {
+        is_unshaded(edges[..at], along)
+          and if crossings_behind(edges[..at], along) % 2 == 1 {
+            crossings % 2 == 1 and along > start
+          }
+      }
+    }
+
+    // While the row is inside, each shadow reaches back to where it came in.
+    if crossings % 2 == 0 { start = edge.shadow.start }
+    ground.push(Shadow { start, end: edge.shadow.end })
+    if edge.is_crossing { crossings += 1 }
+  }
+
+  ground
+}
+
+// A ring ends on the side of the row where it began.
+proof fn ring_crosses_evenly(sides: [Side], row: Int) {
+  require is_ring(sides)
+  claim sides.count(side => side.crosses(row)) % 2 == 0
+
+  if not sides.is_empty() { crossings_up_to(sides, row, sides.size - 1) }
+}
+
+proof fn crossings_up_to(sides: [Side], row: Int, last: Int) {
+  require is_ring(sides), 0 <= last < sides.size
+  claim (sides[..last + 1].count(side => side.crosses(row)) % 2 == 0)
+    == ((sides[0].from.across <= row) == (sides[last].to.across <= row))
+
+  if last > 0 { crossings_up_to(sides, row, last - 1) }
+}
+
+spec fn is_outside(shadows: [Shadow], along: Int) -> Bool {
+  every shadow in shadows { not (shadow.start < along < shadow.end) }
 }
 
 // Walks along a row, and plants each gap between shadows that's inside the plot.
