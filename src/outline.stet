@@ -27,12 +27,7 @@ pub fn Flaw.message(self) -> Text {
 pub fn find_flaw(corners: [Corner]) -> Flaw? {
   count = corners.size
   if count < 3 { return :too_few_corners }
-  for b in 0..count {
-    for a in 0..b {
-      if corners[a] == corners[b] { return :same_corner(a, b) }
-      if distance(corners[a], corners[b]) > F64(max_extent) { return :too_far_apart(a, b) }
-    }
-  }
+  if find_flawed_pair(corners) is some(flaw) { return flaw }
 
   for b in 2..count {
     after_b = (b + 1) % count
@@ -45,6 +40,20 @@ pub fn find_flaw(corners: [Corner]) -> Flaw? {
 
   if doubled_area(corners) == 0 { :no_area } else { none }
 }
+
+// Finds two corners that are the same, or too far apart.
+pub fn find_flawed_pair(corners: [Corner]) -> Flaw? {
+  for b in 0..corners.size {
+    for a in 0..b {
+      if corners[a] == corners[b] { return :same_corner(a, b) }
+      if are_too_far_apart(corners[a], corners[b]) { return :too_far_apart(a, b) }
+    }
+  }
+
+  none
+}
+
+pub fn are_too_far_apart(a: Corner, b: Corner) -> Bool { distance(a, b) > F64(max_extent) }
 
 // In metres.
 pub fn distance(a: Corner, b: Corner) -> F64 { F64(b.east - a.east).hypot(F64(b.north - a.north)) }

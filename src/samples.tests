@@ -1,5 +1,6 @@
 // Values that the tests of several modules share.
 import ./form { Plot }
+import ./obstacles { Obstacle }
 import ./outline { Corner }
 import ./units { Metres }
 
@@ -17,4 +18,8 @@ pub fn finished_plot(name: Str = "Les Crais") -> Plot {
     active_lime: 18,
     drought: :moderate,
   }
+}
+
+pub fn obstacle(name: Str, pairs: [(Int, Int)]) -> Obstacle {
+  Obstacle { name, corners: corners(pairs) }
 }

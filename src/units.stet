@@ -11,6 +11,9 @@ pub type TurningRoom = Metres where 0 <= it <= 100
 // A margin can't be zero, since a vine on the boundary isn't inside the plot.
 pub type Margin = Metres where 0.01 <= it <= 100
 
+// How far vines keep from an obstacle.
+pub type Clearance = Metres where 0.01 <= it <= 100
+
 pub type Degrees = Decimal(2)
 
 // Clockwise from north.

@@ -1,0 +1,42 @@
+// The ground in a plot that can't be planted, such as a track or a pond, as the adviser enters it.
+import ./outline { Corner }
+import ./units { Clearance }
+
+pub type Tractor = turns | passes
+
+// One corner makes a point, two a straight line, and three or more an area.
+pub data Obstacle {
+  name: Text,
+  corners: List<Corner> = [],
+  clearance: Clearance = 1.5,
+  tractor: Tractor = :turns,
+}
+
+// Corners count from 0 here.
+pub type Flaw = no_corner | outline(outline.Flaw) | far_from_plot(corner: Size, plot_corner: Size)
+
+pub fn Flaw.message(self) -> Text {
+  match self {
+    :no_corner => "It needs at least one corner."
+    :outline(flaw) => flaw.message()
+    :far_from_plot(a, b) => "Corner {a + 1} is over 10 km from the plot's corner {b + 1}."
+  }
+}
+
+pub fn Obstacle.find_flaw(self, plot_corners: [Corner]) -> Flaw? {
+  if @corners.is_empty() { return :no_corner }
+  own_flaw = if @corners.size < 3 {
+    outline.find_flawed_pair(@corners)
+  } else {
+    outline.find_flaw(@corners)
+  }
+
+  if own_flaw is some(flaw) { return :outline(flaw) }
+  for at, corner in @corners {
+    if plot_corners.find_where(other => outline.are_too_far_apart(corner, other)) is some(far) {
+      return :far_from_plot(at, far)
+    }
+  }
+
+  none
+}
