@@ -18,6 +18,8 @@ test "a figure in a form that was edited by hand is refused if it's unclear or o
     `"drought":"dry"`,
     `"planting":{"side_margin":0}`,
     `"planting":{"turning_room":-6}`,
+    `"obstacles":[{"name":"Hut","clearance":0}]`,
+    `"obstacles":[{"name":"Hut","tractor":"stops"}]`,
   )
   io.make_folders("dupont")
   io.save("dupont/form.json", `{"plots":[{"name":"A",` + field + "}]}")

@@ -3,6 +3,7 @@ import json { Json }
 import unicode
 import ./bundles { BundleSize }
 import ./layout { Planting }
+import ./obstacles { Obstacle }
 import ./outline { Corner }
 import ./tables { Drought, Vigour }
 import ./units { ChlorosisIndex, Percent }
@@ -22,6 +23,7 @@ Form is Json { is_saved = true }
 pub data Plot {
   name: Text,
   corners: List<Corner> = [],
+  obstacles: List<Obstacle> = [],
   planting: Planting = Planting {},
   grape: Text? = none,
   active_lime: Percent? = none,

@@ -84,7 +84,7 @@ type Edits = List<Edit> where it.size <= 12
 
 // In hundredths of a degree, whichever end of the rows it's taken from.
 fn line_of_rows(plot: Plot) -> Int? {
-  laid_out = layout.lay_out(plot.corners, plot.planting) catch _ { return none }
+  laid_out = layout.lay_out(plot.corners, plot.obstacles, plot.planting) catch _ { return none }
   laid_out.axes.bearing().units % 18_000
 }
 

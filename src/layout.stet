@@ -1,7 +1,9 @@
-// Turns a plot to face along its rows, gives each side its strip, and plants it.
+// Turns a plot to face along its rows, gives each side its strip, and plants it around its
+// obstacles.
 import ./clearance { Point, Side }
+import ./obstacles { Obstacle }
 import ./outline { Corner, Flaw }
-import ./rows { Grid, Row }
+import ./rows { Footprint, Grid, Row }
 import ./units { Bearing, Margin, Metres, Spacing, TurningRoom }
 
 pub type Direction =
@@ -31,10 +33,15 @@ pub type Axes { origin: Corner, east: F64, north: F64 }
 pub type Layout {
   pub readonly axes: Axes,
   pub readonly sides: List<Side>,
+  pub readonly footprints: List<Footprint>,
   pub readonly rows: List<Row>,
 }
 
-pub type Problem = outline(Flaw) | no_such_side(Size) | no_direction(also: Flaw?)
+pub type Problem =
+  | outline(Flaw)
+  | no_such_side(Size)
+  | no_direction(also: Flaw?)
+  | unfinished_obstacle(name: Text, flaw: obstacles.Flaw)
 
 pub fn Problem.message(self) -> Text {
   match self {
@@ -44,6 +51,7 @@ pub fn Problem.message(self) -> Text {
       request = "The row direction was cleared. Enter it on page 3."
       if also is some(flaw) { "{request} {flaw.message()}" } else { request }
     }
+    :unfinished_obstacle(name, flaw) => "Obstacle {name}: {flaw.message()}"
   }
 }
 
@@ -69,10 +77,35 @@ spec fn Axes.is_at_corner(self, point: Point, corner: Corner) -> Bool {
   @leads_to(point.along, point.across, (corner.east, corner.north), 1.1)
 }
 
+// The sides join the obstacle's own corners, and each has its clearance. If the tractor turns
+// there, it has the plot's full turning room.
+spec fn Axes.is_footprint_of(
+  self,
+  footprint: Footprint,
+  obstacle: Obstacle,
+  planting: Planting,
+) -> Bool {
+  opaque
+  footprint.sides.size == obstacle.corners.size
+    and not obstacle.corners.is_empty()
+    and rows.is_ring(footprint.sides)
+    and (if obstacle.tractor is :turns {
+      footprint.turning_room == planting.turning_room.units * 10
+    })
+    and every at, side in footprint.sides {
+      @is_at_corner(side.from, obstacle.corners[at]) and side.strip == obstacle.clearance.units * 10
+    }
+}
+
 // The sides join the plot's own corners. Each has the margin, and the turning room if rows end
-// there. The vines are inside those sides and clear of them, at the planting's spacings. A plot
-// with no direction has no layout.
-pub spec fn follows(layout: Layout, corners: [Corner], planting: Planting) -> Bool {
+// there. The vines are inside those sides, and clear of them and of every obstacle, at the
+// planting's spacings. A plot with no direction has no layout.
+pub spec fn follows(
+  layout: Layout,
+  corners: [Corner],
+  avoided: [Obstacle],
+  planting: Planting,
+) -> Bool {
   sides = layout.sides
   grid = Grid {
     row_spacing: planting.row_spacing.units * 10,
@@ -81,7 +114,11 @@ pub spec fn follows(layout: Layout, corners: [Corner], planting: Planting) -> Bo
   }
 
   planting.direction is :along_side(_) | :bearing(_)
-    and rows.is_sound(layout.rows, sides, [], grid)
+    and rows.is_sound(layout.rows, sides, layout.footprints, grid)
+    and layout.footprints.size == avoided.size
+    and (every at, footprint in layout.footprints {
+      layout.axes.is_footprint_of(footprint, avoided[at], planting)
+    })
     and sides.size == corners.size
     and every at, side in sides {
       layout.axes.is_at_corner(side.from, corners[at])
@@ -91,8 +128,8 @@ pub spec fn follows(layout: Layout, corners: [Corner], planting: Planting) -> Bo
     }
 }
 
-pub fn lay_out(corners: [Corner], planting: Planting) -> Layout {
-  claim if succeeds { follows(result, corners, planting) }
+pub fn lay_out(corners: [Corner], avoided: [Obstacle], planting: Planting) -> Layout {
+  claim if succeeds { follows(result, corners, avoided, planting) }
 
   if outline.find_flaw(corners) is some(flaw) {
     // The change that clears a direction may spoil the outline too, and mustn't be hidden by that.
@@ -104,6 +141,7 @@ pub fn lay_out(corners: [Corner], planting: Planting) -> Layout {
   }
 
   axes = axes_for(corners, planting.direction)
+  footprints = axes.footprints(avoided, corners, planting)
   points = corners.map(corner => axes.point(corner))
   sides = List.filled_by(
     points.size,
@@ -115,7 +153,8 @@ pub fn lay_out(corners: [Corner], planting: Planting) -> Layout {
     turning_room: millimetres(planting.turning_room),
   }
 
-  Layout { axes, sides, rows: rows.plant(sides, [], first_row(points, planting), grid) }
+  planted = rows.plant(sides, footprints, first_row(points, planting), grid)
+  Layout { axes, sides, footprints, rows: planted }
 }
 
 pub fn Layout.vines(self) -> Size { @rows.sum(row => row.vines()) }
@@ -144,6 +183,48 @@ fn side_between(from: Point, to: Point, planting: Planting) -> Side {
   }
 
   Side { from, to, strip: millimetres(strip) }
+}
+
+fn Axes.footprints(
+  self,
+  avoided: [Obstacle],
+  corners: [Corner],
+  planting: Planting,
+) -> List<Footprint> {
+  claim if succeeds {
+    result.size == avoided.size and every at, footprint in result {
+      rows.is_ring(footprint.sides) and @is_footprint_of(footprint, avoided[at], planting)
+    }
+  }
+
+  var footprints = List<Footprint>()
+  for obstacle in avoided {
+    if obstacle.find_flaw(corners) is some(flaw) {
+      fail Problem.unfinished_obstacle(obstacle.name, flaw)
+    }
+
+    footprints.push(@footprint(obstacle, planting))
+  }
+
+  footprints
+}
+
+fn Axes.footprint(self, obstacle: Obstacle, planting: Planting) -> Footprint {
+  claim if not obstacle.corners.is_empty() { @is_footprint_of(result, obstacle, planting) }
+
+  points = obstacle.corners.map(corner => @point(corner))
+  strip = millimetres(obstacle.clearance)
+  Footprint {
+    sides: List.filled_by(points.size, at => Side {
+      from: points[at],
+      to: points[(at + 1) % points.size],
+      strip,
+    }),
+    turning_room: match obstacle.tractor {
+      :turns => millimetres(planting.turning_room)
+      :passes => 0
+    },
+  }
 }
 
 // One row runs a margin away from the side that the rows follow, or else from the leftmost corner.

@@ -1,5 +1,5 @@
 import math { pi, tau }
-import ./samples { corners }
+import ./samples { corners, obstacle, pond, reeds, stream, track, walnut }
 
 const rectangle = [(0, 0), (100, 0), (100, 50), (0, 50)]
 
@@ -11,11 +11,11 @@ fn first_vine(layout: Layout) -> (Metres, Metres) {
 
 test "a rectangle has the count that an adviser would get by hand" {
   // 47 m between the margins takes 19 rows, and 88 m between the strips takes 89 vines.
-  lengthwise = lay_out(corners(rectangle), Planting {})
+  lengthwise = lay_out(corners(rectangle), [], Planting {})
   expect counts(lengthwise) == List.filled(19, 89) and lengthwise.vines() == 1691
   expect lengthwise.axes.bearing() == 270 and first_vine(lengthwise) == (94, 1.5)
 
-  northward = lay_out(corners(rectangle), Planting { direction: :bearing(each(0, 360)) })
+  northward = lay_out(corners(rectangle), [], Planting { direction: :bearing(each(0, 360)) })
   expect counts(northward) == List.filled(39, 39)
   expect northward.axes.bearing() == 0 and first_vine(northward) == (1.5, 6)
 }
@@ -24,26 +24,104 @@ test "turning a plot, or moving it to national coordinates, doesn't change its c
   turned = [(0, 0), (80, 60), (50, 100), (-30, 40)]
   moved = corners(turned.map(((east, north)) => (east + 840_000, north + 6_660_000)))
   planting = Planting { direction: :along_side(each(0, 2)) }
-  expect counts(lay_out(moved, planting)) == List.filled(19, 89)
-  expect counts(lay_out(moved.reversed(), planting)) == List.filled(19, 89)
+  expect counts(lay_out(moved, [], planting)) == List.filled(19, 89)
+  expect counts(lay_out(moved.reversed(), [], planting)) == List.filled(19, 89)
 }
 
 test "a side has a turning strip from 30° up" {
-  at_thirty = lay_out(corners(rectangle), Planting { direction: :bearing(each(30, 60, 150, 210)) })
+  at_thirty =
+    lay_out(corners(rectangle), [], Planting { direction: :bearing(each(30, 60, 150, 210)) })
   expect at_thirty.sides.map(side => side.strip) == [6000, 6000, 6000, 6000]
-  below = lay_out(corners(rectangle), Planting { direction: :bearing(29.99) })
+  below = lay_out(corners(rectangle), [], Planting { direction: :bearing(29.99) })
   expect below.sides.map(side => side.strip) == [6000, 1500, 6000, 1500]
 }
 
 test "a row follows the chosen side even if the plot extends behind it" {
   shape = corners([(0, 0), (200, 0), (200, 51), (100, 51), (100, 100), (0, 100)])
-  layout = lay_out(shape, Planting { direction: :along_side(2) })
+  layout = lay_out(shape, [], Planting { direction: :along_side(2) })
   expect layout.rows.any(row => row.across == 1500) and layout.rows[0].across == -46_000
 }
 
 test "a plot isn't laid out if its outline or its direction is wrong" {
-  expect lay_out([], Planting {}) fails :outline(:too_few_corners)
-  expect lay_out(corners(rectangle), Planting { direction: :along_side(4) }) fails :no_such_side(4)
+  expect lay_out([], [], Planting {}) fails :outline(:too_few_corners)
+  expect lay_out(corners(rectangle), [], Planting {
+    direction: :along_side(4),
+  }) fails :no_such_side(4)
+}
+
+fn around(avoided: [Obstacle], planting: Planting = Planting {}) -> Layout {
+  lay_out(corners(rectangle), avoided, planting)
+}
+
+// Each stretch of the row with this number: its vines, and how far east it starts and ends.
+fn stretches_of(layout: Layout, number: Int) -> List<(Int, Metres, Metres)> {
+  row = layout.rows[number - 1]
+  row.stretches.map(
+    stretch => (
+      Int(stretch.vines),
+      layout.axes.position(stretch.first, row.across).0,
+      layout.axes.position(stretch.last, row.across).0,
+    )
+  )
+}
+
+test "a track cuts every row, and takes the plot's turning room too if the tractor turns there" {
+  number = each(1..=19)
+  passing = around([track()])
+  expect stretches_of(passing, number) == [(43, 94, 52), (43, 48, 6)] and passing.vines() == 1634
+
+  turning = Obstacle { ..track(), tractor: :turns }
+  expect stretches_of(around([turning]), number) == [(37, 94, 58), (37, 42, 6)]
+  expect around([turning], Planting { turning_room: 4 }).vines() == 1558
+}
+
+test "a tree cuts the rows that run into its cleared ground, and not those that touch it" {
+  touching = around([walnut()])
+  expect stretches_of(touching, 10) == [(56, 94, 39), (16, 21.5, 6.5)]
+  expect stretches_of(touching, each(9, 11)) == [(89, 94, 6)] and touching.vines() == 1674
+
+  cutting = around([Obstacle { ..walnut(), clearance: 2.51 }])
+  expect stretches_of(cutting, each(9, 11)).map(stretch => stretch.0) == [58, 18]
+  expect cutting.vines() == 1648
+}
+
+test "rows that touch the cleared ground are whole on a plot that's turned, too" {
+  turned = corners([(0, 0), (80, 60), (50, 100), (-30, 40)])
+  tree = Obstacle { ..walnut(), corners: [Corner { east: 9.6, north: 37.2 }] }
+  expect counts(lay_out(turned, [tree], Planting {})) == counts(around([walnut()]))
+}
+
+test "obstacles may lie inside one another and overlap" {
+  expect stretches_of(around([pond()]), each(4..=12)).map(stretch => stretch.0) == [17, 27]
+  expect around([pond()]).vines() == 1286 and around([pond(), reeds()]).vines() == 1286
+  expect around([pond(), reeds(), track()]).vines() == 1256
+}
+
+fn stake(east: units.Coordinate) -> Obstacle {
+  Obstacle {
+    name: "Stake",
+    corners: [Corner { east, north: 24 }],
+    clearance: 0.1,
+    tractor: :passes,
+  }
+}
+
+test "a cut row starts again at the first clear spot that's a spacing after the vine before" {
+  expect stretches_of(around([stake(60)]), 10) == [(34, 94, 61), (54, 59.9, 6.9)]
+  expect stretches_of(around([stake(60.5)]), 10) == [(34, 94, 61), (55, 60, 6)]
+  expect around([stake(60)]).vines() == 1690 and around([stake(60.5)]).vines() == 1691
+}
+
+test "an obstacle outside the plot can take a whole row, and the others don't move" {
+  layout = around([stream(), obstacle("Well", [(900, 900)])])
+  expect counts(layout) == List.filled(18, 89) and first_vine(layout) == (94, 4)
+}
+
+test "an unfinished obstacle is never skipped" {
+  expect around([track(), obstacle("Hut", []), pond()]) fails :unfinished_obstacle(
+    "Hut",
+    :no_corner,
+  )
 }
 
 // What follows is a surveyor's check of a layout. It works in metres east and north, and shares no
@@ -139,7 +217,7 @@ fn Baseline.spot(self, ahead: F64, right: F64) -> Spot {
 // The surveyor is told only where each vine stands. That's to the centimetre, which sets the slack.
 // The plot has to be under 120 m wide.
 fn survey(shape: [Corner], planting: Planting) {
-  layout = lay_out(shape, planting)
+  layout = lay_out(shape, [], planting)
   base = Baseline(shape, planting.direction)
   stated = F64(layout.axes.bearing()).to_radians()
   expect length(minus((stated.sin(), stated.cos()), base.heading)) < 0.0051.to_radians()
@@ -221,7 +299,7 @@ test "a surveyor finds every vine in a good spot, and no good ground left bare" 
 test "a surveyor agrees for each side of a Lambert-93 plot, whichever way round it's entered" {
   shape = star([2, 7, 4, 5, 9, 2, 1, 10, 12], :lambert_93, each(false, true))
   planting = Planting { direction: :along_side(each(0..9)) }
-  expect lay_out(shape, planting).vines() > 1000
+  expect lay_out(shape, [], planting).vines() > 1000
   survey(shape, planting)
 }
 

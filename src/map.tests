@@ -3,7 +3,7 @@ import ./samples { corners }
 
 fn picture(shape: [Corner], size: (Int, Int)) -> Text {
   var frame = Frame.new(size)
-  laid_out = some(layout.lay_out(shape, Planting {})) catch _ { none }
+  laid_out = some(layout.lay_out(shape, [], Planting {})) catch _ { none }
   draw(edit frame, shape, laid_out, 2.5)
   frame.text()
 }

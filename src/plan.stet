@@ -71,7 +71,7 @@ pub spec fn suits_its_plot(plan: Plan, nursery: Tables) -> Bool {
 
 // The plan's count is that of the vines in a sound layout of its plot.
 pub spec fn counts_its_plot(plan: Plan) -> Bool {
-  layout.follows(plan.layout, plan.plot.corners, plan.plot.planting)
+  layout.follows(plan.layout, plan.plot.corners, plan.plot.obstacles, plan.plot.planting)
     and plan.vines == plan.layout.rows.sum(row => row.stretches.sum(stretch => stretch.vines))
 }
 
@@ -80,7 +80,10 @@ pub fn settle(plot: Plot, nursery: Tables) -> Plan {
     result.plot == plot and counts_its_plot(result) and suits_its_plot(result, nursery)
   }
 
-  laid_out = layout.lay_out(plot.corners, plot.planting) catch problem { fail Gap.layout(problem) }
+  laid_out = layout.lay_out(plot.corners, plot.obstacles, plot.planting) catch problem {
+    fail Gap.layout(problem)
+  }
+
   vines = laid_out.vines()
   if vines == 0 { fail Gap.no_vines }
   screened = screen(plot, nursery)

@@ -25,7 +25,9 @@ pub data Results { plots: List<PlotResults>, sheet: Outcome<Sheet> }
 // The pages show a plot before there's an order, so they don't get these guarantees from one.
 spec fn are_results_of(found: PlotResults, plot: Plot, nursery: Tables) -> Bool {
   opaque
-  (if found.layout is :ready(laid_out) { layout.follows(laid_out, plot.corners, plot.planting) })
+  (if found.layout is :ready(laid_out) {
+    layout.follows(laid_out, plot.corners, plot.obstacles, plot.planting)
+  })
     and (if found.screening is :ready(screened) { plan.screens_for(screened, plot, nursery) })
     and if found.rootstock is :ready(name) {
       found.screening is :ready(screened)
@@ -57,7 +59,7 @@ fn work_out_plot(plot: Plot, nursery: Tables) -> PlotResults {
 
   PlotResults {
     layout: {
-      :ready(layout.lay_out(plot.corners, plot.planting))
+      :ready(layout.lay_out(plot.corners, plot.obstacles, plot.planting))
     } catch e {
       :blocked(e.message())
     },

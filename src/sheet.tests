@@ -154,7 +154,7 @@ fn audit(sketches: [Sketch], spare_rate: Percent, bundle_size: BundleSize) {
   for at, plot in plots {
     (section, plant) = (sections[at + 1], sketches[at].plant)
     vines = listed_vines(section, plot.planting.vine_spacing)
-    expect vines == layout.lay_out(plot.corners, plot.planting).vines()
+    expect vines == layout.lay_out(plot.corners, plot.obstacles, plot.planting).vines()
     expect section.starts_with("{at}\n------\n\nPlant         {plant.grape} on {plant.rootstock}\n")
     expect section.contains("\nVines         {vines}, ")
     expect section.contains("the adviser's choice:\n  {plant.rootstock} ")
