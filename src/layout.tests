@@ -1,4 +1,5 @@
 import math { pi, tau }
+import ./obstacles { Tractor }
 import ./samples { corners, obstacle, pond, reeds, stream, track, walnut }
 
 const rectangle = [(0, 0), (100, 0), (100, 50), (0, 50)]
@@ -173,6 +174,49 @@ fn may_plant(spot: Spot, shape: [Corner], planting: Planting, heading: Spot, sla
 
 fn straddles(a: F64, b: F64, slack: F64) -> Bool { min(a, b) < slack and max(a, b) > -slack }
 
+fn distance_between_segments(a: Spot, b: Spot, c: Spot, d: Spot) -> F64 {
+  (first, second) = (minus(b, a), minus(d, c))
+  if straddles(cross(first, minus(c, a)), cross(first, minus(d, a)), -1e-6)
+      and straddles(cross(second, minus(a, c)), cross(second, minus(b, c)), -1e-6) {
+    return 0.0
+  }
+
+  min(
+    min(distance_to_segment(a, c, d), distance_to_segment(b, c, d)),
+    min(distance_to_segment(c, a, b), distance_to_segment(d, a, b)),
+  )
+}
+
+// Whether a vine here, and the tractor's run past it, keep their distance from the obstacle.
+fn keeps_off(spot: Spot, avoided: Obstacle, planting: Planting, heading: Spot, slack: F64) -> Bool {
+  room = if avoided.tractor is :turns { max(F64(planting.turning_room) + slack, 0.0) } else { 0.0 }
+  ahead = (spot.0 + heading.0 * room, spot.1 + heading.1 * room)
+  behind = (spot.0 - heading.0 * room, spot.1 - heading.1 * room)
+  var winding = 0.0
+  for at, corner in avoided.corners {
+    (a, b) = (post(corner), post(avoided.corners[(at + 1) % avoided.corners.size]))
+    (to_a, to_b) = (minus(a, spot), minus(b, spot))
+    winding += cross(to_a, to_b).atan2(dot(to_a, to_b))
+    if distance_between_segments(behind, ahead, a, b) <= F64(avoided.clearance) + slack {
+      return false
+    }
+  }
+
+  winding.abs() < pi
+}
+
+fn is_good_spot(
+  spot: Spot,
+  shape: [Corner],
+  avoided: [Obstacle],
+  planting: Planting,
+  heading: Spot,
+  slack: F64,
+) -> Bool {
+  may_plant(spot, shape, planting, heading, slack)
+    and avoided.all(one => keeps_off(spot, one, planting, heading, slack))
+}
+
 fn spot_at(layout: Layout, along: Int, across: Int) -> Spot {
   (east, north) = layout.axes.position(along, across)
   (F64(east), F64(north))
@@ -216,8 +260,8 @@ fn Baseline.spot(self, ahead: F64, right: F64) -> Spot {
 
 // The surveyor is told only where each vine stands. That's to the centimetre, which sets the slack.
 // The plot has to be under 120 m wide.
-fn survey(shape: [Corner], planting: Planting) {
-  layout = lay_out(shape, [], planting)
+fn survey(shape: [Corner], planting: Planting, avoided: [Obstacle] = []) {
+  layout = lay_out(shape, avoided, planting)
   base = Baseline(shape, planting.direction)
   stated = F64(layout.axes.bearing()).to_radians()
   expect length(minus((stated.sin(), stated.cos()), base.heading)) < 0.0051.to_radians()
@@ -235,9 +279,13 @@ fn survey(shape: [Corner], planting: Planting) {
     for stretch in row.stretches {
       for vine in 0..stretch.vines {
         spot = spot_at(layout, stretch.first + vine * planting.vine_spacing.units * 10, row.across)
-        expect may_plant(spot, shape, planting, base.heading, -0.01)
+        expect is_good_spot(spot, shape, avoided, planting, base.heading, -0.01)
         expect (base.right(spot) - (margin + F64(line) * row_step)).abs() < 0.01
         if vines.last() is some(previous) { expect base.ahead(spot) - previous > step - 0.015 }
+
+        // A vine is just a spacing after the one before, or else at the edge of the good ground.
+        expect (vines.last() is some(previous) and base.ahead(spot) - previous < step + 0.015)
+          or not is_good_spot(spot, shape, avoided, planting, base.heading, 0.02)
         vines.push(base.ahead(spot))
       }
     }
@@ -250,7 +298,7 @@ fn survey(shape: [Corner], planting: Planting) {
       ahead = 1.5 * F64(sample)
       if not vines.any(vine => (vine - ahead).abs() < step + 0.01) {
         spot = base.spot(ahead, margin + F64(line) * row_step)
-        expect not may_plant(spot, shape, planting, base.heading, 0.02)
+        expect not is_good_spot(spot, shape, avoided, planting, base.heading, 0.02)
       }
     }
   }
@@ -328,5 +376,76 @@ test "a surveyor agrees on plots with square corners and round measurements" (
       turning_room: Metres.units(50 * (room - 1)),
       side_margin: Metres.units(50 * margin),
     })
+  }
+}
+
+type CornerCount = Int where 1 <= it <= 7
+
+// A point, a line or a jagged area, anywhere on a star or just off it.
+data Blot {
+  middle: (u8, u8),
+  radii: [u8; 7],
+  count: CornerCount,
+  is_clockwise: Bool,
+  clearance: u8,
+  tractor: Tractor,
+}
+
+type Blots = List<Blot> where 1 <= it.size <= 5
+
+fn Blot.obstacle(self, site: Site) -> Obstacle {
+  east = Metres.units(31 * (Int(@middle.0 *% 59 +% 128) - 128))
+  north = Metres.units(31 * (Int(@middle.1 *% 59 +% 128) - 128))
+  Obstacle {
+    name: "Blot",
+    corners: star(@radii[..@count], :local_grid, @is_clockwise).map(corner => Corner {
+      east: site.east + east + Metres.units(corner.east.units / 3),
+      north: site.north + north + Metres.units(corner.north.units / 3),
+    }),
+    clearance: Metres.units(1 + Int(@clearance)),
+    tractor: @tractor,
+  }
+}
+
+test "a surveyor agrees on a jagged plot with jagged obstacles" (
+  radii: [u8; 9],
+  blots: Blots,
+  site: Site,
+  bearing: Bearing,
+  side: SideOfStar,
+  room: u8,
+) {
+  for direction in [Direction.bearing(bearing), Direction.along_side(side)] {
+    planting = Planting { direction, turning_room: Metres.units(3 * Int(room)) }
+    survey(star(radii, site, false), planting, blots.map(blot => blot.obstacle(site)))
+  }
+}
+
+// Obstacles between these few pegs often share corners and sides, overlap, or just touch a row.
+type Peg = Int where 0 <= it < 25
+type Pegs = List<Peg> where 1 <= it.size <= 6
+data Pegged { pegs: Pegs, clearance: HalfMetres, tractor: Tractor }
+type Peggings = List<Pegged> where 1 <= it.size <= 5
+
+// It keeps as many of the pegs as make a finished obstacle.
+fn Pegged.obstacle(self) -> Obstacle {
+  var made = Obstacle {
+    ..obstacle("Pegged", @pegs.map(peg => (peg % 5 * 18 - 6, peg / 5 * 10 - 1))),
+    clearance: Metres.units(50 * @clearance),
+    tractor: @tractor,
+  }
+
+  while made.find_flaw([]) is not none { _ = made.corners.pop() }
+  made
+}
+
+test "a surveyor agrees on obstacles with round measurements" (
+  peggings: Peggings,
+  eighth: Eighth,
+  room: HalfMetres,
+) {
+  for direction in [Direction.bearing(units.Degrees(45 * eighth)), Direction.along_side(eighth)] {
+    planting = Planting { direction, turning_room: Metres.units(50 * (room - 1)) }
+    survey(comb([40, 40, 15, 40, 30]), planting, peggings.map(pegged => pegged.obstacle()))
   }
 }
