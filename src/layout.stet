@@ -3,7 +3,7 @@
 import ./clearance { Point, Side }
 import ./obstacles { Obstacle }
 import ./outline { Corner, Flaw }
-import ./rows { Footprint, Grid, Row }
+import ./rows { Costs, Footprint, Grid, Row }
 import ./units { Bearing, Margin, Metres, Spacing, TurningRoom }
 
 pub type Direction =
@@ -35,6 +35,7 @@ pub type Layout {
   pub readonly sides: List<Side>,
   pub readonly footprints: List<Footprint>,
   pub readonly rows: List<Row>,
+  pub readonly costs: Costs,
 }
 
 pub type Problem =
@@ -153,8 +154,14 @@ pub fn lay_out(corners: [Corner], avoided: [Obstacle], planting: Planting) -> La
     turning_room: millimetres(planting.turning_room),
   }
 
-  planted = rows.plant(sides, footprints, first_row(points, planting), grid)
-  Layout { axes, sides, footprints, rows: planted }
+  first = first_row(points, planting)
+  Layout {
+    axes,
+    sides,
+    footprints,
+    rows: rows.plant(sides, footprints, first, grid),
+    costs: rows.costs(sides, footprints, first, grid),
+  }
 }
 
 pub fn Layout.vines(self) -> Size { @rows.sum(row => row.vines()) }

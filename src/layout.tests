@@ -118,6 +118,14 @@ test "an obstacle outside the plot can take a whole row, and the others don't mo
   expect counts(layout) == List.filled(18, 89) and first_vine(layout) == (94, 4)
 }
 
+test "an obstacle costs what deleting it alone would give back" {
+  expect around([]).costs == Costs { alone: [], together: 0 }
+  expect around([track()]).costs == Costs { alone: [57], together: 57 }
+  expect around([track(), track()]).costs == Costs { alone: [0, 0], together: 57 }
+  expect around([pond(), reeds(), track()]).costs == Costs { alone: [306, 0, 30], together: 435 }
+  expect around([stream(), stake(60.5)]).costs == Costs { alone: [89, 0], together: 89 }
+}
+
 test "an unfinished obstacle is never skipped" {
   expect around([track(), obstacle("Hut", []), pond()]) fails :unfinished_obstacle(
     "Hut",
@@ -447,5 +455,35 @@ test "a surveyor agrees on obstacles with round measurements" (
   for direction in [Direction.bearing(units.Degrees(45 * eighth)), Direction.along_side(eighth)] {
     planting = Planting { direction, turning_room: Metres.units(50 * (room - 1)) }
     survey(comb([40, 40, 15, 40, 30]), planting, peggings.map(pegged => pegged.obstacle()))
+  }
+}
+
+// Lays the whole plot out again without each obstacle, and without them all.
+fn check_costs(shape: [Corner], avoided: [Obstacle], planting: Planting) {
+  (layout, bare) = (lay_out(shape, avoided, planting), lay_out(shape, [], planting))
+  expect layout.costs.together == bare.vines() - layout.vines()
+  expect layout.costs.alone.size == avoided.size
+  for at, cost in layout.costs.alone {
+    expect cost
+      == lay_out(shape, avoided[..at] + avoided[at + 1..], planting).vines() - layout.vines()
+  }
+
+  expect layout.rows.all(row => bare.rows.any(whole => whole.across == row.across))
+  expect lay_out(shape, avoided.reversed(), planting).rows == layout.rows
+}
+
+test "the costs are those of planting again, and obstacles in any order move no row" (
+  blots: Blots,
+  peggings: Peggings,
+  bearing: Bearing,
+  spacing: HalfMetres,
+) {
+  avoided =
+    blots.map(blot => blot.obstacle(:local_grid)) + peggings.map(pegged => pegged.obstacle())
+  for direction in [Direction.bearing(bearing), Direction.along_side(0)] {
+    check_costs(comb([40, 40, 15, 40, 30]), avoided, Planting {
+      direction,
+      vine_spacing: Metres.units(50 * spacing),
+    })
   }
 }

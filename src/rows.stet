@@ -80,7 +80,7 @@ pub fn plant(sides: [Side], footprints: [Footprint], first_row: Int, grid: Grid)
   proved require every footprint in footprints { is_ring(footprint.sides) }
   claim is_sound(result, sides, footprints, grid)
 
-  far_edge = sides.map(side => side.from.across).max() else return []
+  far_edge = find_far_edge(sides) else return []
   var rows = List<Row>(), across = first_row
   while across < far_edge {
     next = plant_row(sides, footprints, across, grid)
@@ -91,6 +91,8 @@ pub fn plant(sides: [Side], footprints: [Footprint], first_row: Int, grid: Grid)
   rows
 }
 
+fn find_far_edge(sides: [Side]) -> Int? { sides.map(side => side.from.across).max() }
+
 fn plant_row(sides: [Side], footprints: [Footprint], across: Int, grid: Grid) -> Row {
   proved require every footprint in footprints { is_ring(footprint.sides) }
   claim result.across == across and is_sound_row(result, sides, footprints, grid)
@@ -99,8 +101,42 @@ fn plant_row(sides: [Side], footprints: [Footprint], across: Int, grid: Grid) ->
   Row { across, stretches: fill_between(barriers, grid.vine_spacing) }
 }
 
-// A shadow on a row, and whether the row enters or leaves a ring of sides there.
-data Barrier { shadow: Shadow, is_crossing: Bool } where shadow.start < shadow.end
+// The vines that `plant` would gain without each footprint alone, and without them all.
+pub data Costs { alone: List<Size>, together: Size }
+
+// Planting the whole plot again for each of many obstacles would be slow, so this only fills the
+// rows that each one cuts.
+pub fn costs(sides: [Side], footprints: [Footprint], first_row: Int, grid: Grid) -> Costs {
+  proved require every footprint in footprints { is_ring(footprint.sides) }
+
+  var found = Costs { alone: List.filled(footprints.size, 0), together: 0 }
+  if footprints.is_empty() { return found }
+  far_edge = find_far_edge(sides) else return found
+  for across in first_row..far_edge by grid.row_spacing {
+    barriers = all_barriers_on(sides, footprints, across, grid.turning_room)
+    left = count_between(barriers, grid.vine_spacing)
+    for owner in Set.of(barriers.filter_map(barrier => barrier.owner)) {
+      others = barriers.filter(barrier => barrier.owner != some(owner))
+      found.alone[owner] += count_between(others, grid.vine_spacing) - left
+    }
+
+    boundary = barriers.filter(barrier => barrier.owner is none)
+    found.together += count_between(boundary, grid.vine_spacing) - left
+  }
+
+  found
+}
+
+fn count_between(barriers: [Barrier], spacing: Width) -> Size {
+  proved require is_in_order(barriers)
+
+  fill_between(barriers, spacing).sum(stretch => stretch.vines)
+}
+
+// A shadow on a row, and whether the row enters or leaves a ring of sides there. `owner` is the
+// index of the footprint that it's for, if it isn't the boundary's.
+data Barrier { shadow: Shadow, is_crossing: Bool, owner: Size? = none }
+  where shadow.start < shadow.end
 
 spec fn is_unshaded(barriers: [Barrier], along: Int) -> Bool {
   every barrier in barriers { not (barrier.shadow.start < along < barrier.shadow.end) }
@@ -163,7 +199,7 @@ fn all_barriers_on(
     invariant stands_for(barriers, sides, row, turning_room)
     invariant fences_off(barriers, footprints[..at], row)
 
-    barriers.append(footprint.barriers(row))
+    barriers.append(footprint.barriers(row, at))
   }
 
   barriers.sort_by(barrier => barrier.shadow.start)
@@ -179,7 +215,7 @@ spec fn fences_off(barriers: [Barrier], footprints: [Footprint], row: Int) -> Bo
 }
 
 // These shade all that the obstacle takes from the row, including its inside.
-fn Footprint.barriers(self, row: Int) -> List<Barrier> {
+fn Footprint.barriers(self, row: Int, owner: Size) -> List<Barrier> {
   proved require is_ring(@sides)
   claim every barrier in result { not barrier.is_crossing }
   claim every along: Int {
@@ -189,6 +225,7 @@ fn Footprint.barriers(self, row: Int) -> List<Barrier> {
   cleared_ground(@sides, row).map(ground => Barrier {
     shadow: Shadow { start: ground.start - @turning_room, end: ground.end + @turning_room },
     is_crossing: false,
+    owner,
   })
 }
 
