@@ -1,4 +1,5 @@
 // The ground in a plot that can't be planted, such as a track or a pond, as the adviser enters it.
+import unicode
 import ./outline { Corner }
 import ./units { Clearance }
 
@@ -36,6 +37,16 @@ pub fn Obstacle.find_flaw(self, plot_corners: [Corner]) -> Flaw? {
     if plot_corners.find_where(other => outline.are_too_far_apart(corner, other)) is some(far) {
       return :far_from_plot(at, far)
     }
+  }
+
+  none
+}
+
+// Finds a name that's blank or repeats an earlier one, as in a form that was edited by hand.
+pub fn find_unclear_name(listed: [Obstacle]) -> Size? {
+  var seen = Set<Text>()
+  for at, obstacle in listed {
+    if obstacle.name.is_blank() or not seen.add(unicode.name_key(obstacle.name)) { return at }
   }
 
   none

@@ -1,6 +1,7 @@
 // What one plot is to be planted with, or why that can't be settled yet.
 import ./form { Plot }
 import ./layout { Layout }
+import ./obstacles
 import ./screening { Needs, Screening, Soil }
 import ./tables { Rootstock, Tables }
 
@@ -15,6 +16,8 @@ pub data Plan {
 pub type Gap =
   | layout(layout.Problem)
   | no_vines
+  | no_vines_left
+  | unclear_obstacle_name(at: Size)
   | no_grape
   | unknown_grape(Text)
   | no_active_lime
@@ -27,6 +30,8 @@ pub fn Gap.message(self) -> Text {
   match self {
     :layout(problem) => problem.message()
     :no_vines => "No vine fits inside the turning strips and margins."
+    :no_vines_left => "The obstacles leave no room for a vine."
+    :unclear_obstacle_name(at) => "Obstacle {at + 1} in the list needs a name of its own."
     :no_grape => "The grape hasn't been chosen."
     :unknown_grape(name) => "{name} isn't in the nursery's tables."
     :no_active_lime => "The active lime hasn't been entered."
@@ -85,7 +90,11 @@ pub fn settle(plot: Plot, nursery: Tables) -> Plan {
   }
 
   vines = laid_out.vines()
-  if vines == 0 { fail Gap.no_vines }
+  if vines == 0 {
+    fail if laid_out.costs.together > 0 { Gap.no_vines_left } else { Gap.no_vines }
+  }
+
+  if obstacles.find_unclear_name(plot.obstacles) is some(at) { fail Gap.unclear_obstacle_name(at) }
   screened = screen(plot, nursery)
   Plan { plot, layout: laid_out, vines, rootstock: pick(plot, screened), screening: screened }
 }

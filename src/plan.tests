@@ -1,4 +1,4 @@
-import ./samples { corners, finished_plot }
+import ./samples { corners, finished_plot, obstacle, track }
 
 fn rootstock_for(plot: Plot) -> Text { settle(plot, tables.sample()).rootstock.name }
 
@@ -32,6 +32,18 @@ test "an unfinished plot says what it lacks" {
   expect rootstock_for(Plot { ..plot, active_lime: none }) fails :no_active_lime
   expect rootstock_for(Plot { ..plot, drought: none }) fails :no_drought
   expect rootstock_for(Plot { ..plot, total_lime: 17 }) fails :active_over_total
+}
+
+fn rootstock_around(listed: List<obstacles.Obstacle>) -> Text {
+  rootstock_for(Plot { ..finished_plot(), obstacles: listed })
+}
+
+test "a plot isn't settled if an obstacle is unfinished, leaves no vine or lacks its own name" {
+  expect rootstock_around([obstacle("Hut", [])]) fails :layout(:unfinished_obstacle("Hut", _))
+  everywhere = obstacle("Hut", [(-10, -10), (110, -10), (110, 60), (-10, 60)])
+  expect rootstock_around([everywhere]) fails :no_vines_left
+  unclear = obstacle(each("", " ", "TRACK "), [(5, 5)])
+  expect rootstock_around([track(), unclear]) fails :unclear_obstacle_name(1)
 }
 
 test "only a graft that's known to take is recommended, though the files' orders differ" {
