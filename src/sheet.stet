@@ -2,9 +2,11 @@
 import printf { replace_control_chars }
 import unicode
 import ./layout { Layout }
+import ./obstacles { Obstacle }
 import ./order { Order }
 import ./outline
 import ./plan { Plan }
+import ./rows { Costs }
 import ./screening { Needs }
 import ./tables { Rootstock }
 import ./units { Spacing, plain }
@@ -27,6 +29,10 @@ pub fn write(drawn: Order) -> Text {
 
 fn plot_section(settled: Plan) -> Text {
   var parts: List<Text> = [heading(settled.plot.name, "-"), plot_facts(settled)]
+  if not settled.plot.obstacles.is_empty() {
+    parts.push(obstacle_list(settled.plot.obstacles, settled.layout.costs))
+  }
+
   parts.append(recommendations(settled))
   parts.push(row_list(settled.layout, settled.plot.planting.vine_spacing))
   paragraphs(parts)
@@ -110,6 +116,29 @@ fn plot_facts(settled: Plan) -> Text {
     ["Side margin", "{planting.side_margin} m"],
   ]
   unicode.format_table(facts, [])
+}
+
+// Each corner has a line, so that an obstacle with many still fits the page.
+fn obstacle_list(listed: [Obstacle], costs: Costs) -> Text {
+  var cells: List<List<Text>> = [
+    ["Obstacle", "Corner east", "north", "Clearance", "Tractor", "Cost"],
+  ]
+  for at, obstacle in listed {
+    first = obstacle.corners[0]
+    cells.push([
+      obstacle.name,
+      "{first.east}",
+      "{first.north}",
+      "{obstacle.clearance} m",
+      obstacle.tractor.name,
+      "{costs.alone[at]}",
+    ])
+    for corner in obstacle.corners[1..] { cells.push(["", "{corner.east}", "{corner.north}"]) }
+  }
+
+  line("Obstacles, where a cost is the vines that deleting one alone would give back:")
+    + unicode.format_table(cells, [:left, :right, :right, :right, :left, :right])
+    + line("Together they take {units.count(costs.together, "vine")}.")
 }
 
 fn recommendations(settled: Plan) -> List<Text> {

@@ -1,7 +1,7 @@
 import ./bundles { BundleSize }
 import ./form { Form, Plot }
 import ./layout { Planting }
-import ./samples { corners, finished_plot }
+import ./samples { corners, finished_plot, obstacle, pond, reeds, track }
 import ./units { Bearing, Metres, Percent }
 
 const rootstocks_csv = """
@@ -91,6 +91,35 @@ test "each plot's measurements are its own" {
 
 test "a name can't add a line to the order" {
   plot = finished_plot("Clos\nTotal: 1 bundle")
+  expect write(order.draw_up(Form { plots: [plot] }, tables.sample())).count("\nTotal:") == 1
+}
+
+test "a plot's section lists its obstacles, and counts only the vines that they leave" {
+  plot = Plot { ..finished_plot(), obstacles: [pond(), reeds(), track()] }
+  text = write(order.draw_up(Form { plots: [plot] }, tables.sample()))
+  expect text.contains("""
+    Side margin   1.50 m
+
+    Obstacles, where a cost is the vines that deleting one alone would give back:
+    Obstacle  Corner east   north  Clearance  Tractor  Cost
+    Pond            40.00   10.00     1.50 m  turns     306
+                    70.00   10.00
+                    70.00   30.00
+                    40.00   30.00
+    Reeds           45.00   15.00     0.50 m  passes      0
+                    65.00   15.00
+                    65.00   25.00
+                    45.00   25.00
+    Track           50.00  -10.00     2.00 m  passes     30
+                    50.00   60.00
+    Together they take 435 vines.
+    """)
+  expect text.contains("Area          0.5000 ha\nVines         1256, ")
+  expect listed_vines(text, 1) == 1256 and text.contains("Total: 52 bundles")
+}
+
+test "an obstacle's name can't add a line to the order" {
+  plot = Plot { ..finished_plot(), obstacles: [obstacle("Hut\nTotal: 1 bundle", [(5, 5)])] }
   expect write(order.draw_up(Form { plots: [plot] }, tables.sample())).count("\nTotal:") == 1
 }
 
