@@ -4,10 +4,11 @@ import unicode
 import ./bundles { BundleSize }
 import ./form { Form, Plot }
 import ./layout { Direction, Planting }
+import ./obstacles { Obstacle, Tractor }
 import ./outline { Corner }
 import ./tables { Drought, Tables, Vigour }
 import ./units {
-  Bearing, ChlorosisIndex, Coordinate, Degrees, Figure, Margin, Metres, Percent, Spacing,
+  Bearing, ChlorosisIndex, Clearance, Coordinate, Degrees, Figure, Margin, Metres, Percent, Spacing,
   TurningRoom, plain,
 }
 
@@ -126,7 +127,7 @@ pub fn Field.set(self, edit entered: Form, at: Size, typed: Str) {
   text = tidy(typed)
   edit plots = entered.plots
   match self {
-    :plot_name => plots[at].name = free_name(plots, at, text)
+    :plot_name => plots[at].name = free_name(plots.map(plot => plot.name), at, text)
     :direction => plots[at].planting.direction = read_direction(text)
     :row_spacing => plots[at].planting.row_spacing = spacing(text)
     :vine_spacing => plots[at].planting.vine_spacing = spacing(text)
@@ -146,10 +147,38 @@ pub fn Field.set(self, edit entered: Form, at: Size, typed: Str) {
   }
 }
 
+pub table ObstacleField | label: Str      | hint: Str {
+  obstacle_name         | "Obstacle name" | "A name that no other obstacle in this plot has"
+  clearance             | "Clearance"     | "Metres kept clear around the obstacle, 0.01 to 100"
+  tractor               | "Tractor"       | "Where it turns, rows also stop the turning room short"
+}
+
+pub fn ObstacleField.choices(self) -> List<Text> {
+  if self is :tractor { Tractor.all.map(tractor => Text(tractor.name)) } else { [] }
+}
+
+pub fn ObstacleField.get(self, obstacle: Obstacle) -> Text {
+  match self {
+    :obstacle_name => obstacle.name
+    :clearance => plain(obstacle.clearance)
+    :tractor => obstacle.tractor.name
+  }
+}
+
+// `listed` is one plot's obstacles.
+pub fn ObstacleField.set(self, edit listed: List<Obstacle>, at: Size, typed: Str) {
+  text = tidy(typed)
+  match self {
+    :obstacle_name => listed[at].name = free_name(listed.map(obstacle => obstacle.name), at, text)
+    :clearance => listed[at].clearance = Clearance.of(number<Metres>(text)) else fail Refused {}
+    :tractor => listed[at].tractor = Tractor.from_name(text) else fail Refused {}
+  }
+}
+
 pub fn tidy(typed: Str) -> Text { printf.replace_control_chars(unicode.trim(typed)) }
 
-fn free_name(plots: [Plot], at: Size, name: Str) -> Text {
-  if not form.is_free_name(plots, at, name) { fail Refused {} }
+fn free_name(names: [Text], at: Size, name: Str) -> Text {
+  if not form.is_free_name(names, at, name) { fail Refused {} }
   name
 }
 

@@ -1,4 +1,4 @@
-import ./samples { finished_plot }
+import ./samples { finished_plot, pond, track }
 
 // What the first of two plots shows in a field after this is typed into it.
 fn after_typing(field: Field, typed: Str) -> Text {
@@ -62,6 +62,27 @@ test "what's typed goes to the plot that it's for, and to no other" {
   field.set(edit entered, at, new_value(field))
   expect field.get(entered, at) == new_value(field)
   for other, plot in entered.plots { expect other == at or plot == before.plots[other] }
+}
+
+fn pond_after_typing(field: ObstacleField, typed: Str) -> Obstacle {
+  var listed: List<Obstacle> = [track(), pond()]
+  field.set(edit listed, 1, typed)
+  expect listed[0] == track()
+  listed[1]
+}
+
+test "what's typed for an obstacle goes in its own field" {
+  expect pond_after_typing(:obstacle_name, " POND ") == Obstacle { ..pond(), name: "POND" }
+  expect pond_after_typing(:clearance, "0,01") == Obstacle { ..pond(), clearance: 0.01 }
+  expect pond_after_typing(:clearance, "100") == Obstacle { ..pond(), clearance: 100 }
+  expect pond_after_typing(:tractor, "passes") == Obstacle { ..pond(), tractor: :passes }
+  for field in ObstacleField.all { expect pond_after_typing(field, field.get(pond())) == pond() }
+}
+
+test "an obstacle is refused another's name, or a value that's out of range" {
+  expect pond_after_typing(:obstacle_name, each("", " ", "track")) fails Refused {}
+  expect pond_after_typing(:clearance, each("", "0", "-1", "100.01", "1.005")) fails Refused {}
+  expect pond_after_typing(:tractor, "stops") fails Refused {}
 }
 
 test "a corner is two numbers" {

@@ -41,12 +41,12 @@ pub spec fn keeps_other_plots(before: Form, after: Form, at: Int) -> Bool {
     and every other, plot in after.plots { other == at or plot == before.plots[other] }
 }
 
-// Whether the plot at this index may have this name. The order tells plots apart only by their
-// names.
-pub fn is_free_name(plots: [Plot], at: Size, name: Str) -> Bool {
+// Whether this name may replace the one at this index. The order tells plots apart only by their
+// names, and a plot's obstacles too.
+pub fn is_free_name(names: [Text], at: Size, name: Str) -> Bool {
   key = unicode.name_key(name)
-  for other, plot in plots {
-    if other != at and unicode.name_key(plot.name) == key { return false }
+  for other, taken in names {
+    if other != at and unicode.name_key(taken) == key { return false }
   }
 
   not name.is_blank()

@@ -55,9 +55,10 @@ pub fn draw_up(entered: Form, nursery: Tables) -> Order {
   }
 
   if entered.plots.is_empty() { fail Unfinished.no_plots }
+  names = entered.plots.map(plot => plot.name)
   var plans = List<Plan>()
   for at, plot in entered.plots {
-    if not form.is_free_name(entered.plots, at, plot.name) { fail Unfinished.unclear_name(at) }
+    if not form.is_free_name(names, at, plot.name) { fail Unfinished.unclear_name(at) }
     plans.push(plan.settle(plot, nursery) catch gap { fail Unfinished.plot(plot.name, gap) })
   }
 
