@@ -1,6 +1,7 @@
 // The state of the interface, and what the adviser can do to it.
-import ./fields { Field }
+import ./fields { Field, ObstacleField }
 import ./form { Form, Plot }
+import ./obstacles { Obstacle }
 import ./results { PlotResults, Results }
 import ./spelling
 import ./tables { Tables }
@@ -15,7 +16,14 @@ pub table Page | title: Str {
 }
 
 // What an entry will change.
-pub type Target = new_plot | field(Field) | new_corner(Size) | corner(Size)
+pub type Target =
+  | new_plot
+  | field(Field)
+  | new_corner(Size)
+  | corner(Size)
+  | obstacle(ObstacleTarget)
+
+pub type ObstacleTarget = new_obstacle | field(ObstacleField)
 
 // A value that's being typed, or picked from `choices` if there are any.
 pub data Entry {
@@ -40,8 +48,17 @@ pub fn Entry.spell(edit self, typed: Str) {
 
 pub fn Entry.clear_spelling(edit self) { (@spelled, @is_refused) = ("", false) }
 
+// The list of a plot's obstacles opens over a page.
+pub type Layer = page | obstacles
+
 // Where the adviser is. `line` is the selected one in the page's own list.
-pub data Place { page: Page = :plots, plot: Size = 0, line: Size = 0 }
+pub data Place {
+  page: Page = :plots,
+  plot: Size = 0,
+  line: Size = 0,
+  layer: Layer = :page,
+  obstacle: Size = 0,
+}
 
 data Snapshot { form: Form, place: Place }
 
@@ -115,16 +132,22 @@ pub fn App.open(edit self, page: Page) {
 
 pub fn App.has_plot(self) -> Bool { not @form.plots.is_empty() }
 pub fn App.plot(self) -> read Plot { @form.plots[@place.plot] }
+pub fn App.obstacle(self) -> read Obstacle { @plot().obstacles[@place.obstacle] }
 pub fn App.plot_results(self) -> read PlotResults { @results.plots[@place.plot] }
 
 pub fn App.begin(edit self, target: Target) {
   @entry = match target {
-    :new_plot | :new_corner(_) => Entry { target }
+    :new_plot | :new_corner(_) | :obstacle(:new_obstacle) => Entry { target }
     :corner(at) => Entry { target, text: fields.corner_text(@plot().corners[at]) }
     :field(field) => Entry {
       target,
       text: field.get(@form, @place.plot),
       choices: field.choices(@tables.value),
+    }
+    :obstacle(:field(field)) => Entry {
+      target,
+      text: field.get(@obstacle()),
+      choices: field.choices(),
     }
   }
 }
@@ -153,6 +176,10 @@ pub fn App.submit(edit self) {
       and at < (old @form).plots.size
       and at < @form.plots.size {
     field.is_set_on_plot((old @form).plots[at], @form.plots[at], fields.tidy(made.text))
+  }
+
+  claim if old @entry is some(made) and made.target is :obstacle(_) {
+    @keeps_all_but_obstacles(old self)
   }
 
   entry = @entry.take() else return
@@ -189,8 +216,54 @@ fn App.apply(edit self, target: Target, text: Str) {
       @place.line = at
       @begin(:new_corner(at + 1))
     }
+    :obstacle(part) => @apply_to_obstacles(part, text)
   }
 }
+
+// Nothing has changed but the selected plot's obstacles, so its row direction is as it was.
+spec fn App.keeps_all_but_obstacles(self, before: App) -> Bool {
+  at = before.place.plot
+  form.keeps_other_plots(before.form, @form, at)
+    and if at < @form.plots.size {
+      @form.plots[at] == Plot { ..before.form.plots[at], obstacles: @form.plots[at].obstacles }
+    }
+}
+
+fn App.change_obstacles_to(edit self, take listed: List<Obstacle>) {
+  var changed = @form
+  changed.plots[@place.plot].obstacles = listed
+  @change_to(changed)
+}
+
+fn App.apply_to_obstacles(edit self, target: ObstacleTarget, text: Str) {
+  var listed = @plot().obstacles
+  match target {
+    :new_obstacle => {
+      at = listed.size
+      listed.push(Obstacle { name: "" })
+      ObstacleField.obstacle_name.set(edit listed, at, text)
+      @change_obstacles_to(listed)
+      @place.obstacle = at
+    }
+    :field(field) => {
+      field.set(edit listed, @place.obstacle, text)
+      @change_obstacles_to(listed)
+    }
+  }
+}
+
+pub fn App.remove_obstacle(edit self) {
+  claim @keeps_all_but_obstacles(old self)
+  claim @plot().obstacles == (old self).plot().obstacles.without(old @place.obstacle)
+
+  var listed = @plot().obstacles
+  removed = listed.remove(@place.obstacle)
+  @change_obstacles_to(listed)
+  @place.obstacle = max(min(@place.obstacle, @plot().obstacles.size - 1), 0)
+  @notice = deletion_notice(removed.name)
+}
+
+fn deletion_notice(name: Str) -> Text { "{name} was deleted. Press u to bring it back." }
 
 pub fn App.remove_plot(edit self) {
   claim @form.plots == (old @form.plots).without(old @place.plot)
@@ -199,7 +272,7 @@ pub fn App.remove_plot(edit self) {
   removed = changed.plots.remove(@place.plot)
   @change_to(changed)
   @place.plot = max(min(@place.plot, @form.plots.size - 1), 0)
-  @notice = "{removed.name} was deleted. Press u to bring it back."
+  @notice = deletion_notice(removed.name)
 }
 
 pub fn App.remove_corner(edit self) {

@@ -71,7 +71,7 @@ fn plot_cell(state: App, at: Size, column: Size) {
       align: :right,
     )
     else => if found.gap is some(gap) {
-      ui.label(gap, style: styles.caution)
+      ui.text(gap, style: styles.caution)
     } else if plot.grape is some(grape) and found.rootstock is :ready(rootstock) {
       ui.label("{grape} on {rootstock}")
     }
@@ -96,6 +96,7 @@ pub fn corners(edit state: App) {
     state.begin(:new_corner(min(state.place.line + 1, count)))
   }
 
+  offer_obstacles(edit state)
   if count == 0 { return }
   if is_asked(state, :enter, "change") { state.begin(:corner(state.place.line)) }
   if is_asked(state, :char('d'), "delete") { state.remove_corner() }
@@ -118,6 +119,59 @@ pub fn rows(edit state: App) {
     field_panel(edit state, "Rows", row_fields)
     ground(state)
   })
+
+  offer_obstacles(edit state)
+}
+
+fn offer_obstacles(edit state: App) {
+  if is_asked(state, :char('o'), "obstacles") { state.place.layer = :obstacles }
+}
+
+const obstacle_columns = [
+  ui.TableColumn { title: "Obstacle" },
+  ui.TableColumn { title: "Cost", width: :fit, align: :right },
+]
+
+pub fn obstacles(edit state: App) {
+  count = state.plot().obstacles.size
+  ui.row(height: :fill, () => {
+    ui.panel("Obstacles", width: left_width, padding: (1, 0), () => {
+      if count == 0 {
+        return ui.text("This plot has no obstacles. Press a to add one.")
+      }
+
+      selected = ui.table_list(
+        "obstacles",
+        obstacle_columns,
+        count,
+        state.place.obstacle,
+        takes_focus: false,
+        (at, column) => if column == 0 {
+          ui.label(state.plot().obstacles[at].name)
+        } else {
+          ui.label(cost_text(state, at), align: :right)
+        },
+      )
+      if state.entry is none {
+        state.place.obstacle = selected
+        ui.text("A cost is the vines that deleting one alone would give back", style: styles.muted)
+      }
+    })
+
+    ground(state)
+  })
+
+  if is_asked(state, :char('a'), "add") { state.begin(:obstacle(:new_obstacle)) }
+  if count > 0 {
+    if is_asked(state, :char('r'), "rename") { state.begin(:obstacle(:field(:obstacle_name))) }
+    if is_asked(state, :char('d'), "delete") { state.remove_obstacle() }
+  }
+
+  if is_asked(state, :escape, "close") { state.place.layer = :page }
+}
+
+fn cost_text(state: App, at: Size) -> Text {
+  if state.plot_results().layout is :ready(laid_out) { "{laid_out.costs.alone[at]}" } else { "–" }
 }
 
 fn field_panel(edit state: App, title: Str, listed: [Field]) {

@@ -30,6 +30,7 @@ pub fn show(edit state: App) -> Bool {
       padding: (1, 0),
       () => ui.text("Add a plot first, on page 1."),
     )
+    _ if state.place.layer is :obstacles => pages.obstacles(edit state)
     :corners => pages.corners(edit state)
     :rows => pages.rows(edit state)
     :soil => pages.soil(edit state)
@@ -178,5 +179,7 @@ fn caption(target: app.Target) -> (Text, Text) {
     :field(field) => (field.label, field.hint)
     :new_corner(at) => ("New corner {at + 1}", "{fields.corner_hint}. Leave blank to finish.")
     :corner(at) => ("Corner {at + 1}", fields.corner_hint)
+    :obstacle(:new_obstacle) => ("New obstacle", fields.ObstacleField.obstacle_name.hint)
+    :obstacle(:field(field)) => (field.label, field.hint)
   }
 }

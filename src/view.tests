@@ -1,8 +1,9 @@
 // A Session runs the view with no terminal.
 import extra/tui { Frame }
 import ./form { Form, Plot }
+import ./obstacles { Obstacle }
 import ./outline { Corner }
-import ./samples { corners, finished_plot }
+import ./samples { corners, finished_plot, obstacle, pond, reeds, track }
 import ./tables
 import ./units { Figure, Metres }
 
@@ -611,4 +612,59 @@ test "the reasons for a rootstock that's ruled out aren't headed as a recommenda
 test "the rootstocks' title says that they're from the sample" {
   var desk = Desk([finished_plot()])
   expect desk.press(each("4", "5")).contains("Rootstocks (sample tables)")
+}
+
+fn plot_with(listed: List<Obstacle>, name: Str = "Les Crais") -> Plot {
+  Plot { ..finished_plot(name), obstacles: listed }
+}
+
+// The words on the screen after these keys, without its borders or its line breaks.
+fn Desk.read(edit self, keys: Str) -> Text {
+  @press(keys).replace("│", " ").words().list().join(" ")
+}
+
+test "o opens the obstacles from the Corners and Rows pages alone, and Esc goes back" {
+  page = each(1..=6)
+  var desk = Desk([finished_plot()])
+  before = desk.press("{page}{down.repeat(2)}{up}")
+  expect desk.press("o").contains("This plot has no obstacles.") == (page == 2 or page == 3)
+  expect desk.press(escape) == before
+}
+
+test "turning the page closes the obstacles" {
+  var desk = Desk([finished_plot()])
+  expect desk.press("2o{each("3", right)}").contains("Row direction")
+}
+
+fn obstacles_after(keys: Str, listed: List<Obstacle> = []) -> List<Obstacle> {
+  plots_after("2o{keys}", [plot_with(listed)])[0].obstacles
+}
+
+test "obstacles are added, renamed and deleted, and each change can be undone" {
+  (hut, well) = (obstacle("Hut", []), obstacle("Well", []))
+  expect obstacles_after("aHut\raWell\r") == [hut, well]
+  expect obstacles_after("aA\raWell\r{up}rHut\r") == [hut, well]
+  expect obstacles_after("aHut\raA\raWell\r{up}d") == [hut, well]
+  expect obstacles_after("aHut\raA{escape}aWell\rdduurB\ru") == [hut, well]
+  expect obstacles_after(each("aHut\rddr\r", "aHut\rudr\r")).is_empty()
+}
+
+test "the list of obstacles has their costs, or none while one is unfinished" {
+  var desk = Desk([plot_with([pond(), reeds(), track()])])
+  screen = desk.read("3o")
+  for words in ["Pond 306", "Reeds 0", "Track 30", "1256 vines in 19 rows on 0.5000 ha"] {
+    expect screen.contains(words)
+  }
+
+  unfinished = desk.read("aHut\r")
+  expect unfinished.contains("Pond –") and unfinished.contains("Hut –")
+  expect unfinished.contains("Obstacle Hut: It needs") and not unfinished.contains("vines in")
+}
+
+test "the Plots and Order pages name an unfinished obstacle and say why, however long the names" {
+  name = each("Hut", "The old stone hut at the top of the slope, by the road")
+  plot = plot_with([obstacle(name, [(843_000, 6_665_000)])], each("A", "Les Crais ".repeat(4)))
+  var desk = Desk([finished_plot(), plot])
+  expect desk.read(each("1", "6"))
+    .contains("Obstacle {name}: Corner 1 is over 10 km from the plot's corner 1.")
 }
