@@ -23,7 +23,7 @@ pub type Target =
   | corner(Size)
   | obstacle(ObstacleTarget)
 
-pub type ObstacleTarget = new_obstacle | field(ObstacleField)
+pub type ObstacleTarget = new_obstacle | field(ObstacleField) | new_corner(Size) | corner(Size)
 
 // A value that's being typed, or picked from `choices` if there are any.
 pub data Entry {
@@ -48,8 +48,8 @@ pub fn Entry.spell(edit self, typed: Str) {
 
 pub fn Entry.clear_spelling(edit self) { (@spelled, @is_refused) = ("", false) }
 
-// The list of a plot's obstacles opens over a page.
-pub type Layer = page | obstacles
+// The list of a plot's obstacles opens over a page, and one of them opens over that.
+pub type Layer = page | obstacles | obstacle
 
 // Where the adviser is. `line` is the selected one in the page's own list.
 pub data Place {
@@ -58,6 +58,7 @@ pub data Place {
   line: Size = 0,
   layer: Layer = :page,
   obstacle: Size = 0,
+  obstacle_corner: Size = 0,
 }
 
 data Snapshot { form: Form, place: Place }
@@ -130,6 +131,11 @@ pub fn App.open(edit self, page: Page) {
   if page is :corners and @has_plot() { @place.line = max(@plot().corners.size - 1, 0) }
 }
 
+pub fn App.open_obstacle(edit self) {
+  @place.layer = :obstacle
+  @place.obstacle_corner = max(@obstacle().corners.size - 1, 0)
+}
+
 pub fn App.has_plot(self) -> Bool { not @form.plots.is_empty() }
 pub fn App.plot(self) -> read Plot { @form.plots[@place.plot] }
 pub fn App.obstacle(self) -> read Obstacle { @plot().obstacles[@place.obstacle] }
@@ -137,13 +143,14 @@ pub fn App.plot_results(self) -> read PlotResults { @results.plots[@place.plot] 
 
 pub fn App.begin(edit self, target: Target) {
   @entry = match target {
-    :new_plot | :new_corner(_) | :obstacle(:new_obstacle) => Entry { target }
+    :new_plot | :new_corner(_) | :obstacle(:new_obstacle | :new_corner(_)) => Entry { target }
     :corner(at) => Entry { target, text: fields.corner_text(@plot().corners[at]) }
     :field(field) => Entry {
       target,
       text: field.get(@form, @place.plot),
       choices: field.choices(@tables.value),
     }
+    :obstacle(:corner(at)) => Entry { target, text: fields.corner_text(@obstacle().corners[at]) }
     :obstacle(:field(field)) => Entry {
       target,
       text: field.get(@obstacle()),
@@ -249,6 +256,16 @@ fn App.apply_to_obstacles(edit self, target: ObstacleTarget, text: Str) {
       field.set(edit listed, @place.obstacle, text)
       @change_obstacles_to(listed)
     }
+    :corner(at) => {
+      listed[@place.obstacle].corners[at] = fields.read_corner(text)
+      @change_obstacles_to(listed)
+    }
+    :new_corner(at) => if not text.is_blank() {
+      listed[@place.obstacle].corners.insert(at, fields.read_corner(text))
+      @change_obstacles_to(listed)
+      @place.obstacle_corner = at
+      @begin(:obstacle(:new_corner(at + 1)))
+    }
   }
 }
 
@@ -261,6 +278,16 @@ pub fn App.remove_obstacle(edit self) {
   @change_obstacles_to(listed)
   @place.obstacle = max(min(@place.obstacle, @plot().obstacles.size - 1), 0)
   @notice = deletion_notice(removed.name)
+}
+
+pub fn App.remove_obstacle_corner(edit self) {
+  claim @keeps_all_but_obstacles(old self)
+  claim @obstacle().corners == (old self).obstacle().corners.without(old @place.obstacle_corner)
+
+  var listed = @plot().obstacles
+  listed[@place.obstacle].corners.remove(@place.obstacle_corner)
+  @change_obstacles_to(listed)
+  @place.obstacle_corner = max(@place.obstacle_corner - 1, 0)
 }
 
 fn deletion_notice(name: Str) -> Text { "{name} was deleted. Press u to bring it back." }

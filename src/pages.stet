@@ -3,10 +3,10 @@ import unicode
 import extra/term_ui as ui
 import extra/tui
 import ./app { App }
-import ./fields { Field }
+import ./fields { Field, ObstacleField }
 import ./layout { Layout }
 import ./map
-import ./outline
+import ./outline { Corner }
 import ./screening { Screening }
 import ./styles
 import ./tables { Rootstock }
@@ -82,11 +82,8 @@ pub fn corners(edit state: App) {
   count = state.plot().corners.size
   ui.row(height: :fill, () => {
     ui.panel("Corners, in order", width: left_width, padding: (1, 0), () => {
-      ui.label(corner_line("", "East, m", "North, m"), style: styles.strong)
-      lines(edit state, count, (shown, at) => {
-        corner = shown.plot().corners[at]
-        ui.label(corner_line("{at + 1}", "{corner.east}", "{corner.north}"))
-      })
+      selected = corner_list("corners", state.plot().corners, state.place.line)
+      if state.entry is none { state.place.line = selected }
     })
 
     ground(state)
@@ -100,6 +97,15 @@ pub fn corners(edit state: App) {
   if count == 0 { return }
   if is_asked(state, :enter, "change") { state.begin(:corner(state.place.line)) }
   if is_asked(state, :char('d'), "delete") { state.remove_corner() }
+}
+
+// Returns the corner that's selected now.
+fn corner_list(name: Str, listed: [Corner], selected: Size) -> Size {
+  ui.label(corner_line("", "East, m", "North, m"), style: styles.strong)
+  ui.list(name, listed.size, selected, takes_focus: false, at => {
+    corner = listed[at]
+    ui.label(corner_line("{at + 1}", "{corner.east}", "{corner.north}"))
+  })
 }
 
 fn corner_line(number: Str, east: Str, north: Str) -> Text {
@@ -124,7 +130,8 @@ pub fn rows(edit state: App) {
 }
 
 fn offer_obstacles(edit state: App) {
-  if is_asked(state, :char('o'), "obstacles") { state.place.layer = :obstacles }
+  // With a longer word, the Corners page's help would take a line from the plan at 80 columns.
+  if is_asked(state, :char('o'), "obstacle") { state.place.layer = :obstacles }
 }
 
 const obstacle_columns = [
@@ -163,11 +170,42 @@ pub fn obstacles(edit state: App) {
 
   if is_asked(state, :char('a'), "add") { state.begin(:obstacle(:new_obstacle)) }
   if count > 0 {
+    if is_asked(state, :enter, "open") { state.open_obstacle() }
     if is_asked(state, :char('r'), "rename") { state.begin(:obstacle(:field(:obstacle_name))) }
     if is_asked(state, :char('d'), "delete") { state.remove_obstacle() }
   }
 
-  if is_asked(state, :escape, "close") { state.place.layer = :page }
+  if is_asked(state, :escape, "close list") { state.place.layer = :page }
+}
+
+pub fn obstacle(edit state: App) {
+  opened = copy state.obstacle()
+  ui.row(height: :fill, () => {
+    ui.panel(opened.name, width: left_width, padding: (1, 0), () => {
+      value_line(ObstacleField.clearance.label, "{units.plain(opened.clearance)} m")
+      value_line(ObstacleField.tractor.label, opened.tractor.name)
+      value_line("Cost, in vines", cost_text(state, state.place.obstacle))
+      ui.separator()
+      selected = corner_list("obstacle's corners", opened.corners, state.place.obstacle_corner)
+      if state.entry is none {
+        state.place.obstacle_corner = selected
+        ui.text("One corner makes a point, two a line and more an area", style: styles.muted)
+      }
+    })
+
+    ground(state)
+  })
+
+  (at, count) = (state.place.obstacle_corner, opened.corners.size)
+  if is_asked(state, :char('a'), "add") { state.begin(:obstacle(:new_corner(min(at + 1, count)))) }
+  if count > 0 {
+    if is_asked(state, :enter, "change") { state.begin(:obstacle(:corner(at))) }
+    if is_asked(state, :char('d'), "delete") { state.remove_obstacle_corner() }
+  }
+
+  if is_asked(state, :char('c'), "clearance") { state.begin(:obstacle(:field(:clearance))) }
+  if is_asked(state, :char('t'), "tractor") { state.begin(:obstacle(:field(:tractor))) }
+  if is_asked(state, :escape, "close") { state.place.layer = :obstacles }
 }
 
 fn cost_text(state: App, at: Size) -> Text {
@@ -176,15 +214,23 @@ fn cost_text(state: App, at: Size) -> Text {
 
 fn field_panel(edit state: App, title: Str, listed: [Field]) {
   ui.panel(title, width: left_width, padding: (1, 0), () => {
-    lines(edit state, listed.size, (shown, at) => ui.row(gap: 1, () => {
-      ui.label(listed[at].label)
-      ui.label(field_value(shown, listed[at]), align: :right, width: :fill)
-    }))
+    lines(
+      edit state,
+      listed.size,
+      (shown, at) => value_line(listed[at].label, field_value(shown, listed[at])),
+    )
 
     if state.entry is none { ui.text(listed[state.place.line].hint, style: styles.muted) }
   })
 
   if is_asked(state, :enter, "change") { state.begin(:field(listed[state.place.line])) }
+}
+
+fn value_line(label: Str, value: Str) {
+  ui.row(gap: 1, () => {
+    ui.label(label)
+    ui.label(value, align: :right, width: :fill)
+  })
 }
 
 fn field_value(state: App, field: Field) -> Text {

@@ -668,3 +668,86 @@ test "the Plots and Order pages name an unfinished obstacle and say why, however
   expect desk.read(each("1", "6"))
     .contains("Obstacle {name}: Corner 1 is over 10 km from the plot's corner 1.")
 }
+
+const track_keys = "aTrack\r\ra50 -10\r50 60\r\rc2\rtp\r"
+
+test "an obstacle is typed in, and the count follows its tractor, the turning room and undo" {
+  var desk = Desk([finished_plot()])
+  passing = desk.read("2o{track_keys}")
+  expect desk.state.plot() == plot_with([track()])
+  for words in ["Clearance 2 m", "Tractor passes", "Cost, in vines 57", "1634 vines in 19 rows"] {
+    expect passing.contains(words)
+  }
+
+  expect desk.read("6").contains("161-49 C 1634 50 68 1700 16")
+  turning = desk.read("2o\rtt\r{escape}")
+  expect turning.contains("1406 vines") and turning.contains("Track 285")
+  narrower = desk.read("3{down.repeat(3)}\r4\ro")
+  expect narrower.contains("1558 vines") and narrower.contains("Track 209")
+  undone = desk.read("1uu")
+  expect undone.contains("1634 vines") and undone.contains("Tractor passes")
+}
+
+test "an obstacle's corner is inserted, changed or deleted where it's selected" {
+  (keys, pairs): (Text, List<(Int, Int)>) = each(
+    ("{up}a55 35\r\r", [(40, 10), (70, 10), (70, 30), (55, 35), (40, 30)]),
+    ("\r35 30\r{up}d", [(40, 10), (70, 10), (35, 30)]),
+    ("{up}\r\rduc\rt\r", [(40, 10), (70, 10), (70, 30), (40, 30)]),
+    ("ddddd\r", []),
+  )
+  expect plots_after("2o{down}\r{keys}", [plot_with([track(), pond()])])
+    == [plot_with([track(), obstacle("Pond", pairs)])]
+}
+
+test "an entry for an obstacle that's refused changes nothing" {
+  var desk = Desk([plot_with([track()])])
+  keys = each("atrack\r", "a\r", "r \r", "\rc0\r", "\ra50 ,60\r", "\r\r50 ,60\r", "\rtstops\r")
+  expect desk.press("2o{keys}").contains("Not accepted.")
+  expect desk.state.plot() == plot_with([track()]) and not desk.state.can_undo()
+  expect desk.press(escape).contains("Track")
+}
+
+test "each plot has its own obstacles" {
+  var desk = Desk([finished_plot(), finished_plot("Le Clos")])
+  list = desk.read("2o{track_keys}1")
+  expect list.contains("Les Crais 1634") and list.contains("Le Clos 1691")
+  expect desk.read("6").contains("161-49 C 3325 100 137")
+
+  _ = desk.press("1{down}3o{track_keys}")
+  expect desk.state.form.plots == [plot_with([track()]), plot_with([track()], "Le Clos")]
+}
+
+table ObstacleKey | keys: Str {
+  add             | "a"
+  rename          | "r"
+  delete          | "d"
+  clearance       | "c"
+  tractor         | "t"
+  undo            | "u"
+  enter           | "\r"
+  up              | "\x1b[A"
+  down            | "\x1b[B"
+  escape          | "\x1b"
+  number          | "7\r"
+  corner          | "70 9\r"
+  other_corner    | "88 -7\r\r"
+}
+
+type ObstacleKeys = List<ObstacleKey> where it.size <= 60
+
+test "whatever is pressed in a plot's obstacles changes nothing else, and can all be undone" (
+  pressed: ObstacleKeys,
+) {
+  plots: List<Plot> = [plot_with([pond()]), plot_with([track(), pond()], "Le Clos")]
+  var desk = Desk(plots)
+  _ = desk.press("{down}2o")
+  for key in pressed {
+    _ = desk.press(key.keys)
+    if desk.state.place.layer is :page { _ = desk.press("o") }
+    expect desk.state.form
+      == Form { plots: [plots[0], plot_with(desk.state.plot().obstacles, "Le Clos")] }
+  }
+
+  _ = desk.press("{escape}{"u".repeat(pressed.size)}")
+  expect desk.state.form == Form { plots }
+}
