@@ -1,10 +1,11 @@
 // Draws a plot to scale with north at the top. It uses Braille characters, whose two by four dots
 // are about square on a terminal.
 import extra/tui { Frame, Style }
+import ./form { Plot }
 import ./layout { Layout }
 import ./outline { Corner }
 import ./styles
-import ./units { Metres, Spacing }
+import ./units { Metres }
 
 // A cell has just one colour, so it shows only the ink of the highest layer.
 table Ink      | layer: Int | style: Style {
@@ -22,11 +23,19 @@ type Dot = (Int, Int)
 const dot_bits: [[u8; 4]; 2] = [[0x01, 0x02, 0x04, 0x40], [0x08, 0x10, 0x20, 0x80]]
 const blank_braille: u32 = 0x2800
 
+// Obstacles fill whole cells. In dots, a tree would be lost and a track would look like a row.
+const obstacle_mark = "▒"
+const selected_mark = "█"
+
 // Rows that are fewer dots apart than this would merge into a block.
 const min_row_gap = 3.0
 
 // `laid_out` is none while the corners are unfinished or wrong, which is when a picture helps most.
-pub fn draw(edit frame: Frame, corners: [Corner], laid_out: read Layout?, row_spacing: Spacing) {
+// `selected` is the index of an obstacle.
+pub fn draw(edit frame: Frame, plot: Plot, laid_out: read Layout?, selected: Size?) {
+  corners = plot.corners
+  row_spacing = plot.planting.row_spacing
+
   // The last line is for the caption.
   if corners.is_empty() or frame.columns < 1 or frame.rows < 2 { return }
   scale = Scale.fitting(corners, frame.columns * 2, (frame.rows - 1) * 4)
@@ -63,6 +72,16 @@ pub fn draw(edit frame: Frame, corners: [Corner], laid_out: read Layout?, row_sp
     frame.put(column, row, "{glyph}", cell.ink.style)
   }
 
+  for obstacle in plot.obstacles {
+    draw_obstacle(edit frame, obstacle.corners, scale, obstacle_mark)
+  }
+
+  if selected is some(at) {
+    draw_obstacle(edit frame, plot.obstacles[at].corners, scale, selected_mark)
+  }
+
+  if not plot.obstacles.is_empty() { caption.add("  {obstacle_mark} obstacle") }
+
   for at, (x, y) in posts {
     number = "{at + 1}"
     frame.put(min(x / 2, frame.columns - number.size), y / 4, number, styles.strong)
@@ -71,14 +90,27 @@ pub fn draw(edit frame: Frame, corners: [Corner], laid_out: read Layout?, row_sp
   frame.put(0, frame.rows - 1, caption, styles.muted)
 }
 
+fn draw_obstacle(edit frame: Frame, corners: [Corner], scale: Scale, mark: Str) {
+  for at, corner in corners {
+    (from, to) = scale.clip(corner, corners[(at + 1) % corners.size]) else continue
+    each_dot(from, to, (x, y) => frame.put(x / 2, y / 4, mark, styles.obstacle))
+  }
+}
+
 fn draw_line(edit cells: Map<(Int, Int), Cell>, from: Dot, to: Dot, ink: Ink) {
+  each_dot(from, to, (x, y) => {
+    edit cell = cells.get_or_insert((x / 2, y / 4), Cell { ink })
+    if cell.ink.layer < ink.layer { cell = Cell { ink } }
+    if cell.ink == ink { cell.dots |= dot_bits[x % 2][y % 4] }
+  })
+}
+
+fn each_dot(from: Dot, to: Dot, visit: fn(Int, Int)) {
   steps = max(max((to.0 - from.0).abs(), (to.1 - from.1).abs()), 1)
   for step in 0..=steps {
     x = (from.0 * (steps - step) + to.0 * step + steps / 2) / steps
     y = (from.1 * (steps - step) + to.1 * step + steps / 2) / steps
-    edit cell = cells.get_or_insert((x / 2, y / 4), Cell { ink })
-    if cell.ink.layer < ink.layer { cell = Cell { ink } }
-    if cell.ink == ink { cell.dots |= dot_bits[x % 2][y % 4] }
+    visit(x, y)
   }
 }
 
@@ -102,7 +134,42 @@ fn middle_and_span(values: [Metres]) -> (F64, F64) {
 }
 
 fn Scale.dot(self, place: (Metres, Metres)) -> Dot {
+  (x, y) = @project(place)
+  @nearest_dot(x, y)
+}
+
+// In dots, which may be off the plan.
+fn Scale.project(self, place: (Metres, Metres)) -> (F64, F64) {
   x = F64(@last_dot.0) / 2.0 + (F64(place.0) - @middle.0) * @dots_per_metre
   y = F64(@last_dot.1) / 2.0 - (F64(place.1) - @middle.1) * @dots_per_metre
+  (x, y)
+}
+
+fn Scale.nearest_dot(self, x: F64, y: F64) -> Dot {
   (x.round().to_int_clamped(0, @last_dot.0), y.round().to_int_clamped(0, @last_dot.1))
+}
+
+// The ends of the part of this line that's on the plan, if any is.
+fn Scale.clip(self, from: Corner, to: Corner) -> (Dot, Dot)? {
+  (x, y) = @project((from.east, from.north))
+  end = @project((to.east, to.north))
+  (run, drop) = (end.0 - x, end.1 - y)
+
+  // These are shares of the way along the line.
+  var enters = 0.0, leaves = 1.0
+  for (start, change, last) in [(x, run, @last_dot.0), (y, drop, @last_dot.1)] {
+    (low, high) = (-0.5 - start, F64(last) + 0.5 - start)
+    if change != 0.0 {
+      enters = max(enters, min(low / change, high / change))
+      leaves = min(leaves, max(low / change, high / change))
+    } else if low > 0.0 or high < 0.0 {
+      return none
+    }
+  }
+
+  if enters > leaves { return none }
+  (
+    @nearest_dot(x + run * enters, y + drop * enters),
+    @nearest_dot(x + run * leaves, y + drop * leaves),
+  )
 }

@@ -241,22 +241,24 @@ fn field_value(state: App, field: Field) -> Text {
 // The map of the plot, with its count.
 fn ground(state: App) {
   plot = state.plot()
+  selected: Size? = if state.place.layer is :page or plot.obstacles.is_empty() {
+    none
+  } else {
+    state.place.obstacle
+  }
+
   ui.panel("Plan", width: :fill, padding: (1, 0), () => {
     match state.plot_results().layout {
       :blocked(reason) => {
         ui.text(reason, style: styles.caution)
-        ui.canvas(
-          (edit frame) => map.draw(edit frame, plot.corners, none, plot.planting.row_spacing)
-        )
+        ui.canvas((edit frame) => map.draw(edit frame, plot, none, selected))
       }
       :ready(laid_out) => {
         vines = units.count(laid_out.vines(), "vine")
         row_count = units.count(laid_out.rows.size, "row")
         ui.text("{vines} in {row_count} on {outline.area(plot.corners)} ha", style: styles.strong)
         ui.label(turning_sides(laid_out), style: styles.caution)
-        ui.canvas(
-          (edit frame) => map.draw(edit frame, plot.corners, laid_out, plot.planting.row_spacing)
-        )
+        ui.canvas((edit frame) => map.draw(edit frame, plot, laid_out, selected))
       }
     }
   })

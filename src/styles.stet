@@ -9,3 +9,4 @@ pub const good = Style { color: :green }
 pub const ordered = Style { color: :green, bold: true }
 pub const caution = Style { color: :yellow }
 pub const bad = Style { color: :red }
+pub const obstacle = Style { color: :cyan }
