@@ -4,6 +4,7 @@ import extra/tui { Frame, Style }
 import ./form { Plot }
 import ./layout { Layout }
 import ./outline { Corner }
+import ./rows { Row }
 import ./styles
 import ./units { Metres }
 
@@ -46,8 +47,8 @@ pub fn draw(edit frame: Frame, plot: Plot, laid_out: read Layout?, selected: Siz
     stride =
       (min_row_gap / (F64(row_spacing) * scale.dots_per_metre)).ceil().to_int_clamped(1, 1 << 32)
     if stride > 1 { caption.add("  1 row in {stride} is drawn") }
-    for at, row in planted.rows {
-      if at % stride != 0 { continue }
+    for at in rows_to_draw(planted.rows, stride) {
+      row = planted.rows[at]
       for stretch in row.stretches {
         first = scale.dot(planted.axes.position(stretch.first, row.across))
         last = scale.dot(planted.axes.position(stretch.last, row.across))
@@ -88,6 +89,25 @@ pub fn draw(edit frame: Frame, plot: Plot, laid_out: read Layout?, selected: Siz
   }
 
   frame.put(0, frame.rows - 1, caption, styles.muted)
+}
+
+// Returns the indexes of rows that are at least `stride` apart. A tree may cut only one row, and
+// its gap would often go unseen. So a row with more cuts than the two that would be drawn on either
+// side of it replaces the first of them.
+fn rows_to_draw(planted: [Row], stride: Int) -> List<Size> {
+  var drawn = List<Size>(), next = 0
+  while next < planted.size {
+    later_cuts = planted.get(next + stride)?.cuts else 0
+    var best = next
+    for at in next..min(next + stride, planted.size) {
+      if planted[at].cuts > max(planted[best].cuts, later_cuts) { best = at }
+    }
+
+    drawn.push(best)
+    next = best + stride
+  }
+
+  drawn
 }
 
 fn draw_obstacle(edit frame: Frame, corners: [Corner], scale: Scale, mark: Str) {

@@ -57,6 +57,19 @@ test "obstacles are drawn in the gaps that they leave, and the selected one stan
     """
 }
 
+test "a tree's gap is drawn whichever row it cuts, though only one row in two is" {
+  tree = Obstacle {
+    name: "Oak",
+    corners: [Corner { east: 30, north: Metres.units(150 + 250 * each(0..19)) }],
+  }
+
+  listed: List<Obstacle> = each([tree], [tree, track()])
+  planted = layout.lay_out(finished_plot().corners, listed, layout.Planting {}).rows
+  drawn = rows_to_draw(planted, 2)
+  expect drawn.any(at => planted[at].stretches.size == listed.size + 1) and drawn.size >= 9
+  for at in 1..drawn.size { expect drawn[at] - drawn[at - 1] >= 2 }
+}
+
 test "a distant obstacle neither shrinks the plot nor is drawn at the plan's edge" {
   far: List<(Int, Int)> = each([(900, 900)], [(-900, 300), (900, 300)], [(-300, 25), (50, 300)])
   expect plan_with([obstacle("Well", far)]).replace("  ▒ obstacle", "") == plan_with([])

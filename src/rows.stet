@@ -10,8 +10,9 @@ pub data Footprint { sides: List<Side>, turning_room: Size }
 // Vines that follow one another at the vine spacing, from `first` to `last`.
 pub data Stretch { first: Int, last: Int, vines: Size }
 
-// A row has several stretches if the boundary or an obstacle cuts into it.
-pub data Row { across: Int, stretches: List<Stretch> }
+// A row has several stretches if the boundary or an obstacle cuts into it. `cuts` is the number of
+// obstacles that split it or shorten it.
+pub data Row { across: Int, stretches: List<Stretch>, cuts: Size }
 
 pub fn Row.vines(self) -> Size { @stretches.sum(stretch => stretch.vines) }
 
@@ -98,7 +99,16 @@ fn plant_row(sides: [Side], footprints: [Footprint], across: Int, grid: Grid) ->
   claim result.across == across and is_sound_row(result, sides, footprints, grid)
 
   barriers = all_barriers_on(sides, footprints, across, grid.turning_room)
-  Row { across, stretches: fill_between(barriers, grid.vine_spacing) }
+  stretches = fill_between(barriers, grid.vine_spacing)
+  Row { across, cuts: count_cuts(barriers, stretches, grid.vine_spacing), stretches }
+}
+
+fn count_cuts(barriers: [Barrier], stretches: [Stretch], spacing: Width) -> Size {
+  (some(front), some(back)) = (stretches.first(), stretches.last()) else return 0
+  near = barriers.filter(
+    barrier => barrier.shadow.end >= front.first and barrier.shadow.start < back.last + spacing
+  )
+  owners_of(near).size
 }
 
 // The vines that `plant` would gain without each footprint alone, and without them all.
@@ -115,7 +125,7 @@ pub fn costs(sides: [Side], footprints: [Footprint], first_row: Int, grid: Grid)
   for across in first_row..far_edge by grid.row_spacing {
     barriers = all_barriers_on(sides, footprints, across, grid.turning_room)
     left = count_between(barriers, grid.vine_spacing)
-    for owner in Set.of(barriers.filter_map(barrier => barrier.owner)) {
+    for owner in owners_of(barriers) {
       others = barriers.filter(barrier => barrier.owner != some(owner))
       found.alone[owner] += count_between(others, grid.vine_spacing) - left
     }
@@ -137,6 +147,10 @@ fn count_between(barriers: [Barrier], spacing: Width) -> Size {
 // index of the footprint that it's for, if it isn't the boundary's.
 data Barrier { shadow: Shadow, is_crossing: Bool, owner: Size? = none }
   where shadow.start < shadow.end
+
+fn owners_of(barriers: [Barrier]) -> Set<Size> {
+  Set.of(barriers.filter_map(barrier => barrier.owner))
+}
 
 spec fn is_unshaded(barriers: [Barrier], along: Int) -> Bool {
   every barrier in barriers { not (barrier.shadow.start < along < barrier.shadow.end) }
