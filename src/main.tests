@@ -188,6 +188,59 @@ test "a cleared row direction holds up the order, even after reopening" {
   expect io.read_text("dupont/order.txt").contains("Gamay  161-49 C    1691")
 }
 
+// Adds an obstacle to the selected plot, and leaves it open.
+fn obstacle_keys(name: Str, corners: [Str]) -> Text {
+  "2oa{name}\r\ra{corners.map(corner => "{corner}\r").join("")}\r"
+}
+
+fn written_words() -> Text { io.read_text("dupont/order.txt").words().list().join(" ") }
+
+test "obstacles that are typed in are on the order, which is up to date after reopening" {
+  run_as_written()
+  pond = obstacle_keys("Pond", ["40 10", "70 10", "70 30", "40 30"])
+  reeds = obstacle_keys("Reeds", ["45 15", "65 15", "65 25", "45 25"]) + "c0.5\rtp\r"
+  track = obstacle_keys("Track", ["50 -10", "50 60"]) + "c2\rtp\r"
+  expect start(none, "{whole_plot}{pond}{reeds}{track}6wq") == 0
+  for words in ["161-49 C 1256 38 52", "turns 306", "passes 0", "passes 30", "take 435 vines"] {
+    expect written_words().contains(words)
+  }
+
+  // If order.txt were out of date, the log would say so.
+  expect start(none) == 0 and Log.lines.is_empty()
+  expect folder.load_form("dupont").plots[0].obstacles
+    == [samples.pond(), samples.reeds(), samples.track()]
+}
+
+test "obstacles outside the plot don't hold up the order" {
+  run_as_written()
+  stream = obstacle_keys("Stream", ["-20 -2", "120 -2"]) + "c5\r"
+  expect start(none, "{whole_plot}{stream}{obstacle_keys("Well", ["900 900"])}6wq") == 0
+  for words in [
+    "161-49 C 1602 49 67",
+    "Well 900.00 900.00 1.50 m turns 0",
+    "north 1 89 88.00 94.00 4.00",
+  ] {
+    expect written_words().contains(words)
+  }
+}
+
+test "an obstacle that's unfinished or leaves no vine holds up the order until it's deleted" {
+  run_as_written()
+  corners: List<Str> = each(
+    [],
+    ["10 10", "20 20", "20 10", "10 20"],
+    ["843000 6665000"],
+    ["-10 -10", "110 -10", "110 60", "-10 60"],
+  )
+  expect start(none, "{whole_plot}{obstacle_keys("Hut", corners)}6wq") == 0
+  with_hut = folder.load_form("dupont")
+  expect with_hut.plots[0].obstacles[0].corners.size == corners.size
+  expect start(none, "6w2odu6wq") == 0 and not io.exists("dupont/order.txt")
+  expect folder.load_form("dupont") == with_hut
+
+  expect start(none, "2od6wq") == 0 and io.read("dupont/order.txt") == order_before_obstacles
+}
+
 const sample_rootstocks: [u8] = embed "../tables/rootstocks.csv"
 const sample_grafts: [u8] = embed "../tables/grafts.csv"
 
