@@ -243,6 +243,9 @@ fn App.change_obstacles_to(edit self, take listed: List<Obstacle>) {
 }
 
 fn App.apply_to_obstacles(edit self, target: ObstacleTarget, text: Str) {
+  claim @keeps_all_but_obstacles(old self)
+  claim if fails { @form == old @form }
+
   var listed = @plot().obstacles
   match target {
     :new_obstacle => {

@@ -44,6 +44,12 @@ pub spec fn keeps_other_plots(before: Form, after: Form, at: Int) -> Bool {
 // Whether this name may replace the one at this index. The order tells plots apart only by their
 // names, and a plot's obstacles too.
 pub fn is_free_name(names: [Text], at: Size, name: Str) -> Bool {
+  claim if result {
+    not name.is_blank() and every other, taken in names {
+      other == at or unicode.name_key(taken) != unicode.name_key(name)
+    }
+  }
+
   key = unicode.name_key(name)
   for other, taken in names {
     if other != at and unicode.name_key(taken) == key { return false }

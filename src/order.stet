@@ -56,6 +56,10 @@ pub fn draw_up(entered: Form, nursery: Tables) -> Order {
 
   if entered.plots.is_empty() { fail Unfinished.no_plots }
   names = entered.plots.map(plot => plot.name)
+
+  // Without this step, the proof that the names differ needs a long search.
+  prove every at, plot in entered.plots { names[at] == plot.name }
+
   var plans = List<Plan>()
   for at, plot in entered.plots {
     if not form.is_free_name(names, at, plot.name) { fail Unfinished.unclear_name(at) }

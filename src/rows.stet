@@ -210,7 +210,6 @@ fn all_barriers_on(
 
   var barriers = barriers_on(sides, row, turning_room)
   for at, footprint in footprints {
-    invariant stands_for(barriers, sides, row, turning_room)
     invariant fences_off(barriers, footprints[..at], row)
 
     barriers.append(footprint.barriers(row, at))
@@ -255,7 +254,6 @@ fn cleared_ground(sides: [Side], row: Int) -> List<Shadow> {
   var ground = List<Shadow>(), start = 0, crossings = 0
   for at, edge in edges {
     invariant crossings == edges[..at].count(passed => passed.is_crossing)
-    invariant if crossings % 2 == 1 and at < edges.size { start <= edges[at].shadow.start }
     invariant every along: Int {
       if is_outside(ground, along) {
         is_unshaded(edges[..at], along)
