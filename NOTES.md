@@ -26,6 +26,8 @@ None.
 - Where the tractor `turns`, a row that runs into the cleared ground stops the full turning room short of it on both sides, measured along the row, at any angle. A row that misses it or only touches its edge is left whole. Where the tractor `passes`, only the cleared ground is lost.
 - Obstacles may overlap, lie inside one another, cross the boundary or lie outside it. They never move the rows or clear their direction. A cut row starts again at its first clear spot that's a vine spacing or more after the vine before, and its stretches share one number.
 - An obstacle is unfinished if it has no corner, a repeated corner, sides that cross or touch, three or more corners all in a line, or a corner over 10 km from any other of its own or the plot's. Its plot then has no count or costs, and holds up the order. A plot with no vine left holds it up too.
+- A plot shows one reason at a time for having no count: its own corners or direction, and then its first unfinished obstacle. The Order page gives the first plot that holds it up.
+- The plan's scale comes from the plot alone, so an obstacle outside it is drawn only as far as there's room. When only some rows are drawn, one that an obstacle cuts is preferred to its neighbours.
 - A corner in which a number begins with a comma, such as `120 ,48`, is refused. After a sign, as in `-,48`, it's a decimal comma.
 - Numbers have at most two decimals. Spacings are 0.10 m to 100 m, the turning room 0 to 100 m, and the side margin 0.01 m to 100 m.
 - A new plot has rows 2.5 m apart along side 1, vines 1 m apart, 6 m of turning room and a 1.5 m margin. A new order has 3% spares, which are rounded up to a whole plant, and bundles of 25.
