@@ -1,7 +1,7 @@
 # Notes
 
 ## Open questions
-None.
+- Where should two stretches stand if centring both would put their end vines closer than the vine spacing? It takes a gap that's shorter than the spacing, as at a stake that the tractor passes. Rule 3 outranks centring, so for now they stop a full spacing apart, as described below. They could instead share the shortfall, or be centred together as one.
 
 ## Rules that must always hold
 1. Every vine that's counted stands inside my plot.
@@ -14,23 +14,27 @@ None.
 8. Typing a name never picks a choice that doesn't begin with it.
 9. Adding or deleting a corner never turns rows that were laid out: they run as before, or I'm asked again.
 10. No vine that's counted stands on an obstacle or within its clearance, however my obstacles overlap.
+11. Centring never changes my count, my bundles or an obstacle's cost.
+12. Centring never moves a row sideways or changes its number.
 
 ## Other rules
 - When rows follow a side, one of them runs a side margin from it. With a bearing, they're spaced from a line that's a side margin from the leftmost corner. They're numbered from the left, looking along the bearing that the order gives, and a row with no vine has no number.
 - A side that meets the rows at about 30° or more has a full turning strip, and any other has only the side margin. Every row stops a full turning room short of the boundary. So with 6 m of turning room, a vine can be 2.9 m from a side at 29°, measured square to it. A full strip wherever a row ends would cost the plot 0 0, 100 0, 100 50, 0 47 about a tenth of its vines.
-- Each stretch of a row begins at the first spot that's clear, so vines needn't line up across the rows. A vine may stand exactly on the edge of a strip.
+- With "Vines in a row" at `from start`, each stretch of a row begins at the first spot that's clear, so vines needn't line up across the rows. A vine may stand exactly on the edge of a strip.
+- With `centred`, each stretch keeps those vines and slides along its row, until it has as much plantable ground before its first vine as after its last, to the millimetre. Its plantable ground is the unbroken piece of its row where the boundary and the obstacles let a vine stand. The order's Vines line then ends with ", centred".
+- A stretch stops short of its middle only where it's exactly a vine spacing from the stretch that's in its way. Of two that compete, the one further along the row gets as near to its middle as it can, and the other slides as far as that leaves room for. The Vines line still says "centred".
 - Rows that follow a side keep to it when its number changes, and go with it when a corner's figures are changed. The side from the last corner back to the first counts like any other, so a corner that's added at the end clears a direction that follows it.
 - A plot that's cut down to fewer than three corners remembers how its rows ran. Once it has three again, they follow the side that's parallel to that, and if there's none, the direction is cleared.
 - A plot's boundary encloses one piece of ground, and its area includes its obstacles. Corners that are over 10 km apart are refused as a typing slip.
 - An obstacle's cleared ground is the obstacle and all that's nearer to it than its clearance, which is 0.01 m to 100 m. A vine may stand exactly on the edge. A new obstacle has a clearance of 1.5 m, and the tractor `turns` there.
 - Where the tractor `turns`, a row that runs into the cleared ground stops the full turning room short of it on both sides, measured along the row, at any angle. A row that misses it or only touches its edge is left whole. Where the tractor `passes`, only the cleared ground is lost.
-- Obstacles may overlap, lie inside one another, cross the boundary or lie outside it. They never move the rows or clear their direction. A cut row starts again at its first clear spot that's a vine spacing or more after the vine before, and its stretches share one number.
+- Obstacles may overlap, lie inside one another, cross the boundary or lie outside it. They never move the rows or clear their direction. Before any centring, a cut row starts again at its first clear spot that's a vine spacing or more after the vine before, and its stretches share one number.
 - An obstacle is unfinished if it has no corner, a repeated corner, sides that cross or touch, three or more corners all in a line, or a corner over 10 km from any other of its own or the plot's. Its plot then has no count or costs, and holds up the order. A plot with no vine left holds it up too.
 - A plot shows one reason at a time for having no count: its own corners or direction, and then its first unfinished obstacle. The Order page gives the first plot that holds it up.
 - The plan's scale comes from the plot alone, so an obstacle outside it is drawn only as far as there's room. When only some rows are drawn, one that an obstacle cuts is preferred to its neighbours.
 - A corner in which a number begins with a comma, such as `120 ,48`, is refused. After a sign, as in `-,48`, it's a decimal comma.
 - Numbers have at most two decimals. Spacings are 0.10 m to 100 m, the turning room 0 to 100 m, and the side margin 0.01 m to 100 m.
-- A new plot has rows 2.5 m apart along side 1, vines 1 m apart, 6 m of turning room and a 1.5 m margin. A new order has 3% spares, which are rounded up to a whole plant, and bundles of 25.
+- A new plot has rows 2.5 m apart along side 1, vines 1 m apart and `from start`, 6 m of turning room and a 1.5 m margin. A form that was saved before centring opens with `from start`. A new order has 3% spares, which are rounded up to a whole plant, and bundles of 25.
 - The grape, the active lime and the drought risk have to be entered. Total lime and IPC are checked only if they're given, and the reasons say when they aren't. A figure that equals a limit passes.
 - In a list of choices, a space counts as a letter and a paste counts as typing. Backspace takes the selection back too. Home, End, Page Up and Page Down clear what was typed, as Up and Down do. A repeated letter stays typed, so `cch` is refused.
 - The nursery supplies its own tables. The sample stays built in, and an order that was screened against it says so. One changed cell makes a file the nursery's own.
