@@ -317,6 +317,17 @@ test "a form from before obstacles gets the order that it always did, and so doe
   expect io.read("dupont/order.txt") == order_before_obstacles
 }
 
+// The same with the vines 1.2 m apart and a track, from before they could be centred.
+const form_before_centring: [u8] = embed "../test/before_centring/form.json"
+const order_before_centring: [u8] = embed "../test/before_centring/order.txt"
+
+test "a form from before centring gets the order that it always did" {
+  run_as_written()
+  io.make_folders("dupont")
+  io.save("dupont/form.json", form_before_centring)
+  expect start(none, "6wq") == 0 and io.read("dupont/order.txt") == order_before_centring
+}
+
 test "an order remembers its latest tables, however much is undone" {
   run_as_written()
   save_nursery_tables("nursery")
