@@ -7,8 +7,11 @@ pub data Grid { row_spacing: Width, vine_spacing: Width, turning_room: Size }
 // line has two, there and back. The turning room is 0 where the tractor passes.
 pub data Footprint { sides: List<Side>, turning_room: Size }
 
+// An unbroken piece of a row where a vine may stand, even at either end.
+pub data Ground { start: Int, end: Int }
+
 // Vines that follow one another at the vine spacing, from `first` to `last`.
-pub data Stretch { first: Int, last: Int, vines: Size }
+pub data Stretch { first: Int, last: Int, vines: Size, ground: Ground }
 
 // A row has several stretches if the boundary or an obstacle cuts into it. `cuts` is the number of
 // obstacles that split it or shorten it.
@@ -47,19 +50,20 @@ spec fn Footprint.spares(self, along: Int, row: Int) -> Bool {
   }
 }
 
-// Each stretch is just long enough for the vines that it counts, and comes a full spacing after
-// those before it.
+// Each stretch is just long enough for the vines that it counts, is on its own ground, and comes a
+// full spacing after those before it.
 spec fn is_well_spaced(stretches: [Stretch], spacing: Int) -> Bool {
   every at, stretch in stretches {
     stretch.vines >= 1
       and stretch.last - stretch.first == (stretch.vines - 1) * spacing
+      and stretch.ground.start <= stretch.first <= stretch.last <= stretch.ground.end
       and every earlier in 0..at { stretches[earlier].last + spacing <= stretch.first }
   }
 }
 
 spec fn is_sound_row(row: Row, sides: [Side], footprints: [Footprint], grid: Grid) -> Bool {
   is_well_spaced(row.stretches, grid.vine_spacing) and every stretch in row.stretches {
-    every along in stretch.first..=stretch.last {
+    every along in stretch.ground.start..=stretch.ground.end {
       is_inside(sides, along, row.across)
         and is_clear(sides, along, row.across, grid.turning_room)
         and every footprint in footprints { footprint.spares(along, row.across) }
@@ -296,35 +300,37 @@ spec fn is_outside(shadows: [Shadow], along: Int) -> Bool {
 fn fill_between(barriers: [Barrier], spacing: Width) -> List<Stretch> {
   proved require is_in_order(barriers)
   claim is_well_spaced(result, spacing)
-  claim every stretch in result { is_open(barriers, stretch.first, stretch.last) }
+  claim every stretch in result { is_open(barriers, stretch.ground) }
 
   entry = barriers.first() else return []
-  var stretches = List<Stretch>(), first = entry.shadow.end, crossings = 0
+  var stretches = List<Stretch>(), start = entry.shadow.end, first = start, crossings = 0
   for at, barrier in barriers {
     invariant crossings == barriers[..at].count(passed => passed.is_crossing)
-    invariant every passed in barriers[..at] { passed.shadow.end <= first }
+    invariant every passed in barriers[..at] { passed.shadow.end <= start }
     invariant every stretch in stretches {
-      stretch.last + spacing <= first and is_open(barriers, stretch.first, stretch.last)
+      stretch.last + spacing <= first and is_open(barriers, stretch.ground)
     }
 
     if crossings % 2 == 1 and first <= barrier.shadow.start {
       steps = (barrier.shadow.start - first) / spacing
       last = first + steps * spacing
-      stretches.push(Stretch { first, last, vines: steps + 1 })
+      ground = Ground { start, end: barrier.shadow.start }
+      stretches.push(Stretch { first, last, vines: steps + 1, ground })
 
       // The next shadow may be shorter than the spacing.
       first = last + spacing
     }
 
-    first = max(first, barrier.shadow.end)
+    start = max(start, barrier.shadow.end)
+    first = max(first, start)
     if barrier.is_crossing { crossings += 1 }
   }
 
   stretches
 }
 
-spec fn is_open(barriers: [Barrier], first: Int, last: Int) -> Bool {
-  every along in first..=last {
+spec fn is_open(barriers: [Barrier], ground: Ground) -> Bool {
+  every along in ground.start..=ground.end {
     is_unshaded(barriers, along) and crossings_behind(barriers, along) % 2 == 1
   }
 }

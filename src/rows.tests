@@ -15,7 +15,10 @@ const usual = Grid { row_spacing: 2000, vine_spacing: 1000, turning_room: 5000 }
 test "a rectangle is planted right up to its margins and its turning room" {
   rows = plant(sides_of([(0, 0), (30, 0), (30, 6), (0, 6)]), [], 1000, usual)
   expect rows.map(row => row.across) == [1000, 3000, 5000]
-  expect rows.all(row => row.stretches == [Stretch { first: 5000, last: 25_000, vines: 21 }])
+  ground = Ground { start: 5000, end: 25_000 }
+  expect rows.all(
+    row => row.stretches == [Stretch { first: 5000, last: 25_000, vines: 21, ground }]
+  )
 }
 
 test "a notch cuts a row in two, with room to turn on both sides of it" {
@@ -28,8 +31,9 @@ test "a notch cuts a row in two, with room to turn on both sides of it" {
 
 test "a row through two corners is planted only between them" {
   diamond = sides_of([(0, 21), (21, 0), (42, 21), (21, 42)])
+  ground = Ground { start: 5000, end: 37_000 }
   expect plant_row(diamond, [], 21_000, usual).stretches
-    == [Stretch { first: 5000, last: 37_000, vines: 33 }]
+    == [Stretch { first: 5000, last: 37_000, vines: 33, ground }]
 }
 
 test "vines keep their spacing where a corner's margin just nicks a row" {
@@ -95,4 +99,18 @@ test "an area across the boundary or around it opens no ground outside the plot"
   expect middle_row([passed([(80, 5), (150, 5), (150, 15), (80, 15)]), passed([(200, 10)])])
     == [(5000, 79_000)]
   expect middle_row([passed([(-50, -50), (150, -50), (150, 50), (-50, 50)])]).is_empty()
+}
+
+test "a stretch's ground runs from one shadow to the next, wherever its vines start and stop" {
+  grid = Grid { ..usual, vine_spacing: 4000 }
+  row = plant_row(sides_of(field), [passed([(50, 10)])], 10_000, grid)
+  expect row.stretches == [
+    Stretch { first: 5000, last: 49_000, vines: 12, ground: Ground { start: 5000, end: 49_000 } },
+    Stretch {
+      first: 53_000,
+      last: 93_000,
+      vines: 11,
+      ground: Ground { start: 51_000, end: 95_000 },
+    },
+  ]
 }
