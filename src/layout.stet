@@ -1,5 +1,6 @@
 // Turns a plot to face along its rows, gives each side its strip, and plants it around its
 // obstacles.
+import ./centring
 import ./clearance { Point, Side }
 import ./obstacles { Obstacle }
 import ./outline { Corner, Flaw }
@@ -15,12 +16,19 @@ pub type Direction =
   // Deletions have left too few corners to have sides. The rows ran between these two.
   | paused(from: Corner, to: Corner)
 
+// Where a stretch's vines stand on its ground, if that has some length left over.
+pub table Placement | title: Str {
+  from_start        | "from start"
+  centred           | "centred"
+}
+
 pub data Planting {
   direction: Direction = :along_side(0),
   row_spacing: Spacing = 2.5,
   vine_spacing: Spacing = 1,
   turning_room: TurningRoom = 6,
   side_margin: Margin = 1.5,
+  placement: Placement = :from_start,
 }
 
 // Where the rows are measured from, and the unit vector that they run along. `across` is to the
@@ -155,11 +163,15 @@ pub fn lay_out(corners: [Corner], avoided: [Obstacle], planting: Planting) -> La
   }
 
   first = first_row(points, planting)
+  planted = rows.plant(sides, footprints, first, grid)
   Layout {
     axes,
     sides,
     footprints,
-    rows: rows.plant(sides, footprints, first, grid),
+    rows: match planting.placement {
+      :from_start => planted
+      :centred => centring.centre(planted, grid.vine_spacing)
+    },
     costs: rows.costs(sides, footprints, first, grid),
   }
 }

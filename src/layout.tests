@@ -133,6 +133,65 @@ test "an unfinished obstacle is never skipped" {
   )
 }
 
+const centred = Planting { placement: :centred }
+
+test "centring shares the length that's left over between the two ends of each row" {
+  number = each(1..=19)
+  expect stretches_of(around([], Planting { vine_spacing: 1.2 }), number) == [(74, 94, 6.4)]
+  expect stretches_of(around([], Planting { ..centred, vine_spacing: 1.2 }), number)
+    == [(74, 93.8, 6.2)]
+  expect stretches_of(around([], centred), number) == [(89, 94, 6)]
+}
+
+test "each stretch of a row that a tree cuts is centred on its own ground" {
+  layout = around([walnut()], centred)
+  expect stretches_of(layout, 10) == [(56, 93.75, 38.75), (16, 21.25, 6.25)]
+  for number in 1..=19 {
+    expect number == 10 or stretches_of(layout, number) == [(89, 94, 6)]
+  }
+
+  expect layout.vines() == 1674 and layout.costs.alone == [17]
+}
+
+test "a track costs the same whether or not the rows are centred" {
+  crossing = Obstacle { ..track(), corners: corners([(40, -10), (40, 60)]) }
+  plain = around([crossing], Planting { vine_spacing: 1.2 })
+  slid = around([crossing], Planting { ..centred, vine_spacing: 1.2 })
+  number = each(1..=19)
+  expect stretches_of(plain, number) == [(44, 94, 42.4), (27, 38, 6.8)]
+  expect stretches_of(slid, number) == [(44, 93.8, 42.2), (27, 37.6, 6.4)]
+  for layout in [plain, slid] { expect layout.vines() == 1349 and layout.costs.alone == [57] }
+}
+
+test "rows of different lengths each slide by their own amount" {
+  shape = corners([(0, 0), (100, 0), (70, 40), (0, 40)])
+  planting = Planting { row_spacing: 2, side_margin: 2 }
+  slid = lay_out(shape, [], Planting { ..planting, placement: :centred })
+  expect stretches_of(slid, 1) == [(86, 91, 6)] and stretches_of(slid, 2) == [(84, 89.25, 6.25)]
+  expect stretches_of(slid, 3) == [(83, 88, 6)]
+  expect slid.vines() == 1373 and slid.rows.size == 19
+  expect counts(slid) == counts(lay_out(shape, [], planting))
+}
+
+test "a centred row of one vine has it in the middle" {
+  shape: List<Corner> = [
+    Corner { east: 0, north: 0 },
+    Corner { east: 12.8, north: 0 },
+    Corner { east: 12.8, north: 10 },
+    Corner { east: 0, north: 10 },
+  ]
+  (plain, slid) = (lay_out(shape, [], Planting {}), lay_out(shape, [], centred))
+  number = each(1..=3)
+  expect plain.rows.size == 3 and stretches_of(plain, number) == [(1, 6.8, 6.8)]
+  expect slid.rows.size == 3 and stretches_of(slid, number) == [(1, 6.4, 6.4)]
+}
+
+test "centring never brings the vines on either side of a stake closer than their spacing" {
+  // Centred on their own ground, they would stand at 60.8 and 60.2.
+  expect stretches_of(around([stake(60.5)], centred), 10) == [(34, 94, 61), (55, 60, 6)]
+  expect stretches_of(around([stake(60)], centred), 10) == [(34, 93.55, 60.55), (54, 59.45, 6.45)]
+}
+
 // What follows is a surveyor's check of a layout. It works in metres east and north, and shares no
 // geometry with the program.
 type Spot = (F64, F64)
