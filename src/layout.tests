@@ -325,9 +325,21 @@ fn Baseline.spot(self, ahead: F64, right: F64) -> Spot {
   )
 }
 
+fn Baseline.beyond(self, spot: Spot, distance: F64) -> Spot {
+  @spot(@ahead(spot) + distance, @right(spot))
+}
+
 // The surveyor is told only where each vine stands. That's to the centimetre, which sets the slack.
 // The plot has to be under 120 m wide.
 fn survey(shape: [Corner], planting: Planting, avoided: [Obstacle] = []) {
+  for placement in Placement.all {
+    survey_vines(shape, Planting { ..planting, placement }, avoided)
+  }
+
+  survey_centring(shape, Planting { ..planting, placement: :centred }, avoided)
+}
+
+fn survey_vines(shape: [Corner], planting: Planting, avoided: [Obstacle]) {
   layout = lay_out(shape, avoided, planting)
   base = Baseline(shape, planting.direction)
   stated = F64(layout.axes.bearing()).to_radians()
@@ -351,8 +363,11 @@ fn survey(shape: [Corner], planting: Planting, avoided: [Obstacle] = []) {
         if vines.last() is some(previous) { expect base.ahead(spot) - previous > step - 0.015 }
 
         // A vine is just a spacing after the one before, or else at the edge of the good ground.
-        expect (vines.last() is some(previous) and base.ahead(spot) - previous < step + 0.015)
-          or not is_good_spot(spot, shape, avoided, planting, base.heading, 0.02)
+        if planting.placement is :from_start or vine > 0 {
+          expect (vines.last() is some(previous) and base.ahead(spot) - previous < step + 0.015)
+            or not is_good_spot(spot, shape, avoided, planting, base.heading, 0.02)
+        }
+
         vines.push(base.ahead(spot))
       }
     }
@@ -366,6 +381,44 @@ fn survey(shape: [Corner], planting: Planting, avoided: [Obstacle] = []) {
       if not vines.any(vine => (vine - ahead).abs() < step + 0.01) {
         spot = base.spot(ahead, margin + F64(line) * row_step)
         expect not is_good_spot(spot, shape, avoided, planting, base.heading, 0.02)
+      }
+    }
+  }
+}
+
+const pace = 0.02
+
+// Paces out from both ends of each stretch at once. The good ground mustn't run out at one end
+// while it carries on at the other, unless the next stretch is in the way there.
+fn survey_centring(shape: [Corner], planting: Planting, avoided: [Obstacle]) {
+  layout = lay_out(shape, avoided, planting)
+  base = Baseline(shape, planting.direction)
+  step = F64(planting.vine_spacing)
+  for row in layout.rows {
+    ends = row.stretches.flat_map(stretch => [
+      spot_at(layout, stretch.first, row.across),
+      spot_at(layout, stretch.last, row.across),
+    ])
+    for at, end in ends {
+      (other_end, outward, neighbour) = if at % 2 == 0 {
+        (ends[at + 1], -pace, ends.get(at - 1))
+      } else {
+        (ends[at - 1], pace, ends.get(at + 1))
+      }
+
+      if neighbour is some(vine) and length(minus(vine, end)) < step + 0.015 { continue }
+      var paces = 0.0
+      while is_good_spot(
+        base.beyond(end, paces * outward),
+        shape,
+        avoided,
+        planting,
+        base.heading,
+        0.02,
+      ) {
+        spot = base.beyond(other_end, -paces * outward)
+        expect is_good_spot(spot, shape, avoided, planting, base.heading, -0.01)
+        paces += 1.0
       }
     }
   }
@@ -545,4 +598,38 @@ test "the costs are those of planting again, and obstacles in any order move no 
       vine_spacing: Metres.units(50 * spacing),
     })
   }
+}
+
+// Each row's place across the plot, its cuts, and the vines in each of its stretches.
+fn tally(layout: Layout) -> List<(Int, Size, List<Size>)> {
+  layout.rows.map(row => (row.across, row.cuts, row.stretches.map(stretch => stretch.vines)))
+}
+
+test "centring changes no count and no cost, and moves no row" (
+  radii: [u8; 9],
+  blots: Blots,
+  planting: Planting,
+  bearing: Bearing,
+) {
+  (shape, avoided) =
+    (star(radii, :local_grid, false), blots.map(blot => blot.obstacle(:local_grid)))
+  for given in [planting, Planting {}] {
+    turned = Planting { ..given, direction: :bearing(bearing) }
+    plain = lay_out(shape, avoided, Planting { ..turned, placement: :from_start })
+    slid = lay_out(shape, avoided, Planting { ..turned, placement: :centred })
+    expect tally(slid) == tally(plain) and slid.costs == plain.costs and slid.axes == plain.axes
+  }
+}
+
+// In tenths of a metre, from 50 m east.
+type Tenths = Int where 0 <= it <= 80
+type Stakes = List<Tenths> where 1 <= it.size <= 5
+
+test "a surveyor agrees on a row that stakes cut by less than the vine spacing" (
+  stakes: Stakes,
+  spacing: HalfMetres,
+) {
+  avoided = stakes.map(tenths => stake(Metres.units(5000 + 10 * tenths)))
+  strip = corners([(0, 22), (100, 22), (100, 26), (0, 26)])
+  survey(strip, Planting { vine_spacing: Metres.units(30 * spacing), side_margin: 2 }, avoided)
 }
