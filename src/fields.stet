@@ -3,7 +3,7 @@ import printf
 import unicode
 import ./bundles { BundleSize }
 import ./form { Form, Plot }
-import ./layout { Direction, Planting }
+import ./layout { Direction, Placement, Planting }
 import ./obstacles { Obstacle, Tractor }
 import ./outline { Corner }
 import ./tables { Drought, Tables, Vigour }
@@ -12,22 +12,23 @@ import ./units {
   TurningRoom, plain,
 }
 
-pub table Field | label: Str      | unit: Str | hint: Str {
-  plot_name     | "Plot name"     | ""        | "A name that no other plot has"
-  direction     | "Row direction" | ""        | "0 to 360° clockwise from north, or \"side 2\" to follow corners 2–3"
-  row_spacing   | "Between rows"  | " m"      | "Metres, 0.10 to 100"
-  vine_spacing  | "Between vines" | " m"      | "Metres, 0.10 to 100"
-  turning_room  | "Turning room"  | " m"      | "Metres kept clear at the ends of the rows, 0 to 100"
-  side_margin   | "Side margin"   | " m"      | "Metres kept clear along every side, 0.01 to 100"
-  grape         | "Grape"         | ""        | "The fruiting variety"
-  active_lime   | "Active lime"   | "%"       | "Calcaire actif, 0 to 100%"
-  total_lime    | "Total lime"    | "%"       | "Calcaire total, 0 to 100%, or blank if it wasn't measured"
-  ipc           | "IPC"           | ""        | "Indice de pouvoir chlorosant, 0 or more, or blank if it wasn't measured"
-  drought       | "Drought risk"  | ""        | "How short of water the plot gets in summer"
-  vigour        | "Vigour wanted" | ""        | "This ranks the rootstocks, and rules none out"
-  customer      | "Customer"      | ""        | "Who the order is for"
-  spare_rate    | "Spares"        | "%"       | "Extra plants, 0 to 100% of the vines"
-  bundle_size   | "Bundle"        | " plants" | "Plants in a bundle, 1 to 1000000"
+pub table Field | label: Str       | unit: Str | hint: Str {
+  plot_name     | "Plot name"      | ""        | "A name that no other plot has"
+  direction     | "Row direction"  | ""        | "0 to 360° clockwise from north, or \"side 2\" to follow corners 2–3"
+  row_spacing   | "Between rows"   | " m"      | "Metres, 0.10 to 100"
+  vine_spacing  | "Between vines"  | " m"      | "Metres, 0.10 to 100"
+  turning_room  | "Turning room"   | " m"      | "Metres kept clear at the ends of the rows, 0 to 100"
+  side_margin   | "Side margin"    | " m"      | "Metres kept clear along every side, 0.01 to 100"
+  placement     | "Vines in a row" | ""        | "If centred, both ends share the length that's left over"
+  grape         | "Grape"          | ""        | "The fruiting variety"
+  active_lime   | "Active lime"    | "%"       | "Calcaire actif, 0 to 100%"
+  total_lime    | "Total lime"     | "%"       | "Calcaire total, 0 to 100%, or blank if it wasn't measured"
+  ipc           | "IPC"            | ""        | "Indice de pouvoir chlorosant, 0 or more, or blank if it wasn't measured"
+  drought       | "Drought risk"   | ""        | "How short of water the plot gets in summer"
+  vigour        | "Vigour wanted"  | ""        | "This ranks the rootstocks, and rules none out"
+  customer      | "Customer"       | ""        | "Who the order is for"
+  spare_rate    | "Spares"         | "%"       | "Extra plants, 0 to 100% of the vines"
+  bundle_size   | "Bundle"         | " plants" | "Plants in a bundle, 1 to 1000000"
 }
 
 // The text isn't what the field's hint asks for.
@@ -36,6 +37,7 @@ pub data Refused {}
 // What the field can be set to, or nothing if it's typed.
 pub fn Field.choices(self, nursery: Tables) -> List<Text> {
   match self {
+    :placement => Placement.all.map(placement => Text(placement.title))
     :grape => nursery.grapes.map(grape => grape.name)
     :drought => Drought.all.map(drought => Text(drought.name))
     :vigour => Vigour.all.map(vigour => Text(vigour.name))
@@ -53,6 +55,7 @@ pub fn Field.get(self, entered: Form, at: Size) -> Text {
     :vine_spacing => plain(plots[at].planting.vine_spacing)
     :turning_room => plain(plots[at].planting.turning_room)
     :side_margin => plain(plots[at].planting.side_margin)
+    :placement => plots[at].planting.placement.title
     :grape => plots[at].grape else ""
     :active_lime => figure_text(plots[at].active_lime)
     :total_lime => figure_text(plots[at].total_lime)
@@ -81,6 +84,8 @@ pub spec fn Field.is_set_on_plot(self, before: Plot, after: Plot, text: Str) -> 
       and after == Plot { ..before, planting: Planting { ..was, turning_room: now.turning_room } }
     :side_margin => length == some(now.side_margin)
       and after == Plot { ..before, planting: Planting { ..was, side_margin: now.side_margin } }
+    :placement => now.placement.title == text
+      and after == Plot { ..before, planting: Planting { ..was, placement: now.placement } }
     :grape => after == Plot { ..before, grape: text }
     :active_lime => after.active_lime is some(lime)
       and share == some(lime)
@@ -135,6 +140,7 @@ pub fn Field.set(self, edit entered: Form, at: Size, typed: Str) {
       else fail Refused {}
     :side_margin => plots[at].planting.side_margin = Margin.of(number<Metres>(text))
       else fail Refused {}
+    :placement => plots[at].planting.placement = read_placement(text)
     :grape => plots[at].grape = text
     :active_lime => plots[at].active_lime = percent(text)
     :total_lime => plots[at].total_lime = if text.is_empty() { none } else { percent(text) }
@@ -213,6 +219,10 @@ fn read_direction(text: Str) -> Direction {
   }
 
   :bearing(Bearing.of(number<Degrees>(text.trim_suffix("°"))) else fail Refused {})
+}
+
+fn read_placement(text: Str) -> Placement {
+  Placement.all.first_where(placement => placement.title == text) else fail Refused {}
 }
 
 pub const corner_hint = "Metres east, then north, as in: 120.5 48"

@@ -25,6 +25,7 @@ test "a value outside a field's range is refused" {
   expect after_typing(each(Field.total_lime, Field.ipc), each("-1", "n/a", "%")) fails Refused {}
   expect after_typing(:direction, each("361", "-1", "side 0", "side", "north")) fails Refused {}
   expect after_typing(:active_lime, each("", "101", "-1")) fails Refused {}
+  expect after_typing(:placement, each("", "x", "from_start")) fails Refused {}
   expect after_typing(:bundle_size, each("0", "2.5")) fails Refused {}
   expect after_typing(:plot_name, each(" ", "LE PRÉ")) fails Refused {}
 }
@@ -39,7 +40,7 @@ test "entering what a field shows changes nothing" {
 
 test "typing into one field leaves the others alone" (field: Field, typed: Text) {
   before = Form { plots: [finished_plot()] }
-  for text in [typed[..], "7", "high"] {
+  for text in [typed[..], "7", "high", "centred"] {
     var entered = copy before
     field.set(edit entered, 0, text) catch _ { expect entered == before }
     expect Field.all.all(other => other == field or other.get(entered, 0) == other.get(before, 0))
@@ -50,6 +51,7 @@ test "typing into one field leaves the others alone" (field: Field, typed: Text)
 table new_value(field: Field) -> Str {
   :plot_name          => "La Côte"
   :direction          => "side 2"
+  :placement          => "centred"
   :grape              => "Syrah"
   :drought or :vigour => "high"
   else                => "7"

@@ -118,6 +118,7 @@ const row_fields: List<Field> = [
   :vine_spacing,
   :turning_room,
   :side_margin,
+  :placement,
 ]
 
 pub fn rows(edit state: App) {

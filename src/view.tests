@@ -1,6 +1,7 @@
 // A Session runs the view with no terminal.
 import extra/tui { Frame }
 import ./form { Form, Plot }
+import ./layout
 import ./obstacles { Obstacle }
 import ./outline { Corner }
 import ./samples { corners, finished_plot, obstacle, pond, reeds, track }
@@ -202,6 +203,30 @@ test "the count follows the row direction, the spacing and the turning room" {
   expect desk.press("{down}\r0,5\r").contains("3773 vines in 49 rows")
   expect desk.press("{down}\r10\r").contains("2989 vines in 49 rows")
   expect desk.press("{down}\r1\r").contains("3050 vines in 50 rows")
+}
+
+const open_placement = "3{down.repeat(5)}\r"
+
+test "the vines in a row are last on the Rows page, and are picked from a list" {
+  var desk = Desk([finished_plot()])
+  expect desk.read("3").contains("Vines in a row from start")
+  expect desk.read("3{down.repeat(9)}\r{each("c", "Centred", down)}\r")
+    .contains("Vines in a row centred")
+  expect desk.read("\r{each("f", "from start", up)}\r").contains("Vines in a row from start")
+  expect desk.state.plot() == finished_plot()
+}
+
+test "a placement that isn't in the list is refused" {
+  var desk = Desk([finished_plot()])
+  expect desk.press("{open_placement}x\r").contains("Not accepted.")
+  expect desk.state.plot() == finished_plot() and not desk.state.can_undo()
+}
+
+test "the plan shows the vines where they stand once they're centred" {
+  var desk = Desk([finished_plot()])
+  expect desk.press("3{down.repeat(2)}\r60\r")
+    .contains("⡇              ⠒⠒⠒⠒⠒⠒⠒⠒⠒⠒⠒⠒⠒⠒⠒⠒⠒⠒⠒⠒⠒⠒⠒⠒⠒⠒⠂ ⢸")
+  expect desk.press("{open_placement}c\r").contains("⡇       ⠐⠒⠒⠒⠒⠒⠒⠒⠒⠒⠒⠒⠒⠒⠒⠒⠒⠒⠒⠒⠒⠒⠒⠒⠒⠒⠒⠂       ⢸")
 }
 
 test "rootstocks appear once the grape, the lime and the drought are in" {
@@ -465,6 +490,7 @@ type Task =
   | total_lime(Level)
   | ipc(Level)
   | turning_room(Level)
+  | placement(layout.Placement)
   | drought(tables.Drought)
   | next_grape_with_g
   | move_corner(Level)
@@ -503,6 +529,10 @@ fn Task.model(self, edit plots: List<Plot>, at: Size) -> Text {
     :turning_room(level) => {
       plot.planting.turning_room = Metres(level)
       "3{down.repeat(3)}\r{level}\r"
+    }
+    :placement(placement) => {
+      plot.planting.placement = placement
+      "{open_placement}{placement.title}\r"
     }
     :drought(risk) => {
       plot.drought = risk
