@@ -104,10 +104,11 @@ fn total_line(drawn: Order) -> Text {
 
 fn plot_facts(settled: Plan) -> Text {
   planting = settled.plot.planting
+  placement = if planting.placement is :centred { ", centred" } else { "" }
   facts: List<List<Text>> = [
     ["Plant", "{settled.screening.needs.grape.name} on {settled.rootstock.name}"],
     ["Area", "{outline.area(settled.plot.corners)} ha"],
-    ["Vines", "{settled.vines}, {planting.vine_spacing} m apart"],
+    ["Vines", "{settled.vines}, {planting.vine_spacing} m apart{placement}"],
     [
       "Rows",
       "{settled.layout.rows.size}, {planting.row_spacing} m apart, bearing {plain(settled.layout.axes.bearing())}°",

@@ -1,6 +1,6 @@
 import ./bundles { BundleSize }
 import ./form { Form, Plot }
-import ./layout { Planting }
+import ./layout { Placement, Planting }
 import ./samples { corners, finished_plot, obstacle, pond, reeds, track }
 import ./units { Bearing, Metres, Percent }
 
@@ -89,6 +89,17 @@ test "each plot's measurements are its own" {
     """)
 }
 
+test "a centred plot's Vines line says so, and its row list has the vines where they stand" {
+  plot = Plot { ..finished_plot(), planting: Planting { vine_spacing: 1.2, placement: :centred } }
+  text = write(order.draw_up(Form { plots: [plot] }, tables.sample()))
+  expect text.contains("\nVines         1406, 1.20 m apart, centred\n")
+  expect table_after(text, "from the first vine to the last:\n").map(words => words.join(" "))
+    == List.filled_by(19, at => {
+      north = Metres.units(150 + 250 * at)
+      "{at + 1} 74 87.60 93.80 {north} 6.20 {north}"
+    })
+}
+
 test "a name can't add a line to the order" {
   plot = finished_plot("Clos\nTotal: 1 bundle")
   expect write(order.draw_up(Form { plots: [plot] }, tables.sample())).count("\nTotal:") == 1
@@ -131,7 +142,7 @@ table Plant    | grape: Str | rootstock: Str {
   syrah_so4    | "Syrah"    | "SO4"
 }
 
-data Sketch { plant: Plant, length: u8, bearing: Bearing, spacing: u8 }
+data Sketch { plant: Plant, length: u8, bearing: Bearing, spacing: u8, placement: Placement }
 type Sketches = List<Sketch> where 1 <= it.size <= 6
 
 // The notch cuts some of the rows in two.
@@ -143,6 +154,7 @@ fn Sketch.plot(self, name: Str) -> Plot {
     planting: Planting {
       direction: :bearing(@bearing),
       vine_spacing: Metres.units(80 + Int(@spacing)),
+      placement: @placement,
     },
     grape: @plant.grape,
     active_lime: 10,
@@ -184,6 +196,7 @@ fn audit(sketches: [Sketch], spare_rate: Percent, bundle_size: BundleSize) {
     (section, plant) = (sections[at + 1], sketches[at].plant)
     vines = listed_vines(section, plot.planting.vine_spacing)
     expect vines == layout.lay_out(plot.corners, plot.obstacles, plot.planting).vines()
+    expect section.contains(" m apart, centred\n") == (plot.planting.placement is :centred)
     expect section.starts_with("{at}\n------\n\nPlant         {plant.grape} on {plant.rootstock}\n")
     expect section.contains("\nVines         {vines}, ")
     expect section.contains("the adviser's choice:\n  {plant.rootstock} ")
@@ -222,6 +235,7 @@ test "a clerk agrees with an order of four plots, where the first and the last s
       length: u8(at * 10),
       bearing: 90,
       spacing: 20,
+      placement: Placement.all[at % 2],
     }),
     3,
     25,
