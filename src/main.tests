@@ -241,6 +241,48 @@ test "an obstacle that's unfinished or leaves no vine holds up the order until i
   expect start(none, "2od6wq") == 0 and io.read("dupont/order.txt") == order_before_obstacles
 }
 
+const down = "\x1b[B"
+const wider_spacing = "3{down.repeat(2)}\r1.2\r"
+const centre_vines = "3{down.repeat(5)}\rc\r"
+
+// How many rows of the written order run from this far east to that.
+fn rows_running(from: Str, to: Str) -> Size {
+  io.read_text("dupont/order.txt")
+    .lines()
+    .count(
+      line => line.words().list() is [_, _, _, first, _, last, _] and first == from and last == to
+    )
+}
+
+test "centring moves the rows' ends and not the bundles, and one undo takes it back" {
+  run_as_written()
+  expect start(none, "{whole_plot}{wider_spacing}6wq") == 0 and rows_running("94.00", "6.40") == 19
+  before = io.read_text("dupont/order.txt")
+  expect written_words().contains("161-49 C 1406 43 58 1450 1 ")
+
+  expect start(none, "{centre_vines}6wu6q") == 0 and rows_running("93.80", "6.20") == 19
+  expect written_words().contains("161-49 C 1406 43 58 1450 1 ")
+  expect written_words().contains("Vines 1406, 1.20 m apart, centred Rows")
+  expect start(none, "6wq") == 0 and io.read_text("dupont/order.txt") == before
+}
+
+test "centring is saved for just its own plot, and puts the order out of date" {
+  run_as_written()
+  second_plot = "1" + whole_plot.replace("Les Crais", "Le Clos")
+  keys = "{whole_plot}{wider_spacing}{second_plot}{wider_spacing}1\x1b[A{centre_vines}6wq"
+  expect start(none, keys) == 0
+  written = written_words()
+  expect written.contains("161-49 C 2812 85 116 2900 3 ")
+  expect rows_running("93.80", "6.20") == 19 and rows_running("94.00", "6.40") == 19
+  expect folder.load_form("dupont").plots.map(plot => plot.planting.placement)
+    == [:centred, :from_start]
+
+  // If order.txt were out of date, the log would say so.
+  expect start(none) == 0 and Log.lines.is_empty()
+  expect start(none, "{down}{centre_vines}q") == 0 and written_words() == written
+  expect Log.lines.any(line => line.contains("order.txt is out of date"))
+}
+
 const sample_rootstocks: [u8] = embed "../tables/rootstocks.csv"
 const sample_grafts: [u8] = embed "../tables/grafts.csv"
 
@@ -326,6 +368,7 @@ test "a form from before centring gets the order that it always did" {
   io.make_folders("dupont")
   io.save("dupont/form.json", form_before_centring)
   expect start(none, "6wq") == 0 and io.read("dupont/order.txt") == order_before_centring
+  expect folder.load_form("dupont").plots[0].planting.placement is :from_start
 }
 
 test "an order remembers its latest tables, however much is undone" {

@@ -3,7 +3,7 @@
 
 The plot is a cogwheel of 200 corners, 10 km across, at the edge of the coordinates' range. The
 written order is then checked against itself and against the plot's area. That's done again with
-a pond of as many corners, and a hundred trees in and around it.
+a pond of as many corners, and a hundred trees in and around it, and then with the vines centred.
 """
 import fcntl
 import json
@@ -85,6 +85,7 @@ def check(folder, plot, bare_area):
     assert sum(int(row[1]) for row in lines[header + 1 :]) == vines
 
     assert abs(vines * SPACING**2 / (area - bare_area) - 1) < 1e-4, (vines, area)
+    return [row[:3] for row in lines[header + 1 :]]
 
 
 def obstacle(name, spots, clearance):
@@ -98,4 +99,10 @@ obstacles = [obstacle("Pond", [(x / 2, y / 2) for x, y in points], 0.01)]
 for at, (x, y) in enumerate(points[::2]):
     share = 0.3 if at % 2 == 0 else 0.7
     obstacles.append(obstacle(f"Tree {at}", [(x * share, y * share)], 100))
-check("wooded", {**plot, "obstacles": obstacles}, area / 4 + 50 * math.pi * 100**2)
+wooded = {**plot, "obstacles": obstacles}
+bare_area = area / 4 + 50 * math.pi * 100**2
+rows = check("wooded", wooded, bare_area)
+
+# Each stretch keeps its number, its vines and its length.
+centred = {**wooded, "planting": {**plot["planting"], "placement": "centred"}}
+assert check("centred", centred, bare_area) == rows
