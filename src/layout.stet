@@ -106,6 +106,16 @@ spec fn Axes.is_footprint_of(
     }
 }
 
+spec fn is_placed(planted: [Row], planting: Planting) -> Bool {
+  spacing = planting.vine_spacing.units * 10
+  every row in planted {
+    match planting.placement {
+      :from_start => rows.is_from_start(row.stretches, spacing)
+      :centred => centring.is_centred(row.stretches, spacing)
+    }
+  }
+}
+
 // The sides join the plot's own corners. Each has the margin, and the turning room if rows end
 // there. The vines are inside those sides, and clear of them and of every obstacle, at the
 // planting's spacings. A plot with no direction has no layout.
@@ -124,6 +134,7 @@ pub spec fn follows(
 
   planting.direction is :along_side(_) | :bearing(_)
     and rows.is_sound(layout.rows, sides, layout.footprints, grid)
+    and is_placed(layout.rows, planting)
     and layout.footprints.size == avoided.size
     and (every at, footprint in layout.footprints {
       layout.axes.is_footprint_of(footprint, avoided[at], planting)
@@ -176,7 +187,31 @@ pub fn lay_out(corners: [Corner], avoided: [Obstacle], planting: Planting) -> La
   }
 }
 
-pub fn Layout.vines(self) -> Size { @rows.sum(row => row.vines()) }
+// Centring changes no count and no cost, and neither moves a row sideways nor renumbers it.
+pub proof fn centring_only_slides(corners: [Corner], avoided: [Obstacle], planting: Planting) {
+  spec plain = Planting { ..planting, placement: :from_start }
+  spec slid = Planting { ..planting, placement: :centred }
+  claim if lay_out(corners, avoided, plain) returns before {
+    if lay_out(corners, avoided, slid) returns after {
+      centring.only_slides(before.rows, after.rows)
+        and rows.vines_in(after.rows) == rows.vines_in(before.rows)
+        and after.costs == before.costs
+        and identical(after.axes, before.axes)
+    }
+  }
+
+  if lay_out(corners, avoided, plain) returns before {
+    if lay_out(corners, avoided, slid) returns after {
+      centring.sliding_keeps_count(before.rows, after.rows)
+    }
+  }
+}
+
+pub fn Layout.vines(self) -> Size {
+  claim result == rows.vines_in(@rows)
+
+  @rows.sum(row => row.vines())
+}
 
 pub fn Layout.turns_at(self, side: Size) -> Bool {
   has_turning_strip(@sides[side].from, @sides[side].to)

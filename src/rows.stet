@@ -19,6 +19,10 @@ pub data Row { across: Int, stretches: List<Stretch>, cuts: Size }
 
 pub fn Row.vines(self) -> Size { @stretches.sum(stretch => stretch.vines) }
 
+pub spec fn vines_in(rows: [Row]) -> Int {
+  rows.sum(row => row.stretches.sum(stretch => stretch.vines))
+}
+
 // Each side ends where the next begins, and the last where the first does.
 pub spec fn is_ring(sides: [Side]) -> Bool {
   every at, side in sides {
@@ -52,7 +56,7 @@ spec fn Footprint.spares(self, along: Int, row: Int) -> Bool {
 
 // Each stretch is just long enough for the vines that it counts, is on its own ground, and comes a
 // full spacing after those before it.
-spec fn is_well_spaced(stretches: [Stretch], spacing: Int) -> Bool {
+pub spec fn is_well_spaced(stretches: [Stretch], spacing: Int) -> Bool {
   every at, stretch in stretches {
     stretch.vines >= 1
       and stretch.last - stretch.first == (stretch.vines - 1) * spacing
@@ -61,7 +65,19 @@ spec fn is_well_spaced(stretches: [Stretch], spacing: Int) -> Bool {
   }
 }
 
-spec fn is_sound_row(row: Row, sides: [Side], footprints: [Footprint], grid: Grid) -> Bool {
+// The stretch at this index is exactly a spacing after the one before it.
+pub spec fn is_tight(stretches: [Stretch], at: Int, spacing: Int) -> Bool {
+  0 < at < stretches.size and stretches[at - 1].last + spacing == stretches[at].first
+}
+
+// No stretch could stand further back.
+pub spec fn is_from_start(stretches: [Stretch], spacing: Int) -> Bool {
+  every at, stretch in stretches {
+    stretch.first == stretch.ground.start or is_tight(stretches, at, spacing)
+  }
+}
+
+pub spec fn is_sound_row(row: Row, sides: [Side], footprints: [Footprint], grid: Grid) -> Bool {
   is_well_spaced(row.stretches, grid.vine_spacing) and every stretch in row.stretches {
     every along in stretch.ground.start..=stretch.ground.end {
       is_inside(sides, along, row.across)
@@ -84,6 +100,7 @@ pub spec fn is_sound(rows: [Row], sides: [Side], footprints: [Footprint], grid: 
 pub fn plant(sides: [Side], footprints: [Footprint], first_row: Int, grid: Grid) -> List<Row> {
   proved require every footprint in footprints { is_ring(footprint.sides) }
   claim is_sound(result, sides, footprints, grid)
+  claim every row in result { is_from_start(row.stretches, grid.vine_spacing) }
 
   far_edge = find_far_edge(sides) else return []
   var rows = List<Row>(), across = first_row
@@ -101,6 +118,7 @@ fn find_far_edge(sides: [Side]) -> Int? { sides.map(side => side.from.across).ma
 fn plant_row(sides: [Side], footprints: [Footprint], across: Int, grid: Grid) -> Row {
   proved require every footprint in footprints { is_ring(footprint.sides) }
   claim result.across == across and is_sound_row(result, sides, footprints, grid)
+  claim is_from_start(result.stretches, grid.vine_spacing)
 
   barriers = all_barriers_on(sides, footprints, across, grid.turning_room)
   stretches = fill_between(barriers, grid.vine_spacing)
@@ -299,7 +317,7 @@ spec fn is_outside(shadows: [Shadow], along: Int) -> Bool {
 // Walks along a row, and plants each gap between shadows that's inside the plot.
 fn fill_between(barriers: [Barrier], spacing: Width) -> List<Stretch> {
   proved require is_in_order(barriers)
-  claim is_well_spaced(result, spacing)
+  claim is_well_spaced(result, spacing) and is_from_start(result, spacing)
   claim every stretch in result { is_open(barriers, stretch.ground) }
 
   entry = barriers.first() else return []
@@ -307,6 +325,9 @@ fn fill_between(barriers: [Barrier], spacing: Width) -> List<Stretch> {
   for at, barrier in barriers {
     invariant crossings == barriers[..at].count(passed => passed.is_crossing)
     invariant every passed in barriers[..at] { passed.shadow.end <= start }
+    invariant is_from_start(stretches, spacing)
+    invariant first == start
+      or (stretches.last() is some(before) and first == before.last + spacing)
     invariant every stretch in stretches {
       stretch.last + spacing <= first and is_open(barriers, stretch.ground)
     }
