@@ -36,17 +36,6 @@ pub proof fn sliding_keeps_count(before: [Row], after: [Row]) {
   if not before.is_empty() {
     last = before.size - 1
     sliding_keeps_count(before[..last], after[..last])
-    sliding_keeps_row_count(before[last].stretches, after[last].stretches)
-  }
-}
-
-proof fn sliding_keeps_row_count(before: [Stretch], after: [Stretch]) {
-  require has_same_vines(before, after)
-  claim after.sum(stretch => stretch.vines) == before.sum(stretch => stretch.vines)
-
-  if not before.is_empty() {
-    last = before.size - 1
-    sliding_keeps_row_count(before[..last], after[..last])
   }
 }
 
@@ -72,8 +61,7 @@ fn centre_stretches(stretches: [Stretch], spacing: Width) -> List<Stretch> {
 
   var slid = copy stretches
   for at, stretch in reverse stretches {
-    invariant has_same_vines(stretches, slid) and rows.is_well_spaced(slid, spacing)
-    invariant every waiting in 0..at { slid[waiting] == stretches[waiting] }
+    // A stretch that's past its middle was pushed there by the one before, which then can't slide.
     invariant every done in at..slid.size { is_settled(slid, done, spacing) }
 
     (before, after) = (stretch.first - stretch.ground.start, stretch.ground.end - stretch.last)

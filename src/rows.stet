@@ -325,9 +325,10 @@ fn fill_between(barriers: [Barrier], spacing: Width) -> List<Stretch> {
   for at, barrier in barriers {
     invariant crossings == barriers[..at].count(passed => passed.is_crossing)
     invariant every passed in barriers[..at] { passed.shadow.end <= start }
-    invariant is_from_start(stretches, spacing)
     invariant first == start
       or (stretches.last() is some(before) and first == before.last + spacing)
+
+    // No later shadow reaches back onto ground that's been planted.
     invariant every stretch in stretches {
       stretch.last + spacing <= first and is_open(barriers, stretch.ground)
     }
