@@ -61,6 +61,10 @@ fn centre_stretches(stretches: [Stretch], spacing: Width) -> List<Stretch> {
 
   var slid = copy stretches
   for at, stretch in reverse stretches {
+    // The row is well spaced after every slide. Without these two, the proof needs a long search.
+    invariant has_same_vines(stretches, slid) and rows.is_well_spaced(slid, spacing)
+    invariant every waiting in 0..at { slid[waiting] == stretches[waiting] }
+
     // A stretch that's past its middle was pushed there by the one before, which then can't slide.
     invariant every done in at..slid.size { is_settled(slid, done, spacing) }
 

@@ -77,7 +77,7 @@ pub spec fn is_from_start(stretches: [Stretch], spacing: Int) -> Bool {
   }
 }
 
-pub spec fn is_sound_row(row: Row, sides: [Side], footprints: [Footprint], grid: Grid) -> Bool {
+spec fn is_sound_row(row: Row, sides: [Side], footprints: [Footprint], grid: Grid) -> Bool {
   is_well_spaced(row.stretches, grid.vine_spacing) and every stretch in row.stretches {
     every along in stretch.ground.start..=stretch.ground.end {
       is_inside(sides, along, row.across)
