@@ -37,3 +37,45 @@ These look deliberate or are named as gaps, but could hurt a user. Each was trie
 - **A kill just after `w` can leave order.txt ahead of the form.** After `6s10⏎w`, order.txt had 10% spares and form.json still 3%.
 - **order.txt is only looked at on starting.** If it's deleted after `w`, the Order page still says "written and up to date", and the program exits quietly.
 - **Two grapes that differ only by an accent can't be told apart by typing.** With both Cot and Côt in grafts.csv, typing `Côt⏎` picks Cot, and uses its grafts.
+
+## 2027-01-08, at ba7d288
+Four more bugs, each seen in the built program, and all in how entries and keys are taken. The code is as it was for the review above, so its three still stand.
+
+### What was tried
+- The screens, in tmux at 80 by 24: a Lambert-93 plot of 24 corners, long names, scrolling, `NO_COLOR`, and Ctrl-Z and `fg`.
+- Editing keys inside an entry, pastes of several lines, the direction entered before the corners, and obstacles named like the screen's own panels.
+- Odd folder names, an order inside its tables and the reverse, and linked files. Tables with tabs, commas in names or a repeated header.
+- The ranking for 1000 generated soils, on tables of 60 rootstocks and 300 grapes, against README.md's rule. They all agreed.
+- 200 centred plots with obstacles, each entered in four other ways. Moving to Lambert-93 or entering every obstacle twice changed no count. Going the other way round, or starting at another corner, changed six plots by one vine, which I take for the allowed rounding.
+- 1000 changes and as many undos on 30 plots, which took 23 seconds and gave the first order again.
+
+### Bugs
+Here, "the example" is the first three lines of README.md's example.
+
+**1. Two pasted corners are accepted as one wrong corner.**
+- Input: the example, and `2oaTrack⏎⏎a`. Paste two lines from a CSV file, `40,0` and `40,50`, in a terminal that brackets its pastes. Then `⏎⏎6w`.
+- Right: the paste is refused, as either line is alone, and as two lines with spaces for commas are. Or it makes two corners, which gives 1406 vines in 58 bundles.
+- Seen: the entry shows `40,0 40,50`, and Enter makes Track a single point at 40 east, 40.5 north. The order is written with 1676 vines in 70 bundles, with rows across the track and no warning. A plot's own corners are misread in the same way.
+
+**2. A row direction that's entered before the corners changes when one of them is retyped.**
+- Input: `aLes Crais⏎3⏎side 2⏎`, and then `2a0 0⏎10 0⏎⏎`, which has a slip in the second corner. Delete that and go on, with `da100 0⏎100 50⏎0 50⏎⏎`. Then the example's third line, and `6w`.
+- Right: the rows follow side 2, as entered, or the direction is asked for again. Without the slip, or if it's corrected with Enter, the order has 1521 vines in 39 rows at 180°, and 63 bundles.
+- Seen: the order is written along side 1, with 1691 vines in 19 rows at 270°, and 70 bundles. There's no warning.
+- Unlike bug 2 of the review above, this plot never had three corners before the change.
+
+**3. Alt and a letter, inside an entry, throws the entry away and runs that letter's command.**
+- Input: the example, and `2⏎` to change corner 4. Press Home and then Alt-D, which deletes a word in a shell. Then `6w`.
+- Right: the key edits the text, as Ctrl-Left and Alt-Left move in it, or it does nothing. One key in an entry shouldn't delete from the form.
+- Seen: the entry closes and corner 4 is deleted, with no notice. The order has 783 vines instead of 1691.
+- Likewise, Alt-D while renaming a plot deletes the plot. And `6cDomaine Martin`, Alt-B (back a word) and `2⏎w` loses the customer and orders 871 bundles of 2.
+- A terminal sends Alt-D as Esc and `d`, so a fix has to weigh this against keys that are typed ahead after Esc.
+
+**4. "Press u to bring it back" is still shown when `u` no longer would.**
+- Input: the example, and `1aLe Clos⏎↑d`. Within five seconds, `6s5⏎`, and then `u` and `q`.
+- Right: the notice goes once another change is made, or `u` does what it says.
+- Seen: after the spares are changed, the screen still says "Les Crais was deleted. Press u to bring it back." `u` says "The last change was undone.", but the form is saved without Les Crais. A second `u` before quitting would have brought it back.
+
+### For the owner to decide
+- **Plots with long names can't be told apart in their list.** "Chassagne-Montrachet Les Chaumées haut" and "… bas" are both "Chassagne-Montrachet Le…" on page 1. With a customer's name of 40 characters, the title cuts them off too, so pages 2 to 5 don't say which plot is being changed.
+- **Two plots can have names that look the same.** "Les Crais" is accepted a second time with a no-break space, and both are on the order.
+- **Tables whose files are links to another folder are refused.** The program says "access is denied", after advice about package.stet that an adviser can't follow. A link to the whole folder works.
