@@ -49,3 +49,6 @@ pub fn reeds() -> Obstacle {
 pub fn stream() -> Obstacle {
   Obstacle { ..obstacle("Stream", [(-20, -2), (120, -2)]), clearance: 5 }
 }
+
+// What a terminal sends when this is pasted.
+pub fn paste(text: Str) -> Text { "\x1b[200~{text}\x1b[201~" }

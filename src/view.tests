@@ -4,7 +4,7 @@ import ./form { Form, Plot }
 import ./layout
 import ./obstacles { Obstacle }
 import ./outline { Corner }
-import ./samples { corners, finished_plot, obstacle, pond, reeds, track }
+import ./samples { corners, finished_plot, obstacle, paste, pond, reeds, track }
 import ./tables
 import ./units { Figure, Metres }
 
@@ -12,6 +12,8 @@ const up = "\x1b[A"
 const down = "\x1b[B"
 const right = "\x1b[C"
 const left = "\x1b[D"
+const home = "\x1b[H"
+const end = "\x1b[F"
 const escape = "\x1b"
 
 // An adviser at a terminal of 80 by 24.
@@ -300,7 +302,6 @@ test "a letter that doesn't carry on with the selected name is refused, unless a
 }
 
 test "a key that moves in the list clears what was typed, even at its end" {
-  (home, end) = ("\x1b[H", "\x1b[F")
   expect grape_after(each("cax{up}", "sy{home}")) == "Cabernet Franc"
   expect grape_after(each("vx{down}", "sy{end}")) == "Viognier"
   expect grape_after("Pinot Gris\r{down}") == "Riesling"
@@ -780,4 +781,30 @@ test "whatever is pressed in a plot's obstacles changes nothing else, and can al
 
   _ = desk.press("{escape}{"u".repeat(pressed.size)}")
   expect desk.state.form == Form { plots }
+}
+
+const paste_refusal = "Not accepted. Corners go in one at a time"
+
+test "a track's two ends are refused in one paste, and accepted one at a time" {
+  var desk = Desk([finished_plot()])
+  line_break = each("\r", "\n", "\r\n")
+  expect desk.read("2oaTrack\r\ra{paste("40,0{line_break}40,50")}").contains(paste_refusal)
+  expect desk.state.entry?.text == "" and desk.state.obstacle().corners.is_empty()
+
+  expect not desk.read(paste("40 0{line_break}")).contains("Not accepted.")
+  expect desk.read("\r40 50\r\r6").contains("161-49 C 1406 43 58")
+}
+
+test "a corner that's being changed keeps its text when two lines are pasted" {
+  var desk = Desk([finished_plot()])
+  for keys in ["2\r", end] {
+    expect desk.read("{keys}{paste("0,0\n60,0")}").contains(paste_refusal)
+    expect desk.state.entry?.text == "0 50"
+  }
+
+  expect desk.press("\r").contains("1691 vines") and desk.state.plot() == finished_plot()
+}
+
+test "two lines that are pasted as a name are joined" {
+  expect names_after("a{paste("Le\nClos")}\r") == ["Le Clos"]
 }
