@@ -808,3 +808,50 @@ test "a corner that's being changed keeps its text when two lines are pasted" {
 test "two lines that are pasted as a name are joined" {
   expect names_after("a{paste("Le\nClos")}\r") == ["Le Clos"]
 }
+
+table CornerEntry  | keys: Str {
+  new_corner       | "2a"
+  corner           | "2\r"
+  new_for_obstacle | "2o\ra"
+  for_obstacle     | "2o\r\r"
+}
+
+table Line | text: Str {
+  empty    | ""
+  blank    | " \t"
+  number   | "7"
+  commas   | "40,50"
+  spaced   | "40 50"
+}
+
+table LineBreak       | text: Str {
+  carriage_return     | "\r"
+  line_feed           | "\n"
+  both                | "\r\n"
+  form_feed           | "\x0c"
+  vertical_tab        | "\x0b"
+  next_line           | "\u{85}"
+  line_separator      | "\u{2028}"
+  paragraph_separator | "\u{2029}"
+}
+
+type Lines = List<(Line, LineBreak)> where it.size <= 3
+
+test "a paste into any corner is refused just if it has text on several lines, and changes nothing" (
+  opened: CornerEntry,
+  lines: Lines,
+  last: Line,
+) {
+  var desk = Desk([plot_with([track()])])
+  _ = desk.press("{opened.keys}{each("", home, "5 ")}")
+  before = copy desk.state.entry?.text
+  pasted = lines.map(((line, ending)) => "{line.text}{ending.text}").join("") + last.text
+  filled = (lines.map(((line, _)) => line) + [last]).count(line => line is not :empty | :blank)
+
+  expect desk.read(paste(pasted)).contains(paste_refusal) == (filled > 1)
+  if filled > 1 {
+    expect desk.state.entry?.text == before
+    _ = desk.press("\r")
+    expect desk.state.plot() == plot_with([track()])
+  }
+}
