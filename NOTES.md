@@ -16,6 +16,7 @@
 10. No vine that's counted stands on an obstacle or within its clearance, however my obstacles overlap.
 11. Centring never changes my count, my bundles or an obstacle's cost.
 12. Centring never moves a row sideways or changes its number.
+13. A paste of several lines never adds, moves or deletes a corner.
 
 ## Other rules
 - When rows follow a side, one of them runs a side margin from it. With a bearing, they're spaced from a line that's a side margin from the leftmost corner. They're numbered from the left, looking along the bearing that the order gives, and a row with no vine has no number.
@@ -33,6 +34,7 @@
 - A plot shows one reason at a time for having no count: its own corners or direction, and then its first unfinished obstacle. The Order page gives the first plot that holds it up.
 - The plan's scale comes from the plot alone, so an obstacle outside it is drawn only as far as there's room. When only some rows are drawn, one that an obstacle cuts is preferred to its neighbours.
 - A corner in which a number begins with a comma, such as `120 ,48`, is refused. After a sign, as in `-,48`, it's a decimal comma.
+- Blank lines around a pasted corner don't count as lines. In any other entry, a paste's lines are joined by spaces.
 - Numbers have at most two decimals. Spacings are 0.10 m to 100 m, the turning room 0 to 100 m, and the side margin 0.01 m to 100 m.
 - A new plot has rows 2.5 m apart along side 1, vines 1 m apart and `from start`, 6 m of turning room and a 1.5 m margin. A form that was saved before centring opens with `from start`. A new order has 3% spares, which are rounded up to a whole plant, and bundles of 25.
 - The grape, the active lime and the drought risk have to be entered. Total lime and IPC are checked only if they're given, and the reasons say when they aren't. A figure that equals a limit passes.

@@ -1,5 +1,5 @@
 // The state of the interface, and what the adviser can do to it.
-import ./fields { Field, ObstacleField }
+import ./fields { Field, ObstacleField, Refused }
 import ./form { Form, Plot }
 import ./obstacles { Obstacle }
 import ./results { PlotResults, Results }
@@ -25,6 +25,10 @@ pub type Target =
 
 pub type ObstacleTarget = new_obstacle | field(ObstacleField) | new_corner(Size) | corner(Size)
 
+pub fn Target.is_corner(self) -> Bool {
+  self is :new_corner(_) | :corner(_) | :obstacle(:new_corner(_) | :corner(_))
+}
+
 // A value that's being typed, or picked from `choices` if there are any.
 pub data Entry {
   target: Target,
@@ -34,7 +38,7 @@ pub data Entry {
   spelled: Text = "",
   spelled_from: Size = 0,
   is_untouched: Bool = true,
-  is_refused: Bool = false,
+  refusal: Refused? = none,
 }
 
 pub fn Entry.selected(self) -> Size { @choices.find(@text) else 0 }
@@ -42,11 +46,11 @@ pub fn Entry.selected(self) -> Size { @choices.find(@text) else 0 }
 // `typed` is all that's been typed so far. While no choice fits it, the selection stays put.
 pub fn Entry.spell(edit self, typed: Str) {
   if @spelled.is_empty() { @spelled_from = @selected() }
-  (@spelled, @is_refused) = (typed, false)
+  (@spelled, @refusal) = (typed, none)
   if spelling.select(@choices, @spelled_from, typed) is some(at) { @text = @choices[at] }
 }
 
-pub fn Entry.clear_spelling(edit self) { (@spelled, @is_refused) = ("", false) }
+pub fn Entry.clear_spelling(edit self) { (@spelled, @refusal) = ("", none) }
 
 // The list of a plot's obstacles opens over a page, and one of them opens over that.
 pub type Layer = page | obstacles | obstacle
@@ -168,11 +172,11 @@ spec fn App.keeps_unselected_plots(self, before: App) -> Bool {
 // An entry that's refused stays open, to be corrected.
 pub fn App.submit(edit self) {
   claim @keeps_unselected_plots(old self)
-  claim if @entry is some(open) and open.is_refused { @form == old @form }
+  claim if @entry is some(open) and open.refusal is not none { @form == old @form }
 
   // Whatever is selected, a choice is never taken for a name that it doesn't fit.
   claim if old @entry is some(made) and not spelling.fits(made.text, made.spelled) {
-    @entry is some(open) and open.is_refused
+    @entry is some(open) and open.refusal is not none
   }
 
   // A value that's accepted goes in its own field, and the rest of the plot is as it was.
@@ -191,10 +195,10 @@ pub fn App.submit(edit self) {
 
   entry = @entry.take() else return
   {
-    if not spelling.fits(entry.text, entry.spelled) { fail fields.Refused {} }
+    if not spelling.fits(entry.text, entry.spelled) { fail Refused {} }
     @apply(entry.target, entry.text)
-  } catch fields.Refused(_) {
-    @entry = Entry { ..entry, is_refused: true }
+  } catch Refused(refusal) {
+    @entry = Entry { ..entry, refusal }
   }
 }
 

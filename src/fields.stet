@@ -31,8 +31,8 @@ pub table Field | label: Str       | unit: Str | hint: Str {
   bundle_size   | "Bundle"         | " plants" | "Plants in a bundle, 1 to 1000000"
 }
 
-// The text isn't what the field's hint asks for.
-pub data Refused {}
+// With no advice of its own, the text isn't what the field's hint asks for.
+pub data Refused { advice: Text? = none }
 
 // What the field can be set to, or nothing if it's typed.
 pub fn Field.choices(self, nursery: Tables) -> List<Text> {
@@ -228,6 +228,13 @@ fn read_placement(text: Str) -> Placement {
 pub const corner_hint = "Metres east, then north, as in: 120.5 48"
 
 pub fn corner_text(corner: Corner) -> Text { "{plain(corner.east)} {plain(corner.north)}" }
+
+// An entry joins a paste's lines, which would make "40,0" and "40,50" the one corner 40, 40.5.
+pub fn refuse_pasted_corners(pasted: Str) -> Refused? {
+  lines = unicode.split_where(pasted, c => c is '\n'..='\r' | '\u{85}' | '\u{2028}' | '\u{2029}')
+  if lines.count(line => not unicode.trim(line).is_empty()) <= 1 { return none }
+  Refused { advice: "Corners go in one at a time." }
+}
 
 pub fn read_corner(typed: Str) -> Corner {
   spaced = typed.replace(", ", " ").replace(";", " ")

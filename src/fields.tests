@@ -16,18 +16,24 @@ test "a field shows what was typed into it" {
 }
 
 test "a value outside a field's range is refused" {
-  expect after_typing(
-    :vine_spacing,
-    each("0", "0.09", "100.01", "-1", "", "1.005"),
-  ) fails Refused {}
-  expect after_typing(:side_margin, "0") fails Refused {}
-  expect after_typing(:turning_room, each("-1", "100.01")) fails Refused {}
-  expect after_typing(each(Field.total_lime, Field.ipc), each("-1", "n/a", "%")) fails Refused {}
-  expect after_typing(:direction, each("361", "-1", "side 0", "side", "north")) fails Refused {}
-  expect after_typing(:active_lime, each("", "101", "-1")) fails Refused {}
-  expect after_typing(:placement, each("", "x", "from_start")) fails Refused {}
-  expect after_typing(:bundle_size, each("0", "2.5")) fails Refused {}
-  expect after_typing(:plot_name, each(" ", "LE PRÉ")) fails Refused {}
+  expect after_typing(:vine_spacing, each("0", "0.09", "100.01", "-1", "", "1.005")) fails Refused {
+    advice: none,
+  }
+
+  expect after_typing(:side_margin, "0") fails Refused { advice: none }
+  expect after_typing(:turning_room, each("-1", "100.01")) fails Refused { advice: none }
+  expect after_typing(each(Field.total_lime, Field.ipc), each("-1", "n/a", "%")) fails Refused {
+    advice: none,
+  }
+
+  expect after_typing(:direction, each("361", "-1", "side 0", "side", "north")) fails Refused {
+    advice: none,
+  }
+
+  expect after_typing(:active_lime, each("", "101", "-1")) fails Refused { advice: none }
+  expect after_typing(:placement, each("", "x", "from_start")) fails Refused { advice: none }
+  expect after_typing(:bundle_size, each("0", "2.5")) fails Refused { advice: none }
+  expect after_typing(:plot_name, each(" ", "LE PRÉ")) fails Refused { advice: none }
 }
 
 test "entering what a field shows changes nothing" {
@@ -82,18 +88,26 @@ test "what's typed for an obstacle goes in its own field" {
 }
 
 test "an obstacle is refused another's name, or a value that's out of range" {
-  expect pond_after_typing(:obstacle_name, each("", " ", "track")) fails Refused {}
-  expect pond_after_typing(:clearance, each("", "0", "-1", "100.01", "1.005")) fails Refused {}
-  expect pond_after_typing(:tractor, "stops") fails Refused {}
+  expect pond_after_typing(:obstacle_name, each("", " ", "track")) fails Refused { advice: none }
+  expect pond_after_typing(:clearance, each("", "0", "-1", "100.01", "1.005")) fails Refused {
+    advice: none,
+  }
+
+  expect pond_after_typing(:tractor, "stops") fails Refused { advice: none }
 }
 
 test "a corner is two numbers" {
   expect corner_text(read_corner(each("120,5 -48", "120.50, -48", "120,5;-48"))) == "120.5 -48"
-  expect read_corner(each("120,48", "1 2 3", "a b", "", "10000001 0")) fails Refused {}
+  expect read_corner(each("120,48", "1 2 3", "a b", "", "10000001 0")) fails Refused {
+    advice: none,
+  }
 }
 
 test "a number in a corner can't begin with a comma" {
-  expect read_corner(each("120 ,48", ",120 48", "120;,48", "120, ,48")) fails Refused {}
+  expect read_corner(each("120 ,48", ",120 48", "120;,48", "120, ,48")) fails Refused {
+    advice: none,
+  }
+
   expect read_corner("120, 48") == Corner { east: 120, north: 48 }
   expect read_corner("120 0,48") == Corner { east: 120, north: 0.48 }
 }

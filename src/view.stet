@@ -90,8 +90,8 @@ fn entry_box(edit state: App) {
       picked_entry(edit entry)
     }
 
-    if entry.is_refused {
-      ui.text("Not accepted. {hint}", style: styles.bad)
+    if entry.refusal is some(refusal) {
+      ui.text("Not accepted. {refusal.advice else hint}", style: styles.bad)
     } else {
       ui.text(hint, style: styles.muted)
     }
@@ -103,8 +103,17 @@ fn entry_box(edit state: App) {
 
 // This and `picked_entry` return true at Enter.
 fn typed_entry(edit entry: Entry) -> Bool {
+  if entry.target.is_corner() { take_one_corner_at_a_time(edit entry) }
   replace_on_first_key(edit entry)
   ui.text_input("entry", edit entry.text)
+}
+
+fn take_one_corner_at_a_time(edit entry: Entry) {
+  ui.intercept_keys(event => {
+    :paste(pasted) = event else return false
+    entry.refusal = fields.refuse_pasted_corners(pasted)
+    entry.refusal is not none
+  })
 }
 
 fn picked_entry(edit entry: Entry) -> Bool {
