@@ -1,14 +1,16 @@
 // These tests run copies of the program on a simulated machine.
+import io
 import json
 import tasks
 import extra/tui
 import server/scenarios {
-  HostProcess, becomes_true, read_file, run_command, start_command, write_file,
+  HostProcess, becomes_true, consistently, main_host, read_file, remove_file, run_command,
+  start_command, write_file,
 }
 import ./form { Form, Plot }
 import ./main
 import ./order
-import ./samples { finished_plot }
+import ./samples { finished_plot, whole_plot }
 import ./sheet
 import ./tables
 
@@ -119,5 +121,89 @@ test "whatever fails, the form and the order are each the old one or the new one
     again.type_text("6wq")
     expect again.wait_for_exit(1m) == 0
     expect read_file("dupont/order.txt") == sheets[if saved == before { 0 } else { 1 }]
+  })
+}
+
+const changed_elsewhere = "The form isn't saved: form.json was changed elsewhere"
+
+// Opens dupont, types README.md's example and these keys, and waits for that to be saved.
+fn open_example(keys: Str = "") -> HostProcess {
+  program = start_command("dupont", has_terminal: true)
+  program.type_text("{whole_plot}{keys}")
+  _ = tasks.sleep(1s)
+  program
+}
+
+fn saved_files(folder: Str = "dupont") -> (Text?, Text?) {
+  (read_file("{folder}/form.json"), read_file("{folder}/order.txt"))
+}
+
+fn saved_form() -> Form {
+  json.decode_strict<Form>(saved_files().0 else panic("the form is lost"))
+}
+
+test "an order that's left open doesn't overwrite one that has taken its name" with scenarios {
+  with_machine(() => {
+    first = open_example()
+    main_host().run_function(() => io.rename("dupont", "dupont-old") catch e { panic("{e}") })
+    second = start_command("dupont", has_terminal: true)
+    second.type_text("aLe Clos\rq")
+    expect second.wait_for_exit(1s) == 0
+    (renamed, replacement) = (saved_files("dupont-old"), saved_files())
+
+    press(first, "6cDupont\rw", changed_elsewhere)
+    first.type_text("q")
+    expect first.wait_for_exit(1s) == 1
+    printed = first.terminal_output()
+    expect printed.contains(`"name":"Les Crais"`) and printed.contains(`"customer":"Dupont"`)
+    expect saved_files("dupont-old") == renamed and saved_files() == replacement
+    expect renamed is (some(_), none) and replacement is (some(_), none)
+  })
+}
+
+fn restored_form() -> Text {
+  json.encode(Form { plots: [finished_plot(), finished_plot("Le Clos")] })
+}
+
+test "nothing is written over a restored form.json, until the first is put back" with scenarios {
+  with_machine(() => {
+    program = open_example("6w")
+    (some(first_form), first_order) = saved_files() else panic("the form wasn't saved")
+    write_file("dupont/form.json", restored_form())
+    press(program, "s10\rw", changed_elsewhere)
+    expect consistently(12s, () => screen(program).contains(changed_elsewhere))
+    expect saved_files() == (restored_form(), first_order)
+
+    write_file("dupont/form.json", first_form)
+    expect becomes_true(1s, () => not screen(program).contains("isn't saved"))
+    program.type_text("wq")
+    expect program.wait_for_exit(1s) == 0 and saved_form().spare_rate == 10
+    expect saved_files().1 is some(written) and written.contains("Total: 75 bundles")
+  })
+}
+
+test "w fails after form.json is replaced, even with no change to save" with scenarios {
+  with_machine(() => {
+    program = open_example()
+    write_file("dupont/form.json", restored_form())
+    press(program, "6w", changed_elsewhere)
+    expect consistently(1s, () => screen(program).contains(changed_elsewhere))
+    program.type_text("q")
+    expect program.wait_for_exit(1s) == 1 and saved_files() == (restored_form(), none)
+    expect program.terminal_output().contains("vine-order: the order wasn't written")
+  })
+}
+
+test "a form.json that was deleted, or replaced by an exact copy, is saved again" with scenarios {
+  is_deleted = each(true, false)
+  with_machine(() => {
+    program = open_example("6w")
+    (some(first_form), _) = saved_files() else panic("the form wasn't saved")
+    remove_file("dupont/form.json")
+    if not is_deleted { write_file("dupont/form.json", first_form) }
+    program.type_text("s10\rw")
+    _ = tasks.sleep(1s)
+    expect saved_form().spare_rate == 10
+    expect saved_files().1 is some(written) and written.contains("Total: 75 bundles")
   })
 }

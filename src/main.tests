@@ -3,7 +3,7 @@ import sockets { FakeSignals }
 import system { FakeDisk, FakeEnv, FakeLog, FakeStdin, FakeStdout }
 import unix { FakeTerminal }
 import ./order
-import ./samples { finished_plot }
+import ./samples { finished_plot, whole_plot }
 import ./sheet
 
 with Env = FakeEnv { vars: Map(), arguments: ["dupont"] },
@@ -68,9 +68,6 @@ test "a file that isn't a form is left alone" {
   expect main() == 1 and io.read_text("dupont/form.json") == damaged
   expect Log.lines.any(line => line.contains("isn't a valid form"))
 }
-
-const whole_plot =
-  "aLes Crais\r2a0 0\r100 0\r100 50\r0 50\r\r4\rg\r\x1b[B\r18\r\x1b[B\x1b[B\x1b[B\rm\r"
 
 test "a plot that's typed in becomes an order" {
   run_as_written()
