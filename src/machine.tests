@@ -13,6 +13,7 @@ import ./order
 import ./samples { finished_plot, whole_plot }
 import ./sheet
 import ./tables
+import ./units
 
 fn with_machine(scene: fn()) {
   scenarios.run(
@@ -205,5 +206,70 @@ test "a form.json that was deleted, or replaced by an exact copy, is saved again
     _ = tasks.sleep(1s)
     expect saved_form().spare_rate == 10
     expect saved_files().1 is some(written) and written.contains("Total: 75 bundles")
+  })
+}
+
+// What the adviser does in an open order, or something else does to its form.json.
+type Happening = change | write | replace(Replacement) | restore_first | put_back | delete
+type Happenings = List<Happening> where it.size <= 7
+
+table Replacement | text: Str {
+  other_form      | `{"plots":[{"name":"Le Clos"}]}`
+  blank_form      | "\{}"
+  not_a_form      | "shopping list"
+  empty           | ""
+}
+
+test "whatever happens to form.json, files are written just while it's this copy's or missing" (
+  happenings: Happenings,
+) with scenarios {
+  first = json.encode(Form { plots: [finished_plot()] })
+  with_machine(() => {
+    write_file("dupont/form.json", first)
+    program = start_command("dupont", has_terminal: true)
+    press(program, "6", "hasn't been written")
+
+    var own = first, spares = 3, is_unsaved = false, has_write_failed = false
+    for happening in happenings {
+      match happening {
+        :replace(other) => write_file("dupont/form.json", other.text)
+        :restore_first => write_file("dupont/form.json", first)
+        :put_back => write_file("dupont/form.json", own)
+        :delete => remove_file("dupont/form.json")
+        :change => {
+          (spares, is_unsaved) = (spares + 1, true)
+          program.type_text("s{spares}\r")
+        }
+        :write => program.type_text("w")
+      }
+
+      // The program hasn't had time to do anything yet.
+      (form_file, order_file) = saved_files()
+      _ = tasks.sleep(600ms)
+      is_free = form_file is none or form_file == own
+      if happening is :write { has_write_failed = not is_free }
+      if is_unsaved and is_free {
+        expect saved_form().spare_rate == units.Figure(spares)
+        (own, is_unsaved) = (saved_files().0 else "", false)
+      } else {
+        expect saved_files().0 == form_file
+      }
+
+      if happening is :write and is_free {
+        expect saved_files().1 is some(written) and written.contains("with {spares}% spares")
+      } else {
+        expect saved_files().1 == order_file
+      }
+
+      if is_free or is_unsaved or happening is :write {
+        expect screen(program).contains(changed_elsewhere) == not is_free
+      }
+    }
+
+    before = saved_files()
+    program.type_text("q")
+    expect program.wait_for_exit(1s) == if is_unsaved or has_write_failed { 1 } else { 0 }
+    expect program.terminal_output().contains(`"name":"Les Crais"`) == is_unsaved
+    expect saved_files() == before
   })
 }

@@ -28,6 +28,9 @@ Options is cli.Cli { folder as "FOLDER", tables as "--tables FOLDER" }
 claim never uses folder.save_order except [State.write_order]
 claim never uses files except [files.read, folder.lock, folder.save_form, folder.save_order]
 
+// A plain save replaces whatever is there, so the form is never saved with one.
+claim never uses io.save except [folder.save_order]
+
 // The built-in sample is only for an order that remembers no tables of its own.
 claim before tables.sample() {
   last folder.load_form returned saved and saved.tables_folder is none
