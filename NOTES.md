@@ -17,6 +17,7 @@
 11. Centring never changes my count, my bundles or an obstacle's cost.
 12. Centring never moves a row sideways or changes its number.
 13. A paste of several lines never adds, moves or deletes a corner.
+14. A form that something else has saved in my order's folder is never overwritten by a copy that hasn't read it.
 
 ## Other rules
 - When rows follow a side, one of them runs a side margin from it. With a bearing, they're spaced from a line that's a side margin from the leftmost corner. They're numbered from the left, looking along the bearing that the order gives, and a row with no vine has no number.
@@ -48,4 +49,6 @@
 - A change is saved within a quarter of a second, and at exit. A kill may lose the last quarter of a second of changes, even if `w` has written their order.
 - order.txt is only replaced by `w`. If the form has changed since, the Order page says so, and so does the program as it exits.
 - If the last `w` failed, the Order page says so until one succeeds, and quitting reports it and exits with 1.
+- form.json is compared byte for byte, at each save and each `w`, so the same form laid out differently counts as changed elsewhere. While it can't be read, nothing is written either. "The form isn't saved" stays on the screen until its cause is gone.
+- Once a save has failed or been refused, the form counts as unsaved until one succeeds, even if the change is undone.
 - An order can be open in only one copy of the program. A damaged form.json or table stops the program, and is left as it is.

@@ -1,4 +1,5 @@
 // The files that the program reads and writes. Each order has a folder of its own.
+import file_changes { Snapshot }
 import io
 import json
 import ./form { Form }
@@ -19,23 +20,62 @@ pub fn lock(folder: Path) -> io.Lock {
   }
 }
 
-pub fn load_form(folder: Path) -> Form {
+// The lock doesn't stop form.json from being replaced, as by a restore, or by a new order once the
+// folder has been renamed. So this holds what this copy last read or saved there. A save that fails
+// may still have replaced the file, so until that's known, it holds what was tried too.
+pub type FormFile { own: List<Frozen<List<u8>>> }
+
+const changed_elsewhere = "form.json was changed elsewhere"
+
+pub fn load_form(folder: Path) -> (Form, FormFile) {
   saved = io.read("{folder}/form.json") catch e {
-    if e.reason is :missing { return Form {} }
+    if e.reason is :missing { return (Form {}, FormFile { own: [] }) }
     fail Failure { message: "{e}" }
   }
 
   // An unknown field is refused, because the next save would drop it.
-  json.decode_strict<Form>(saved) catch e {
+  entered = json.decode_strict<Form>(saved) catch e {
     fail Failure { message: "form.json isn't a valid form: {e}" }
+  }
+
+  (entered, FormFile { own: [Frozen.of(saved)] })
+}
+
+spec fn FormFile.may_replace(self, found: Snapshot) -> Bool {
+  if found.bytes is some(held) {
+    any known in @own { known.value == held }
   }
 }
 
-pub fn save_form(folder: Path, entered: Form) {
-  // No second file, such as the order, is saved along with the form.
-  claim io.save.calls.size <= 1
+// Fails unless form.json is this copy's own, or is missing.
+pub fn FormFile.check(self, folder: Path) -> Snapshot {
+  claim if succeeds { @may_replace(result) }
 
-  io.save("{folder}/form.json", json.pretty(json.encode(entered)) + "\n")
+  found = file_changes.snapshot("{folder}/form.json") catch e { fail Failure { message: "{e}" } }
+  if found.bytes is some(held) and not @own.any(known => known.value == held) {
+    fail Failure { message: changed_elsewhere }
+  }
+
+  found
+}
+
+pub fn FormFile.save(edit self, folder: Path, entered: Form) {
+  claim before Snapshot.replace_if_unchanged(expected) { (old self).may_replace(expected) }
+
+  // No second file, such as the order, is saved along with the form.
+  claim Snapshot.replace_if_unchanged.calls.size <= 1
+  claim never uses files except [files.read, Snapshot.replace_if_unchanged]
+
+  found = @check(folder)
+  if found.bytes is some(held) { @own.retain(known => known.value == held) }
+
+  contents = Frozen.of((json.pretty(json.encode(entered)) + "\n").into_bytes())
+  @own.push_unique(contents)
+  found.replace_if_unchanged("{folder}/form.json", contents.value) catch e {
+    fail Failure { message: if e.reason is :changed { changed_elsewhere } else { "{e}" } }
+  }
+
+  @own = [contents]
 }
 
 pub fn load_order(folder: Path) -> Text? {

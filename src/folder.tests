@@ -5,8 +5,18 @@ with Fs, Disk, FileInfo, FileControl = FakeDisk.new()
 test "any form is reopened as it was saved" (entered: Form) {
   run_as_written()  // Failed saves are tested in machine.tests.
   io.make_folders("dupont")
-  save_form("dupont", entered)
-  expect load_form("dupont") == entered
+  var form_file = load_form("dupont").1
+  form_file.save("dupont", entered)
+  expect load_form("dupont").0 == entered
+}
+
+test "a new order doesn't replace a form that has appeared since it was opened" {
+  run_as_written()
+  io.make_folders("dupont")
+  var form_file = load_form("dupont").1
+  io.save("dupont/form.json", `{"customer":"Martin"}`)
+  expect form_file.save("dupont", Form {}) fails Failure { .. }
+  expect load_form("dupont").0.customer == "Martin"
 }
 
 test "a figure in a form that was edited by hand is refused if it's unclear or out of range" {

@@ -273,3 +273,22 @@ test "whatever happens to form.json, files are written just while it's this copy
     expect saved_files() == before
   })
 }
+
+test "of two copies that save in one folder at the same time, the second is refused"
+    with scenarios {
+  with_machine(() => {
+    first = open_example()
+    main_host().run_function(() => io.rename("dupont", "dupont-old") catch e { panic("{e}") })
+    second = start_command("dupont", has_terminal: true)
+    press(second, "", "no plots yet")
+
+    var codes = List<Int?>()
+    simulate(only: [:slow], () => {
+      first.type_text("6cFirst\rq")
+      second.type_text("6cSecond\rq")
+      codes = [first, second].map(program => program.wait_for_exit(1m))
+    })
+
+    expect codes == if saved_form().customer == "First" { [0, 1] } else { [1, 0] }
+  })
+}

@@ -10,7 +10,7 @@ import system
 import terminal
 import extra/term_ui as ui
 import ./app { App }
-import ./folder { Failure }
+import ./folder { Failure, FormFile }
 import ./form { Form }
 import ./results
 import ./tables { Tables }
@@ -26,14 +26,14 @@ Options is cli.Cli { folder as "FOLDER", tables as "--tables FOLDER" }
 
 // No other code writes an order, so the claim on `write_order` covers them all.
 claim never uses folder.save_order except [State.write_order]
-claim never uses files except [files.read, folder.lock, folder.save_form, folder.save_order]
+claim never uses files except [files.read, folder.lock, FormFile.save, folder.save_order]
 
 // A plain save replaces whatever is there, so the form is never saved with one.
 claim never uses io.save except [folder.save_order]
 
 // The built-in sample is only for an order that remembers no tables of its own.
 claim before tables.sample() {
-  last folder.load_form returned saved and saved.tables_folder is none
+  last folder.load_form returned (saved, _) and saved.tables_folder is none
 }
 
 // How long the program has to finish after a signal such as SIGTERM.
@@ -43,23 +43,30 @@ const save_interval = 250ms
 // Esc closes an entry, and the key after it is a command of its own.
 const screen_options = ui.Options { theme: view.theme, uses_alt: false, uses_mouse: false }
 
-// `saved` is the form that the folder holds. After a save that failed, that isn't known.
-type State { app: App, saved: Form? }
+// `saved` is the form that was last read or saved. After a save that failed, that isn't known.
+type State { app: App, form_file: FormFile, saved: Form? }
 
 fn State.save(edit self, path: Path) {
   if @saved == @app.form { return }
   @saved = none
-  folder.save_form(path, @app.form)
+  @form_file.save(path, @app.form)
   @saved = @app.form
 }
 
-// The adviser can carry on after a failure, and the save is tried again.
+// The adviser can carry on after a failure, and the save is tried again. With nothing to save,
+// this still looks at form.json, so that a warning from `w` lasts until the file is put back.
 fn State.save_or_warn(edit self, path: Path) {
-  @save(path) catch e { @app.notice = "The form isn't saved: {e}" }
+  @app.save_failure = none
+  {
+    if @saved == @app.form { _ = @form_file.check(path) } else { @save(path) }
+  } catch failure {
+    @app.save_failure = failure.message
+  }
 }
 
 fn State.autosave(edit self, path: Path) {
-  if @saved != @app.form and ui.every("save", save_interval) { @save_or_warn(path) }
+  is_due = @saved != @app.form or @app.save_failure is not none
+  if is_due and ui.every("save", save_interval) { @save_or_warn(path) }
 }
 
 fn State.write_order(edit self, path: Path) {
@@ -69,12 +76,21 @@ fn State.write_order(edit self, path: Path) {
       and text == sheet.text
   }
 
+  // It's never put beside a form that something else has saved.
+  claim before folder.save_order(_, _) { last FormFile.check returned _ }
+
   // Afterwards, order.txt is only taken to hold an order if this call saved it.
   claim if @app.order_file is :holds(written) {
     any folder.save_order(_, text) returned _ { text == written.value }
   }
 
   :ready(sheet) = @app.results.sheet else panic("the key is only offered for a finished order")
+  _ = @form_file.check(path) catch failure {
+    @app.save_failure = failure.message
+    @app.order_file = :write_failed(failure.message)
+    return
+  }
+
   folder.save_order(path, sheet.text) catch e {
     @app.order_file = :write_failed("{e}")
     return
@@ -114,7 +130,7 @@ fn run(options: Options) -> ui.Ending {
 
   path = options.folder.path()
   _lock = folder.lock(path)
-  saved = folder.load_form(path)
+  (saved, form_file) = folder.load_form(path)
   if own_tables is none and saved.tables_folder is some(name) {
     fail Failure {
       message: "this order needs --tables. It was last opened with the tables in {name}",
@@ -123,12 +139,12 @@ fn run(options: Options) -> ui.Ending {
 
   // The folder is on the form before there's any history, so undo can't take it off.
   opened = Form { ..saved, tables_folder: options.tables?.text() }
-  var state = State { app: App.new(opened, own_tables else tables.sample()), saved }
+  var state = State { app: App.new(opened, own_tables else tables.sample()), form_file, saved }
   if folder.load_order(path) is some(text) { state.app.order_file = :holds(Frozen.of(text)) }
   ending = run_on_screen(edit state, path)
-  state.save(path) catch e {
+  state.save(path) catch failure {
     Console.print(json.encode(state.app.form))
-    fail Failure { message: "can't save form.json, so it's printed above: {e}" }
+    fail Failure { message: "can't save form.json, so it's printed above: {failure.message}" }
   }
 
   if state.app.order_file is :write_failed(reason) {

@@ -40,7 +40,14 @@ test "it says so if there's no terminal" {
   expect main() == 1 and Log.lines.any(line => line.contains("can't use the terminal"))
 }
 
-fn saved_names() -> List<Text> { folder.load_form("dupont").plots.map(plot => plot.name) }
+fn saved_form() -> Form { folder.load_form("dupont").0 }
+
+fn put_form(entered: Form) {
+  io.make_folders("dupont")
+  io.save("dupont/form.json", json.encode(entered))
+}
+
+fn saved_names() -> List<Text> { saved_form().plots.map(plot => plot.name) }
 
 test "the last change is saved however the program is left, and the form is reopened" {
   run_as_written()
@@ -58,6 +65,20 @@ test "a form that can't be saved says so, and is printed at the end" {
   Stdin.after(2s, "q")
   expect main() == 1
   expect Stdout.out.contains("isn't saved") and Stdout.out.contains(`"name":"Le Clos"`)
+}
+
+test "a save that the disk fails is tried again, even if it had replaced form.json" {
+  run_as_written()
+  put_form(Form { plots: [finished_plot()] })
+  Fs.failing_changes = [each(0..14), each(3, 6, 99)]
+  Stdin.after(1s, "6s10\r")
+  Stdin.after(1400ms, "s20\r")
+  Stdin.after(3s, "q")
+  code = main()
+
+  // The first failures come as the folder is made, and stop the program from starting.
+  expect (code, saved_form().spare_rate) == if Stdout.out.is_empty() { (1, 3) } else { (0, 20) }
+  expect not Stdout.out.contains("elsewhere")
 }
 
 test "a file that isn't a form is left alone" {
@@ -119,7 +140,7 @@ test "a write that fails after replacing order.txt doesn't leave the old order t
   Stdin.after(1s, "6s50\rwuq")
   code = main()
   expect io.read_text("dupont/order.txt").contains("50% spares")
-  expect folder.load_form("dupont").spare_rate == 3
+  expect saved_form().spare_rate == 3
   expect code == 1 and Log.lines.any(line => line.contains("wasn't written"))
 }
 
@@ -152,23 +173,21 @@ test "after w, a quiet success means that order.txt is the saved form's order" (
   respites: Respites,
 ) {
   run_as_written()  // The disk's failures are drawn above, so that no key is lost.
-  io.make_folders("dupont")
-  folder.save_form("dupont", Form { plots: [finished_plot()] })
+  put_form(Form { plots: [finished_plot()] })
   Fs.failing_changes = respites.map(respite => Int(respite))
   Stdin.after(1s, "6w{steps.map(step => step.keys).join("")}q")
   is_quiet_success = main() == 0 and Log.lines.is_empty()
 
   if respites.is_empty() and steps.last() is none | some(:write) { expect is_quiet_success }
   if is_quiet_success {
-    drawn = order.draw_up(folder.load_form("dupont"), tables.sample())
+    drawn = order.draw_up(saved_form(), tables.sample())
     expect folder.load_order("dupont") == sheet.write(drawn)
   }
 }
 
 test "a plot that was copied in form.json has to be renamed before the order is written" {
   run_as_written()
-  io.make_folders("dupont")
-  folder.save_form("dupont", Form { plots: [finished_plot("Le Clos"), finished_plot("Le Clos")] })
+  put_form(Form { plots: [finished_plot("Le Clos"), finished_plot("Le Clos")] })
   Stdin.after(1s, "6w")
   Stdin.after(2s, "q")
   expect main() == 0 and not io.exists("dupont/order.txt")
@@ -204,8 +223,7 @@ test "obstacles that are typed in are on the order, which is up to date after re
 
   // If order.txt were out of date, the log would say so.
   expect start(none) == 0 and Log.lines.is_empty()
-  expect folder.load_form("dupont").plots[0].obstacles
-    == [samples.pond(), samples.reeds(), samples.track()]
+  expect saved_form().plots[0].obstacles == [samples.pond(), samples.reeds(), samples.track()]
 }
 
 test "obstacles outside the plot don't hold up the order" {
@@ -230,10 +248,10 @@ test "an obstacle that's unfinished or leaves no vine holds up the order until i
     ["-10 -10", "110 -10", "110 60", "-10 60"],
   )
   expect start(none, "{whole_plot}{obstacle_keys("Hut", corners)}6wq") == 0
-  with_hut = folder.load_form("dupont")
+  with_hut = saved_form()
   expect with_hut.plots[0].obstacles[0].corners.size == corners.size
   expect start(none, "6w2odu6wq") == 0 and not io.exists("dupont/order.txt")
-  expect folder.load_form("dupont") == with_hut
+  expect saved_form() == with_hut
 
   expect start(none, "2od6wq") == 0 and io.read("dupont/order.txt") == order_before_obstacles
 }
@@ -271,8 +289,7 @@ test "centring is saved for just its own plot, and puts the order out of date" {
   written = written_words()
   expect written.contains("161-49 C 2812 85 116 2900 3 ")
   expect rows_running("93.80", "6.20") == 19 and rows_running("94.00", "6.40") == 19
-  expect folder.load_form("dupont").plots.map(plot => plot.planting.placement)
-    == [:centred, :from_start]
+  expect saved_form().plots.map(plot => plot.planting.placement) == [:centred, :from_start]
 
   // If order.txt were out of date, the log would say so.
   expect start(none) == 0 and Log.lines.is_empty()
@@ -365,7 +382,7 @@ test "a form from before centring gets the order that it always did" {
   io.make_folders("dupont")
   io.save("dupont/form.json", form_before_centring)
   expect start(none, "6wq") == 0 and io.read("dupont/order.txt") == order_before_centring
-  expect folder.load_form("dupont").plots[0].planting.placement is :from_start
+  expect saved_form().plots[0].planting.placement is :from_start
 }
 
 test "an order remembers its latest tables, however much is undone" {
@@ -420,8 +437,7 @@ test "an order opens on the sample just until it has been opened with a folder o
   save_nursery_tables("printemps à Beaune")
   save_nursery_tables("damaged")
   io.save("damaged/grafts.csv", "")
-  io.make_folders("dupont")
-  folder.save_form("dupont", Form { plots: [finished_plot()] })
+  put_form(Form { plots: [finished_plot()] })
 
   var remembered: Text? = none
   for (given, visit) in starts {

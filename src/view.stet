@@ -40,6 +40,10 @@ pub fn show(edit state: App) -> Bool {
 
   if state.entry is none { common_keys(edit state) } else { entry_box(edit state) }
   notice_line(edit state)
+  if state.save_failure is some(reason) {
+    ui.text("The form isn't saved: {reason}", style: styles.caution)
+  }
+
   ui.key_help()
   wants_order
 }
