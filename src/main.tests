@@ -2,6 +2,7 @@
 import sockets { FakeSignals }
 import system { FakeDisk, FakeEnv, FakeLog, FakeStdin, FakeStdout }
 import unix { FakeTerminal }
+import ./form { Plot }
 import ./order
 import ./samples { finished_plot, whole_plot }
 import ./sheet
@@ -456,4 +457,43 @@ test "an order opens on the sample just until it has been opened with a folder o
       expect start(none) == 0
     }
   }
+}
+
+// Each is typed after a pause, so that an Esc at its end stands alone.
+fn run_with_pauses(bursts: [Text]) -> u8 {
+  for at, keys in bursts { Stdin.after(1s * (at + 1), keys) }
+  main()
+}
+
+fn alt(key: Char) -> Text { "\x1b{key}" }
+
+test "Alt-D in an entry deletes neither the corner nor the plot, and Esc still closes it" {
+  run_as_written()
+  opened = "{whole_plot}{each("2\r", "1r")}"
+
+  // The first q would quit if the entry had closed.
+  expect run_with_pauses(["{opened}\x1b[H{alt('d')}", "q\x1b", "6wq"]) == 0
+  expect saved_form().plots is [plot] and plot.corners == finished_plot().corners
+  expect written_words().contains("161-49 C 1691 51 70")
+}
+
+test "with no entry open, Alt-D deletes nothing and Alt-Q doesn't quit" {
+  run_as_written()
+  before = Form { plots: [Plot { ..finished_plot(), obstacles: [samples.track()] }] }
+  put_form(before)
+  expect start(none, "{each("1", "2", "2o", "2o\r")}{alt('d')}{alt('q')}6wq") == 0
+  expect saved_form() == before and io.exists("dupont/order.txt")
+}
+
+test "Alt-U leaves the list of grapes open, and undoes nothing" {
+  run_as_written()
+  expect start(none, "{whole_plot}4\r{alt('u')}sy\r\x03") == 130
+  expect saved_form().plots == [Plot { ..finished_plot(), grape: "Syrah" }]
+}
+
+test "Alt-B goes back a word in the customer's name" {
+  run_as_written()
+  expect start(none, "{whole_plot}6cDomaine Martin{alt('b')}Paul \rw\x03") == 130
+  expect saved_form().customer == "Domaine Paul Martin"
+  expect written_words().contains("70 bundles of 25")
 }
