@@ -40,9 +40,6 @@ claim before tables.sample() {
 const time_to_stop = 5s
 const save_interval = 250ms
 
-// Esc closes an entry, and the key after it is a command of its own.
-const screen_options = ui.Options { theme: view.theme, uses_alt: false, uses_mouse: false }
-
 // `saved` is the form that was last read or saved. After a save that failed, that isn't known.
 type State { app: App, form_file: FormFile, saved: Form? }
 
@@ -104,7 +101,7 @@ fn run_on_screen(edit state: State, path: Path) -> ui.Ending {
   (ending, received) = terminal.full_screen(time_to_stop, screen => with ScreenIo = screen.io() {
     // The start can no longer fail, so the order can remember its tables.
     state.save_or_warn(path)
-    ui.run(edit state, screen_options, (edit draft, edit provider) => with ui.View = edit provider {
+    ui.run(edit state, view.options, (edit draft, edit provider) => with ui.View = edit provider {
       if view.show(edit draft.app) { draft.write_order(path) }
       draft.autosave(path)
     })

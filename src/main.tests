@@ -4,7 +4,7 @@ import system { FakeDisk, FakeEnv, FakeLog, FakeStdin, FakeStdout }
 import unix { FakeTerminal }
 import ./form { Plot }
 import ./order
-import ./samples { finished_plot, whole_plot }
+import ./samples { alt, finished_plot, whole_plot }
 import ./sheet
 
 with Env = FakeEnv { vars: Map(), arguments: ["dupont"] },
@@ -464,8 +464,6 @@ fn run_with_pauses(bursts: [Text]) -> u8 {
   for at, keys in bursts { Stdin.after(1s * (at + 1), keys) }
   main()
 }
-
-fn alt(key: Char) -> Text { "\x1b{key}" }
 
 test "Alt-D in an entry deletes neither the corner nor the plot, and Esc still closes it" {
   run_as_written()

@@ -9,7 +9,10 @@ import ./styles
 const notice_time = 5s
 
 // Lists never take the focus, which is kept for entries, but their selection should stand out.
-pub const theme = ui.Theme { inactive_selection: styles.selected }
+const theme = ui.Theme { inactive_selection: styles.selected }
+
+// Esc closes an entry, and the key after it is a command of its own.
+pub const options = ui.Options { theme, uses_alt: false, uses_mouse: false }
 
 // Returns true when the adviser asks for the order to be written.
 pub fn show(edit state: App) -> Bool {

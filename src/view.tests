@@ -4,7 +4,7 @@ import ./form { Form, Plot }
 import ./layout
 import ./obstacles { Obstacle }
 import ./outline { Corner }
-import ./samples { corners, finished_plot, obstacle, paste, pond, reeds, track }
+import ./samples { alt, corners, finished_plot, obstacle, paste, pond, reeds, track }
 import ./tables
 import ./units { Figure, Metres }
 
@@ -14,10 +14,13 @@ const right = "\x1b[C"
 const left = "\x1b[D"
 const home = "\x1b[H"
 const end = "\x1b[F"
-const escape = "\x1b"
+
+// Without a pause after it, Esc can't be told from Alt.
+const pause = "…"
+const escape = "\x1b{pause}"
 
 // An adviser at a terminal of 80 by 24.
-type Desk { state: App, session: ui.Session }
+type Desk { state: App, session: ui.Session, wants_order: Bool = false }
 
 fn Desk.new(plots: List<Plot> = []) -> Desk {
   Desk { state: App.new(Form { plots }, tables.sample()), session: ui.Session.new((80, 24), theme) }
@@ -25,12 +28,15 @@ fn Desk.new(plots: List<Plot> = []) -> Desk {
 
 fn Desk.render(edit self) -> Frame {
   edit state = @state
-  @session.render((edit provider) => with ui.View = edit provider { _ = show(edit state) })
+  edit wants_order = @wants_order
+  @session.render((edit provider) => with ui.View = edit provider {
+    if show(edit state) { wants_order = true }
+  })
 }
 
 // Returns the text on the screen after these keys.
 fn Desk.press(edit self, keys: Str) -> Text {
-  @session.send_keys(keys, uses_alt: false)
+  for burst in keys.split_text(pause) { @session.send_keys(burst, uses_alt: options.uses_alt) }
   @render().text()
 }
 
@@ -854,4 +860,51 @@ test "a paste into any corner is refused just if it has text on several lines, a
     _ = desk.press("\r")
     expect desk.state.plot() == plot_with([track()])
   }
+}
+
+const letters_and_digits = "abcdefghijklmnopqrstuvwxyzABCDEFGHIJKLMNOPQRSTUVWXYZ0123456789éß"
+
+test "on any screen, Alt with a letter or a digit does nothing but edit a typed entry by words" {
+  screens = ["1", "2", "3", "4", "5", "6", "2o", "2o\r"]
+  lists = [open_placement, "4\r", "4\rgr", "2o\rt"]
+  typed = [
+    "a",
+    "r",
+    "2a",
+    "2\r",
+    "2\r{home}",
+    "3\r",
+    "6c",
+    "2oa",
+    "2or",
+    "2o\ra",
+    "2o\r\r",
+    "2o\rc",
+  ]
+
+  // Choosing a rootstock first gives b and u something to do.
+  var desk = Desk([plot_with([track()])])
+  _ = desk.press("5{down}\r1{each(screens[..] + lists + typed)}")
+  for key in letters_and_digits.chars {
+    (before, shown) = (copy desk.state, desk.press(""))
+    screen = desk.press(alt(key))
+    expect desk.state.form == before.form and desk.state.place == before.place
+    expect desk.state.entry?.target == before.entry?.target
+    expect not desk.session.has_quit() and not desk.wants_order
+    if not (key is 'b' | 'd' | 'f' and before.entry is some(open) and open.choices.is_empty()) {
+      expect desk.state.entry == before.entry and screen == shown
+    }
+  }
+}
+
+test "Alt-B, Alt-F and Alt-D move and delete by words, and keep an entry's old text" {
+  (keys, name) = each(
+    (alt('b'), "Le Grand 2Clos"),
+    (alt('f'), "Le Grand Clos2"),
+    (alt('d'), "Le Grand Clos2"),
+    (home + alt('f'), "Le2 Grand Clos"),
+    (alt('b') + alt('b') + alt('d'), "Le 2 Clos"),
+    (alt('x'), "2"),
+  )
+  expect names_after("aLe Grand Clos\rr{keys}2\r") == [name]
 }
