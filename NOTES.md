@@ -16,7 +16,7 @@
 10. No vine that's counted stands on an obstacle or within its clearance, however my obstacles overlap.
 11. Centring never changes my count, my bundles or an obstacle's cost.
 12. Centring never moves a row sideways or changes its number.
-13. A paste of several lines never adds, moves or deletes a corner.
+13. A paste of several lines, or Alt with a letter, never adds, moves or deletes a corner.
 14. A form that something else has saved in my order's folder is never overwritten by a copy that hasn't read it.
 
 ## Other rules

@@ -11,8 +11,8 @@ const notice_time = 5s
 // Lists never take the focus, which is kept for entries, but their selection should stand out.
 const theme = ui.Theme { inactive_selection: styles.selected }
 
-// Esc closes an entry, and the key after it is a command of its own.
-pub const options = ui.Options { theme, uses_alt: false, uses_mouse: false }
+// A terminal sends Alt-D as Esc and d. As two keys, they'd close an entry and then delete.
+pub const options = ui.Options { theme, uses_alt: true, uses_mouse: false }
 
 // Returns true when the adviser asks for the order to be written.
 pub fn show(edit state: App) -> Bool {
@@ -177,7 +177,8 @@ fn replace_on_first_key(edit entry: Entry) {
       :paste(pasted) => entry.text = one_line(pasted)
       // These are the keys that a text input edits or moves with.
       :key(:left | :right | :home | :end | :backspace, _)
-          | :key(:char('a' | 'b' | 'e' | 'f' | 'h' | 'k' | 'u' | 'w' | 'y'), :ctrl) => {
+          | :key(:char('a' | 'b' | 'e' | 'f' | 'h' | 'k' | 'u' | 'w' | 'y'), :ctrl)
+          | :key(:char('b' | 'd' | 'f'), :alt) => {
         entry.is_untouched = false
         return false
       }
