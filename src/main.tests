@@ -4,7 +4,7 @@ import system { FakeDisk, FakeEnv, FakeLog, FakeStdin, FakeStdout }
 import unix { FakeTerminal }
 import ./form { Plot }
 import ./order
-import ./samples { alt, finished_plot, whole_plot }
+import ./samples { alt, finished_plot, soil, whole_plot }
 import ./sheet
 
 with Env = FakeEnv { vars: Map(), arguments: ["dupont"] },
@@ -257,6 +257,7 @@ test "an obstacle that's unfinished or leaves no vine holds up the order until i
   expect start(none, "2od6wq") == 0 and io.read("dupont/order.txt") == order_before_obstacles
 }
 
+const up = "\x1b[A"
 const down = "\x1b[B"
 const wider_spacing = "3{down.repeat(2)}\r1.2\r"
 const centre_vines = "3{down.repeat(5)}\rc\r"
@@ -494,4 +495,15 @@ test "Alt-B goes back a word in the customer's name" {
   expect start(none, "{whole_plot}6cDomaine Martin{alt('b')}Paul \rw\x03") == 130
   expect saved_form().customer == "Domaine Paul Martin"
   expect written_words().contains("70 bundles of 25")
+}
+
+test "a side that's entered before the corners is followed, however they're then put in" {
+  run_as_written()
+  corners = each(
+    "2a0 0\r10 0\r\rda100 0\r100 50\r0 50\r\r",
+    "2a0 0\r100 50\r\r{up}a100 0\r\r{down}a0 50\r\r",
+  )
+  expect start(none, "aLes Crais\r3\rside 2\r{corners}{soil}6wq") == 0
+  expect written_words().contains("161-49 C 1521 46 63")
+  expect written_words().contains("Rows 39, 2.50 m apart, bearing 180°")
 }

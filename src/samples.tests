@@ -57,5 +57,5 @@ pub fn paste(text: Str) -> Text { "\x1b[200~{text}\x1b[201~" }
 pub fn alt(key: Char) -> Text { "\x1b{key}" }
 
 // The keys of README.md's example, up to writing the order.
-pub const whole_plot =
-  "aLes Crais\r2a0 0\r100 0\r100 50\r0 50\r\r4\rg\r\x1b[B\r18\r\x1b[B\x1b[B\x1b[B\rm\r"
+pub const whole_plot = "aLes Crais\r2a0 0\r100 0\r100 50\r0 50\r\r{soil}"
+pub const soil = "4\rg\r\x1b[B\r18\r\x1b[B\x1b[B\x1b[B\rm\r"
