@@ -67,12 +67,9 @@ spec fn Plot.followed_side(self) -> (Corner, Corner)? {
   }
 }
 
-// A bearing is kept. Rows that followed a side keep to it, unless the adviser is asked again.
+// Rows that followed a side keep to it, unless the adviser is asked again. Any other direction that
+// was entered stays as it is, including the number of a side that the plot doesn't have yet.
 spec fn keeps_rows_from_turning(before: Plot, after: Plot) -> Bool {
-  if before.planting.direction is :bearing(_) | :cleared {
-    return after.planting == before.planting
-  }
-
   if before.followed_side() is some(was) {
     match after.planting.direction {
       :along_side(_) => after.followed_side() == was
@@ -80,6 +77,8 @@ spec fn keeps_rows_from_turning(before: Plot, after: Plot) -> Bool {
       :cleared => true
       :bearing(_) => false
     }
+  } else {
+    before.planting.direction is :paused(_, _) or after.planting == before.planting
   }
 }
 
