@@ -18,6 +18,7 @@
 12. Centring never moves a row sideways or changes its number.
 13. A paste of several lines, or Alt with a letter, never adds, moves or deletes a corner.
 14. A form that something else has saved in my order's folder is never overwritten by a copy that hasn't read it.
+15. Adding or deleting a corner keeps the direction that I entered, or I'm asked again.
 
 ## Other rules
 - When rows follow a side, one of them runs a side margin from it. With a bearing, they're spaced from a line that's a side margin from the leftmost corner. They're numbered from the left, looking along the bearing that the order gives, and a row with no vine has no number.
@@ -26,6 +27,7 @@
 - With `centred`, each stretch keeps those vines and slides along its row, until it has as much plantable ground before its first vine as after its last, to the millimetre. Its plantable ground is the unbroken piece of its row where the boundary and the obstacles let a vine stand. The order's Vines line then ends with ", centred".
 - A stretch stops short of its middle only where it's exactly a vine spacing from the stretch that's in its way. Of two that compete, the one further along the row gets as near to its middle as it can, and the other slides as far as that leaves room for. The Vines line still says "centred".
 - Rows that follow a side keep to it when its number changes, and go with it when a corner's figures are changed. The side from the last corner back to the first counts like any other, so a corner that's added at the end clears a direction that follows it.
+- A side that's entered while the plot has fewer than three corners keeps its number, whatever corners are added or deleted, up to and including the one that makes three. So does any side while the plot has too few corners to have it.
 - A plot that's cut down to fewer than three corners remembers how its rows ran. Once it has three again, they follow the side that's parallel to that, and if there's none, the direction is cleared.
 - A plot's boundary encloses one piece of ground, and its area includes its obstacles. Corners that are over 10 km apart are refused as a typing slip.
 - An obstacle's cleared ground is the obstacle and all that's nearer to it than its clearance, which is 0.01 m to 100 m. A vine may stand exactly on the edge. A new obstacle has a clearance of 1.5 m, and the tractor `turns` there.

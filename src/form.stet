@@ -90,8 +90,8 @@ pub fn Plot.insert_corner(edit self, at: Size, corner: Corner) {
   count = @corners.size
   @corners.insert(at, corner)
   edit direction = @planting.direction
-  if direction is :along_side(side) and side < count {
-    if count >= 3 and at % count == (side + 1) % count {
+  if direction is :along_side(side) and side < count and count >= 3 {
+    if at % count == (side + 1) % count {
       direction = :cleared
     } else if at <= side {
       direction = :along_side(side + 1)
@@ -108,13 +108,13 @@ pub fn Plot.remove_corner(edit self, at: Size) {
 
   count = @corners.size
   edit direction = @planting.direction
-  if direction is :along_side(side) and side < count {
+  if direction is :along_side(side) and side < count and count >= 3 {
     end = (side + 1) % count
-    if count >= 3 and (at == side or at == end) {
+    if at == side or at == end {
       direction = :cleared
     } else if count == 3 {
       direction = :paused(@corners[side], @corners[end])
-    } else if at <= side and side > 0 {
+    } else if at < side {
       direction = :along_side(side - 1)
     }
   }
