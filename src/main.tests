@@ -507,3 +507,16 @@ test "a side that's entered before the corners is followed, however they're then
   expect written_words().contains("161-49 C 1521 46 63")
   expect written_words().contains("Rows 39, 2.50 m apart, bearing 180°")
 }
+
+const cut_triangle = "aLes Crais\r2a0 0\r100 0\r100 50\r\r{soil}2d"
+
+test "a plot that's been cut to two corners keeps its rows, whether a side or a bearing is tried" {
+  run_as_written()
+  is_reopened = each(false, true)
+  if is_reopened { expect start(none, "{cut_triangle}q") == 0 }
+  cut = if is_reopened { "" } else { cut_triangle }
+  tried = each("\r", "\rside 2\r", "90\r")
+  expect run_with_pauses(["{cut}3\r{tried}\x1b", "2{up}a50 -60\r\r6wq"]) == 0
+  expect written_words().contains("161-49 C 856 26 36")
+  expect written_words().contains("Rows 20, 2.50 m apart, bearing 90°")
+}

@@ -908,3 +908,14 @@ test "Alt-B, Alt-F and Alt-D move and delete by words, and keep an entry's old t
   )
   expect names_after("aLe Grand Clos\rr{keys}2\r") == [name]
 }
+
+test "a side is refused, with the reason, while a plot that's been cut down remembers its rows" {
+  var desk = Desk([finished_plot()])
+  expect desk.read("2dd3").contains("Row direction side 1")
+  for keys in ["\r\r", "side 2\r"] {
+    expect desk.read(keys).contains("Not accepted. To follow a side, finish the corners first.")
+  }
+
+  expect not desk.read("{escape}\r90\r").contains("Not accepted.")
+  expect desk.state.plot().planting.direction == :bearing(90)
+}
