@@ -115,6 +115,12 @@ pub fn Field.set(self, edit entered: Form, at: Size, typed: Str) {
     @is_set_on_plot((old entered).plots[at], entered.plots[at], tidy(typed))
   }
 
+  // A plot that remembers how its rows ran only gives that up for a bearing.
+  claim if at < (old entered).plots.size and (old entered).plots[at].remembers_rows() {
+    now = entered.plots[at].planting.direction
+    now == (old entered).plots[at].planting.direction or now is :bearing(_)
+  }
+
   claim if succeeds and self is :spare_rate {
     units.read<Figure>(tidy(typed).trim_suffix("%")) == some(entered.spare_rate)
   } else {

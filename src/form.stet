@@ -58,6 +58,11 @@ pub fn is_free_name(names: [Text], at: Size, name: Str) -> Bool {
   not name.is_blank()
 }
 
+// It's been cut down to too few corners to have sides, and its rows are to run as they did.
+pub fn Plot.remembers_rows(self) -> Bool {
+  @planting.direction is :paused(_, _) and @corners.size < 3
+}
+
 // The corners at the ends of the side that the rows follow, if the plot has that side.
 spec fn Plot.followed_side(self) -> (Corner, Corner)? {
   if @corners.size >= 3 and @planting.direction is :along_side(side) and side < @corners.size {

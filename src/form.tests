@@ -1,3 +1,4 @@
+import ./fields { Field }
 import ./samples { corners }
 
 // A pentagon whose rows follow the side that starts at this corner.
@@ -79,13 +80,20 @@ test "corners at opposite ends of the coordinates' range can be retyped" {
 
 // On so small a grid, corners are often typed again, or fall in a line.
 type Post = Int where 0 <= it <= 2
-type Edit = add(at: u8, east: Post, north: Post) | delete(at: u8)
+type Edit = add(at: u8, east: Post, north: Post) | delete(at: u8) | accept_direction
 type Edits = List<Edit> where it.size <= 12
 
 // In hundredths of a degree, whichever end of the rows it's taken from.
 fn line_of_rows(plot: Plot) -> Int? {
   laid_out = layout.lay_out(plot.corners, plot.obstacles, plot.planting) catch _ { return none }
   laid_out.axes.bearing().units % 18_000
+}
+
+// Opens the row direction, and presses Enter on what it shows.
+fn accept_direction(edit plot: Plot) {
+  var entered = Form { plots: [plot] }
+  Field.direction.set(edit entered, 0, Field.direction.get(entered, 0)) catch _ {}
+  plot = copy entered.plots[0]
 }
 
 test "however corners come and go, any rows run as they did at first" (side: Post, edits: Edits) {
@@ -102,6 +110,7 @@ test "however corners come and go, any rows run as they did at first" (side: Pos
       :add(at, east, north) =>
         plot.insert_corner(Int(at) % (count + 1), corners([(east * 10, north * 10)])[0])
       :delete(at) => if count > 0 { plot.remove_corner(Int(at) % count) }
+      :accept_direction => accept_direction(edit plot)
     }
 
     if line_of_rows(plot) is some(line) { expect line == first }
