@@ -139,7 +139,7 @@ pub fn Field.set(self, edit entered: Form, at: Size, typed: Str) {
   edit plots = entered.plots
   match self {
     :plot_name => plots[at].name = free_name(plots.map(plot => plot.name), at, text)
-    :direction => plots[at].planting.direction = read_direction(text)
+    :direction => plots[at].planting.direction = direction_for(plots[at], text)
     :row_spacing => plots[at].planting.row_spacing = spacing(text)
     :vine_spacing => plots[at].planting.vine_spacing = spacing(text)
     :turning_room => plots[at].planting.turning_room = TurningRoom.of(number<Metres>(text))
@@ -215,6 +215,16 @@ fn direction_text(direction: Direction) -> Text {
     :cleared => ""
     :paused(_, _) => "side 1"  // the only one that two corners have
   }
+}
+
+// A side's number would replace the rows that the plot remembers by whichever side gets it later.
+fn direction_for(plot: Plot, text: Str) -> Direction {
+  direction = read_direction(text)
+  if direction is :along_side(_) and plot.remembers_rows() {
+    fail Refused { advice: "To follow a side, finish the corners first." }
+  }
+
+  direction
 }
 
 fn read_direction(text: Str) -> Direction {
