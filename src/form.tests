@@ -70,6 +70,18 @@ test "rows go with their side if it's moved while the plot has no other corner" 
   expect plot.planting.direction == :along_side(0)
 }
 
+test "the direction is asked for again if the side that's remembered has no length" {
+  var plot = Plot {
+    name: "A",
+    corners: corners([(0, 0), (100, 0), (100, 0)]),
+    planting: Planting { direction: :along_side(1) },
+  }
+
+  for _ in 0..2 { plot.remove_corner(0) }
+  for at, corner in corners([(100, 50), (0, 50)]) { plot.insert_corner(at + 1, corner) }
+  expect plot.planting.direction == :cleared
+}
+
 test "corners at opposite ends of the coordinates' range can be retyped" {
   far = 10_000_000
   var plot = Plot { name: "A", corners: corners([(-far, -far), (far, far), (far, -far)]) }
