@@ -72,8 +72,17 @@ spec fn Plot.followed_side(self) -> (Corner, Corner)? {
   }
 }
 
-// Rows that followed a side keep to it, unless the adviser is asked again. Any other direction that
-// was entered stays as it is, including the number of a side that the plot doesn't have yet.
+// Both lines have a direction, and it's the same one or its opposite.
+spec fn run_alike(first: (Corner, Corner), second: (Corner, Corner)) -> Bool {
+  ((a, b), (c, d)) = (first, second)
+  a != b
+    and c != d
+    and (b.east.units - a.east.units) * (d.north.units - c.north.units)
+      == (b.north.units - a.north.units) * (d.east.units - c.east.units)
+}
+
+// Rows keep to the side that they followed, or run as the plot remembered, unless the adviser is
+// asked again. Any other direction stays as it is, even a side that the plot doesn't have yet.
 spec fn keeps_rows_from_turning(before: Plot, after: Plot) -> Bool {
   if before.followed_side() is some(was) {
     match after.planting.direction {
@@ -82,8 +91,11 @@ spec fn keeps_rows_from_turning(before: Plot, after: Plot) -> Bool {
       :cleared => true
       :bearing(_) => false
     }
+  } else if before.planting.direction is :paused(from, to) and after.planting != before.planting {
+    after.planting.direction is :cleared
+      or (after.followed_side() is some(now) and run_alike(now, (from, to)))
   } else {
-    before.planting.direction is :paused(_, _) or after.planting == before.planting
+    after.planting == before.planting
   }
 }
 
