@@ -28,7 +28,7 @@
 - A stretch stops short of its middle only where it's exactly a vine spacing from the stretch that's in its way. Of two that compete, the one further along the row gets as near to its middle as it can, and the other slides as far as that leaves room for. The Vines line still says "centred".
 - Rows that follow a side keep to it when its number changes, and go with it when a corner's figures are changed. The side from the last corner back to the first counts like any other, so a corner that's added at the end clears a direction that follows it.
 - A side that's entered while the plot has fewer than three corners keeps its number, whatever corners are added or deleted, up to and including the one that makes three. So does any side while the plot has too few corners to have it.
-- A plot that's cut down to fewer than three corners remembers how its rows ran, if they followed a side. Until it has three again, the Rows page shows "side 1", and entering any side is refused, but a bearing is accepted. Once it has three again, they follow the side that's parallel to that, and if there's none, the direction is cleared.
+- A plot that's cut down to fewer than three corners remembers how its rows ran, if they followed a side. Until it has three again, the Rows page shows "side 1", and entering any side is refused, but a bearing is accepted. Once it has three again, they follow the side that's parallel to that, and if there's none, or the remembered side's two ends are the same, the direction is cleared.
 - A plot's boundary encloses one piece of ground, and its area includes its obstacles. Corners that are over 10 km apart are refused as a typing slip.
 - An obstacle's cleared ground is the obstacle and all that's nearer to it than its clearance, which is 0.01 m to 100 m. A vine may stand exactly on the edge. A new obstacle has a clearance of 1.5 m, and the tractor `turns` there.
 - Where the tractor `turns`, a row that runs into the cleared ground stops the full turning room short of it on both sides, measured along the row, at any angle. A row that misses it or only touches its edge is left whole. Where the tractor `passes`, only the cleared ground is lost.

@@ -58,8 +58,9 @@ pub fn are_too_far_apart(a: Corner, b: Corner) -> Bool { distance(a, b) > F64(ma
 // In metres.
 pub fn distance(a: Corner, b: Corner) -> F64 { F64(b.east - a.east).hypot(F64(b.north - a.north)) }
 
-// The first side that runs parallel to the line between these two corners.
+// The first side that runs parallel to the line between these two corners, if they make one.
 pub fn find_parallel_side(corners: [Corner], from: Corner, to: Corner) -> Size? {
+  if from == to { return none }
   (east, north) = ((to.east - from.east).units, (to.north - from.north).units)
   for side, a in corners {
     b = corners[(side + 1) % corners.size]

@@ -513,6 +513,7 @@ type Tasks = List<(u8, Task)> where it.size <= 30
 fn is_parallel(side: (Corner, Corner), rows: (Corner, Corner)) -> Bool {
   ((a, b), (c, d)) = (side, rows)
   a != b
+    and c != d
     and F64(b.east - a.east) * F64(d.north - c.north)
       == F64(b.north - a.north) * F64(d.east - c.east)
 }
