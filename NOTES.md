@@ -1,7 +1,7 @@
 # Notes
 
 ## Open questions
-- Where should two stretches stand if centring both would put their end vines closer than the vine spacing? It takes a gap that's shorter than the spacing, as at a stake that the tractor passes. Rule 3 outranks centring, so for now they stop a full spacing apart, as described below. They could instead share the shortfall, or be centred together as one.
+None.
 
 ## Rules that must always hold
 1. Every vine that's counted stands inside my plot.
@@ -25,7 +25,7 @@
 - A side that meets the rows at about 30° or more has a full turning strip, and any other has only the side margin. Every row stops a full turning room short of the boundary. So with 6 m of turning room, a vine can be 2.9 m from a side at 29°, measured square to it. A full strip wherever a row ends would cost the plot 0 0, 100 0, 100 50, 0 47 about a tenth of its vines.
 - With "Vines in a row" at `from start`, each stretch of a row begins at the first spot that's clear, so vines needn't line up across the rows. A vine may stand exactly on the edge of a strip.
 - With `centred`, each stretch keeps those vines and slides along its row, until it has as much plantable ground before its first vine as after its last, to the millimetre. Its plantable ground is the unbroken piece of its row where the boundary and the obstacles let a vine stand. The order's Vines line then ends with ", centred".
-- A stretch stops short of its middle only where it's exactly a vine spacing from the stretch that's in its way. Of two that compete, the one further along the row gets as near to its middle as it can, and the other slides as far as that leaves room for. The Vines line still says "centred".
+- The vine spacing comes before centring. A stretch stops short of its middle only where it's exactly a vine spacing from the stretch that's in its way. Of two that compete, the one further along the row gets as near to its middle as it can, and the other slides as far as that leaves room for. The Vines line still says "centred".
 - Rows that follow a side keep to it when its number changes, and go with it when a corner's figures are changed. The side from the last corner back to the first counts like any other, so a corner that's added at the end clears a direction that follows it.
 - A side that's entered while the plot has fewer than three corners keeps its number, whatever corners are added or deleted, up to and including the one that makes three. So does any side while the plot has too few corners to have it.
 - A plot that's cut down to fewer than three corners remembers how its rows ran, if they followed a side. Until it has three again, the Rows page shows "side 1", and entering any side is refused, but a bearing is accepted. Once it has three again, they follow the side that's parallel to that, and if there's none, or the remembered side's two ends are the same, the direction is cleared.
