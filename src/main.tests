@@ -76,6 +76,7 @@ test "a save that the disk fails is tried again, even if it had replaced form.js
   Stdin.after(1400ms, "s20\r")
   Stdin.after(3s, "q")
   code = main()
+  Disk.restart(0)  // A power cut loses whatever wasn't synced.
 
   // The first failures come as the folder is made, and stop the program from starting.
   expect (code, saved_form().spare_rate) == if Stdout.out.is_empty() { (1, 3) } else { (0, 20) }
