@@ -103,6 +103,7 @@ spec fn keeps_rows_from_turning(before: Plot, after: Plot) -> Bool {
 // side, whose number may change.
 pub fn Plot.insert_corner(edit self, at: Size, corner: Corner) {
   claim keeps_rows_from_turning(old self, self)
+  claim if @corners.size >= 3 { @planting.direction is not :paused(_, _) }
 
   count = @corners.size
   @corners.insert(at, corner)
