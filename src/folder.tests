@@ -10,6 +10,12 @@ test "any form is reopened as it was saved" (entered: Form) {
   expect load_form("dupont").0 == entered
 }
 
+test "the rows that a plot remembers are spelled \"paused\" in form.json" {
+  direction = `"direction":{"paused":[{"east":0.00,"north":0.00},{"east":100.00,"north":0.00}]}`
+  entered = json.decode_strict<Form>(`{"plots":[{"name":"A","planting":{` + direction + "}}]}")
+  expect json.encode(entered).contains(direction)
+}
+
 test "a new order doesn't replace a form that has appeared since it was opened" {
   run_as_written()
   io.make_folders("dupont")

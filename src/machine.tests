@@ -195,6 +195,22 @@ test "w fails after form.json is replaced, even with no change to save" with sce
   })
 }
 
+test "once a save is refused, the form stays unsaved even if the change is undone" with scenarios {
+  with_machine(() => {
+    program = open_example("6w")
+    (some(first_form), some(first_order)) = saved_files() else panic("a file wasn't saved")
+    write_file("dupont/form.json", "{first_form}\n")
+    press(program, "s10\r", changed_elsewhere)
+    press(program, "u", "with 3% spares")
+    expect consistently(1s, () => screen(program).contains(changed_elsewhere))
+
+    program.type_text("q")
+    expect program.wait_for_exit(1s) == 1
+    expect program.terminal_output().contains(`"spare_rate":3.00`)
+    expect saved_files() == ("{first_form}\n", first_order)
+  })
+}
+
 test "a form.json that was deleted, or replaced by an exact copy, is saved again" with scenarios {
   is_deleted = each(true, false)
   with_machine(() => {

@@ -4,7 +4,7 @@ import ./form { Form, Plot }
 import ./layout
 import ./obstacles { Obstacle }
 import ./outline { Corner }
-import ./samples { alt, corners, finished_plot, obstacle, paste, pond, reeds, track }
+import ./samples { alt, corners, finished_plot, obstacle, paste, pond, reeds, track, whole_plot }
 import ./tables
 import ./units { Figure, Metres }
 
@@ -53,6 +53,17 @@ test "plots are added, renamed and deleted" {
   expect names_after("aA\raB\r{up}rC\r") == ["C", "B"]
   expect names_after("aA\raB\raC\r{up}d") == ["A", "C"]
   expect names_after("aA\rddr").is_empty()
+}
+
+test "deleting a plot or an obstacle selects the one after it" {
+  var desk = Desk()
+  _ = desk.press("aA\raB\raC\r{up}d")
+  expect desk.state.form.plots.map(plot => plot.name) == ["A", "C"]
+  expect desk.state.plot().name == "C"
+
+  _ = desk.press("2oaX\raY\raZ\r{up}dr")
+  expect desk.state.plot().obstacles == [obstacle("X", []), obstacle("Z", [])]
+  expect desk.state.entry?.text == "Z"
 }
 
 test "an entry that's closed changes nothing, and the list stays put under it" {
@@ -115,6 +126,14 @@ test "the key after an undo still works, and other notices outlast a key" {
   expect desk.press("1d2").contains("Les Crais was deleted.")
 }
 
+test "the notice of a deletion goes by itself, and the plot can still be brought back" {
+  var desk = Desk()
+  expect desk.press("{whole_plot}1d").contains("Les Crais was deleted. Press u to bring it back.")
+  desk.session.advance(6s)
+  expect not desk.press("").contains("was deleted")
+  expect desk.read("u").contains("Les Crais 1691")
+}
+
 test "the list has each plot's plant, or what it lacks" {
   var desk = Desk([finished_plot(), Plot { name: "Le Clos" }])
   screen = desk.press("")
@@ -143,10 +162,24 @@ test "a corner is inserted, changed or deleted where it's selected" {
   expect plots_after("2ddddd\r")[0].corners.is_empty()
 }
 
+test "deleting a plot's corner or an obstacle's selects the one before it" {
+  var desk = Desk()
+  expect desk.press("{whole_plot}2{up}d\r").contains("Corner 2")
+  expect desk.state.entry?.text == "100 0"
+  expect desk.press("{escape}oaPond\r\ra40 10\r70 10\r70 30\r40 30\r\r{up}d\r").contains("Corner 2")
+  expect desk.state.entry?.text == "70 10"
+}
+
 test "a corner with a misplaced comma is refused, whether it's new or changed" {
   var desk = Desk([finished_plot()])
   expect desk.press("2{each("a", "\r")}120 ,48\r").contains("Not accepted.")
   expect desk.state.plot() == finished_plot()
+}
+
+test "in a corner, a comma after a sign is a decimal comma" {
+  var desk = Desk()
+  expect desk.press("{whole_plot}2\r-,48 50\r").contains("1691 vines in 19 rows on 0.5012 ha")
+  expect desk.state.plot().corners[3] == Corner { east: -0.48, north: 50 }
 }
 
 test "retyping an end of the side that the rows follow asks for their direction" {
@@ -211,6 +244,14 @@ test "the count follows the row direction, the spacing and the turning room" {
   expect desk.press("{down}\r0,5\r").contains("3773 vines in 49 rows")
   expect desk.press("{down}\r10\r").contains("2989 vines in 49 rows")
   expect desk.press("{down}\r1\r").contains("3050 vines in 50 rows")
+}
+
+test "a plot whose sides all run nearly with its rows has no turning strip" {
+  var desk = Desk()
+  screen = desk.press("aLa Pointe\r2a0 0\r100 12\r200 0\r100 -12\r\r{samples.soil}3\r90\r")
+  expect screen.contains("736 vines in 8 rows on 0.2400 ha")
+  expect screen.contains("Turning room at the row ends only")
+  expect desk.press("6").contains("Total: 31 bundles")
 }
 
 const open_placement = "3{down.repeat(5)}\r"
@@ -464,6 +505,18 @@ test "an unfinished plot holds up the order, and is named" {
   expect screen.contains("Le Clos: The drought risk") and not screen.contains("w write")
 }
 
+test "a side that the plot doesn't have holds up the order, until a new corner makes it" {
+  var desk = Desk()
+  held_up = desk.read("{whole_plot}3\rside 5\r6w")
+  expect not desk.wants_order
+  expect held_up.contains("Les Crais: The rows follow side 5, which the plot doesn't have.")
+  expect held_up.contains("Spares: 3%") and held_up.contains("Bundle: 25 plants")
+
+  ready = desk.read("2a0 25\r\r6w")
+  expect desk.wants_order
+  expect ready.contains("161-49 C 1521 46 63") and ready.contains("39, 2.50 m apart, bearing 0°")
+}
+
 // Each choice draws a frame, so their number is bounded.
 type Choices = List<u8> where it.size <= 200
 
@@ -669,6 +722,12 @@ test "o opens the obstacles from the Corners and Rows pages alone, and Esc goes 
   expect desk.press(escape) == before
 }
 
+test "a page keeps its selection while an obstacle's corners are changed over it" {
+  var desk = Desk([plot_with([pond()])])
+  before = desk.press("rLe Clos\r{each(2, 3)}{down.repeat(2)}{up}")
+  expect desk.press("o\r{up.repeat(3)}d{each("", "1")}u{escape}{escape}") == before
+}
+
 test "turning the page closes the obstacles" {
   var desk = Desk([finished_plot()])
   expect desk.press("2o{each("3", right)}").contains("Row direction")
@@ -705,6 +764,16 @@ test "the Plots and Order pages name an unfinished obstacle and say why, however
   var desk = Desk([finished_plot(), plot])
   expect desk.read(each("1", "6"))
     .contains("Obstacle {name}: Corner 1 is over 10 km from the plot's corner 1.")
+}
+
+test "a plot whose obstacles leave no vine is still screened, and that reason comes first" {
+  var desk = Desk()
+  screen = desk.read("{whole_plot}2oaHut\r\ra-10 -10\r110 -10\r110 60\r-10 60\r\r")
+  expect screen.contains("0 vines in 0 rows on 0.5000 ha")
+  expect screen.contains("Cost, in vines 1691")
+  expect desk.read("5").contains("● 161-49 C ordered, best match")
+  expect desk.read("4{down}{down}\r17\r").contains("The active lime can't be more than the total")
+  expect desk.read(each("1", "6")).contains("The obstacles leave no room for a vine.")
 }
 
 const track_keys = "aTrack\r\ra50 -10\r50 60\r\rc2\rtp\r"
