@@ -2,6 +2,7 @@
 import ./fields { Field, ObstacleField, Refused }
 import ./form { Form, Plot }
 import ./obstacles { Obstacle }
+import ./outline { Corner, CornerChange }
 import ./results { PlotResults, Results }
 import ./spelling
 import ./tables { Tables }
@@ -15,19 +16,16 @@ pub table Page | title: Str {
   order        | "Order"
 }
 
-// What an entry will change.
+// What an entry will change. A corner's index is into `App.corners`.
 pub type Target =
   | new_plot
   | field(Field)
+  | new_obstacle
+  | obstacle_field(ObstacleField)
   | new_corner(Size)
   | corner(Size)
-  | obstacle(ObstacleTarget)
 
-pub type ObstacleTarget = new_obstacle | field(ObstacleField) | new_corner(Size) | corner(Size)
-
-pub fn Target.is_corner(self) -> Bool {
-  self is :new_corner(_) | :corner(_) | :obstacle(:new_corner(_) | :corner(_))
-}
+pub fn Target.is_corner(self) -> Bool { self is :new_corner(_) | :corner(_) }
 
 // A value that's being typed, or picked from `choices` if there are any.
 pub data Entry {
@@ -52,18 +50,20 @@ pub fn Entry.spell(edit self, typed: Str) {
 
 pub fn Entry.clear_spelling(edit self) { (@spelled, @refusal) = ("", none) }
 
-// The list of a plot's obstacles opens over a page, and one of them opens over that.
-pub type Layer = page | obstacles | obstacle
+// The list of a plot's obstacles opens over a page, and one of them opens over that. `page_line` is
+// the page's own selection, which comes back when the obstacle closes.
+pub type Layer = page | obstacles | obstacle(page_line: Size)
 
-// Where the adviser is. `line` is the selected one in the page's own list.
+// Where the adviser is. `line` is the selected corner, field or rootstock.
 pub data Place {
   page: Page = :plots,
-  plot: Size = 0,
-  line: Size = 0,
   layer: Layer = :page,
+  plot: Size = 0,
   obstacle: Size = 0,
-  obstacle_corner: Size = 0,
+  line: Size = 0,
 }
+
+pub fn Place.is_in_obstacle(self) -> Bool { @layer is :obstacle(_) }
 
 data Snapshot { form: Form, place: Place }
 
@@ -131,36 +131,49 @@ pub fn App.dismiss_undo_notice(edit self) {
 
 pub fn App.open(edit self, page: Page) {
   @place = Place { page, plot: @place.plot }
-
-  // New corners go after the selected one, and are usually entered in order.
-  if page is :corners and @has_plot() { @place.line = max(@plot().corners.size - 1, 0) }
+  if page is :corners and @has_plot() { @select_last_corner() }
 }
 
 pub fn App.open_obstacle(edit self) {
-  @place.layer = :obstacle
-  @place.obstacle_corner = max(@obstacle().corners.size - 1, 0)
+  @place.layer = :obstacle(@place.line)
+  @select_last_corner()
 }
+
+// Goes back from an obstacle to the list of them, or from that to the page.
+pub fn App.close_layer(edit self) {
+  @place = match @place.layer {
+    :obstacle(page_line) => Place { ..@place, layer: :obstacles, line: page_line }
+    :obstacles | :page => Place { ..@place, layer: :page }
+  }
+}
+
+// New corners go after the selected one, and are usually entered in order.
+fn App.select_last_corner(edit self) { @place.line = max(@corners().size - 1, 0) }
 
 pub fn App.has_plot(self) -> Bool { not @form.plots.is_empty() }
 pub fn App.plot(self) -> read Plot { @form.plots[@place.plot] }
 pub fn App.obstacle(self) -> read Obstacle { @plot().obstacles[@place.obstacle] }
 pub fn App.plot_results(self) -> read PlotResults { @results.plots[@place.plot] }
 
+// The corners that the adviser is working on: the open obstacle's, or else the selected plot's.
+pub fn App.corners(self) -> [Corner] {
+  if @place.is_in_obstacle() { @obstacle().corners } else { @plot().corners }
+}
+
 pub fn App.begin(edit self, target: Target) {
   @entry = match target {
-    :new_plot | :new_corner(_) | :obstacle(:new_obstacle | :new_corner(_)) => Entry { target }
-    :corner(at) => Entry { target, text: fields.corner_text(@plot().corners[at]) }
+    :new_plot | :new_obstacle | :new_corner(_) => Entry { target }
     :field(field) => Entry {
       target,
       text: field.get(@form, @place.plot),
       choices: field.choices(@tables.value),
     }
-    :obstacle(:corner(at)) => Entry { target, text: fields.corner_text(@obstacle().corners[at]) }
-    :obstacle(:field(field)) => Entry {
+    :obstacle_field(field) => Entry {
       target,
       text: field.get(@obstacle()),
       choices: field.choices(),
     }
+    :corner(at) => Entry { target, text: fields.corner_text(@corners()[at]) }
   }
 }
 
@@ -168,6 +181,15 @@ pub fn App.begin(edit self, target: Target) {
 spec fn App.keeps_unselected_plots(self, before: App) -> Bool {
   @form.plots.size >= before.form.plots.size
     and every at, plot in before.form.plots { at == before.place.plot or @form.plots[at] == plot }
+}
+
+// Nothing has changed but the selected plot's obstacles, so its row direction is as it was.
+spec fn App.keeps_all_but_obstacles(self, before: App) -> Bool {
+  at = before.place.plot
+  form.keeps_other_plots(before.form, @form, at)
+    and if at < @form.plots.size {
+      @form.plots[at] == Plot { ..before.form.plots[at], obstacles: @form.plots[at].obstacles }
+    }
 }
 
 // An entry that's refused stays open, to be corrected.
@@ -190,7 +212,9 @@ pub fn App.submit(edit self) {
     field.is_set_on_plot((old @form).plots[at], @form.plots[at], fields.tidy(made.text))
   }
 
-  claim if old @entry is some(made) and made.target is :obstacle(_) {
+  claim if old @entry is some(made)
+      and (made.target is :new_obstacle | :obstacle_field(_)
+        or (made.target.is_corner() and (old @place).is_in_obstacle())) {
     @keeps_all_but_obstacles(old self)
   }
 
@@ -204,98 +228,85 @@ pub fn App.submit(edit self) {
 }
 
 fn App.apply(edit self, target: Target, text: Str) {
-  var changed = @form
   match target {
-    :new_plot => {
-      at = changed.plots.size
-      changed.plots.push(Plot { name: "" })
-      Field.plot_name.set(edit changed, at, text)
-      @change_to(changed)
-      @place.plot = at
-    }
+    :new_plot => @add_plot(text)
     :field(field) => {
+      var changed = @form
       field.set(edit changed, @place.plot, text)
       @change_to(changed)
     }
-    :corner(at) => {
-      changed.plots[@place.plot].move_corner(at, fields.read_corner(text))
+    :new_obstacle => @add_obstacle(text)
+    :obstacle_field(field) => {
+      var changed = @form
+      field.set(edit changed.plots[@place.plot].obstacles, @place.obstacle, text)
       @change_to(changed)
     }
     // Each corner leads on to the next, until one is left blank.
     :new_corner(at) => if not text.is_blank() {
-      changed.plots[@place.plot].insert_corner(at, fields.read_corner(text))
-      @change_to(changed)
+      @change_corners(:insert(at, fields.read_corner(text)))
       @place.line = at
       @begin(:new_corner(at + 1))
     }
-    :obstacle(part) => @apply_to_obstacles(part, text)
+    :corner(at) => @change_corners(:move(at, fields.read_corner(text)))
   }
 }
 
-// Nothing has changed but the selected plot's obstacles, so its row direction is as it was.
-spec fn App.keeps_all_but_obstacles(self, before: App) -> Bool {
-  at = before.place.plot
-  form.keeps_other_plots(before.form, @form, at)
-    and if at < @form.plots.size {
-      @form.plots[at] == Plot { ..before.form.plots[at], obstacles: @form.plots[at].obstacles }
-    }
+fn App.add_plot(edit self, name: Str) {
+  var changed = @form
+  at = changed.plots.size
+  changed.plots.push(Plot { name: "" })
+  Field.plot_name.set(edit changed, at, name)
+  @change_to(changed)
+  @place.plot = at
 }
 
-fn App.change_obstacles_to(edit self, take listed: List<Obstacle>) {
+fn App.add_obstacle(edit self, name: Str) {
   var changed = @form
-  changed.plots[@place.plot].obstacles = listed
+  edit listed = changed.plots[@place.plot].obstacles
+  at = listed.size
+  listed.push(Obstacle { name: "" })
+  ObstacleField.obstacle_name.set(edit listed, at, name)
+  @change_to(changed)
+  @place.obstacle = at
+}
+
+// A plot's corners and an obstacle's differ only here: a plot's may change its row direction.
+fn App.change_corners(edit self, change: CornerChange) {
+  claim if (old @place).is_in_obstacle() { @keeps_all_but_obstacles(old self) }
+
+  var changed = @form
+  edit plot = changed.plots[@place.plot]
+  if @place.is_in_obstacle() {
+    change.apply(edit plot.obstacles[@place.obstacle].corners)
+  } else {
+    plot.change_corners(change)
+  }
+
   @change_to(changed)
 }
 
-fn App.apply_to_obstacles(edit self, target: ObstacleTarget, text: Str) {
-  claim @keeps_all_but_obstacles(old self)
-  claim if fails { @form == old @form }
-
-  var listed = @plot().obstacles
-  match target {
-    :new_obstacle => {
-      at = listed.size
-      listed.push(Obstacle { name: "" })
-      ObstacleField.obstacle_name.set(edit listed, at, text)
-      @change_obstacles_to(listed)
-      @place.obstacle = at
-    }
-    :field(field) => {
-      field.set(edit listed, @place.obstacle, text)
-      @change_obstacles_to(listed)
-    }
-    :corner(at) => {
-      listed[@place.obstacle].corners[at] = fields.read_corner(text)
-      @change_obstacles_to(listed)
-    }
-    :new_corner(at) => if not text.is_blank() {
-      listed[@place.obstacle].corners.insert(at, fields.read_corner(text))
-      @change_obstacles_to(listed)
-      @place.obstacle_corner = at
-      @begin(:obstacle(:new_corner(at + 1)))
-    }
+pub fn App.remove_corner(edit self) {
+  claim if (old @place).is_in_obstacle() {
+    @keeps_all_but_obstacles(old self)
+      and @obstacle().corners == (old self).obstacle().corners.without(old @place.line)
+  } else {
+    @keeps_unselected_plots(old self)
+      and @plot().corners == (old self).plot().corners.without(old @place.line)
   }
+
+  @change_corners(:remove(@place.line))
+  @place.line = max(@place.line - 1, 0)
 }
 
 pub fn App.remove_obstacle(edit self) {
   claim @keeps_all_but_obstacles(old self)
   claim @plot().obstacles == (old self).plot().obstacles.without(old @place.obstacle)
 
-  var listed = @plot().obstacles
-  removed = listed.remove(@place.obstacle)
-  @change_obstacles_to(listed)
+  var changed = @form
+  removed = changed.plots[@place.plot].obstacles.remove(@place.obstacle)
+  @change_to(changed)
   @place.obstacle = max(min(@place.obstacle, @plot().obstacles.size - 1), 0)
   @notice = deletion_notice(removed.name)
-}
-
-pub fn App.remove_obstacle_corner(edit self) {
-  claim @keeps_all_but_obstacles(old self)
-  claim @obstacle().corners == (old self).obstacle().corners.without(old @place.obstacle_corner)
-
-  var listed = @plot().obstacles
-  listed[@place.obstacle].corners.remove(@place.obstacle_corner)
-  @change_obstacles_to(listed)
-  @place.obstacle_corner = max(@place.obstacle_corner - 1, 0)
 }
 
 fn deletion_notice(name: Str) -> Text { "{name} was deleted. Press u to bring it back." }
@@ -308,16 +319,6 @@ pub fn App.remove_plot(edit self) {
   @change_to(changed)
   @place.plot = max(min(@place.plot, @form.plots.size - 1), 0)
   @notice = deletion_notice(removed.name)
-}
-
-pub fn App.remove_corner(edit self) {
-  claim @keeps_unselected_plots(old self)
-  claim @plot().corners == (old self).plot().corners.without(old @place.line)
-
-  var changed = @form
-  changed.plots[@place.plot].remove_corner(@place.line)
-  @change_to(changed)
-  @place.line = max(@place.line - 1, 0)
 }
 
 // With none, the plot goes back to getting the best recommendation.

@@ -4,7 +4,7 @@ import unicode
 import ./bundles { BundleSize }
 import ./layout { Planting }
 import ./obstacles { Obstacle }
-import ./outline { Corner }
+import ./outline { Corner, CornerChange }
 import ./tables { Drought, Vigour }
 import ./units { ChlorosisIndex, Percent }
 
@@ -96,6 +96,15 @@ spec fn keeps_rows_from_turning(before: Plot, after: Plot) -> Bool {
       or (after.followed_side() is some(now) and run_alike(now, (from, to)))
   } else {
     after.planting == before.planting
+  }
+}
+
+// Unlike an obstacle, a plot has a row direction that has to keep up with its corners.
+pub fn Plot.change_corners(edit self, change: CornerChange) {
+  match change {
+    :insert(at, corner) => @insert_corner(at, corner)
+    :move(at, corner) => @move_corner(at, corner)
+    :remove(at) => @remove_corner(at)
   }
 }
 

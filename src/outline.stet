@@ -3,6 +3,17 @@ import ./units { Coordinate, Metres }
 
 pub data Corner { east: Coordinate, north: Coordinate }
 
+// What the adviser can do to a list of corners, whether it's a plot's or an obstacle's.
+pub type CornerChange = insert(at: Size, Corner) | move(at: Size, Corner) | remove(at: Size)
+
+pub fn CornerChange.apply(self, edit corners: List<Corner>) {
+  match self {
+    :insert(at, corner) => corners.insert(at, corner)
+    :move(at, corner) => corners[at] = corner
+    :remove(at) => _ = corners.remove(at)
+  }
+}
+
 // Corners that are further apart than this come from a slip, such as a digit left out.
 const max_extent: Metres = 10_000
 

@@ -6,7 +6,7 @@ import ./app { App }
 import ./fields { Field, ObstacleField }
 import ./layout { Layout }
 import ./map
-import ./outline { Corner }
+import ./outline
 import ./screening { Screening }
 import ./styles
 import ./tables { Rootstock }
@@ -79,37 +79,45 @@ fn plot_cell(state: App, at: Size, column: Size) {
 }
 
 pub fn corners(edit state: App) {
-  count = state.plot().corners.size
   ui.row(height: :fill, () => {
     ui.panel("Corners, in order", width: left_width, padding: (1, 0), () => {
-      selected = corner_list("corners", state.plot().corners, state.place.line)
-      if state.entry is none { state.place.line = selected }
+      corner_list(edit state, "corners")
     })
 
     ground(state)
   })
 
-  if is_asked(state, :char('a'), "add") {
-    state.begin(:new_corner(min(state.place.line + 1, count)))
-  }
-
+  // The help lists keys in the order that they're offered.
+  offer_new_corner(edit state)
   offer_obstacles(edit state)
-  if count == 0 { return }
-  if is_asked(state, :enter, "change") { state.begin(:corner(state.place.line)) }
-  if is_asked(state, :char('d'), "delete") { state.remove_corner() }
+  offer_corner_changes(edit state)
 }
 
-// Returns the corner that's selected now.
-fn corner_list(name: Str, listed: [Corner], selected: Size) -> Size {
+// The list's scroll position is kept under its name.
+fn corner_list(edit state: App, name: Str) {
   ui.label(corner_line("", "East, m", "North, m"), style: styles.strong)
-  ui.list(name, listed.size, selected, takes_focus: false, at => {
-    corner = listed[at]
+  selected = ui.list(name, state.corners().size, state.place.line, takes_focus: false, at => {
+    corner = state.corners()[at]
     ui.label(corner_line("{at + 1}", "{corner.east}", "{corner.north}"))
   })
+
+  if state.entry is none { state.place.line = selected }
 }
 
 fn corner_line(number: Str, east: Str, north: Str) -> Text {
   "{number.pad_start(3)} {east.pad_start(11)} {north.pad_start(11)}"
+}
+
+fn offer_new_corner(edit state: App) {
+  if is_asked(state, :char('a'), "add") {
+    state.begin(:new_corner(min(state.place.line + 1, state.corners().size)))
+  }
+}
+
+fn offer_corner_changes(edit state: App) {
+  if state.corners().is_empty() { return }
+  if is_asked(state, :enter, "change") { state.begin(:corner(state.place.line)) }
+  if is_asked(state, :char('d'), "delete") { state.remove_corner() }
 }
 
 const row_fields: List<Field> = [
@@ -169,14 +177,14 @@ pub fn obstacles(edit state: App) {
     ground(state)
   })
 
-  if is_asked(state, :char('a'), "add") { state.begin(:obstacle(:new_obstacle)) }
+  if is_asked(state, :char('a'), "add") { state.begin(:new_obstacle) }
   if count > 0 {
     if is_asked(state, :enter, "open") { state.open_obstacle() }
-    if is_asked(state, :char('r'), "rename") { state.begin(:obstacle(:field(:obstacle_name))) }
+    if is_asked(state, :char('r'), "rename") { state.begin(:obstacle_field(:obstacle_name)) }
     if is_asked(state, :char('d'), "delete") { state.remove_obstacle() }
   }
 
-  if is_asked(state, :escape, "close list") { state.place.layer = :page }
+  if is_asked(state, :escape, "close list") { state.close_layer() }
 }
 
 pub fn obstacle(edit state: App) {
@@ -187,9 +195,8 @@ pub fn obstacle(edit state: App) {
       value_line(ObstacleField.tractor.label, opened.tractor.name)
       value_line("Cost, in vines", cost_text(state, state.place.obstacle))
       ui.separator()
-      selected = corner_list("obstacle's corners", opened.corners, state.place.obstacle_corner)
+      corner_list(edit state, "obstacle's corners")
       if state.entry is none {
-        state.place.obstacle_corner = selected
         ui.text("One corner makes a point, two a line and more an area", style: styles.muted)
       }
     })
@@ -197,16 +204,11 @@ pub fn obstacle(edit state: App) {
     ground(state)
   })
 
-  (at, count) = (state.place.obstacle_corner, opened.corners.size)
-  if is_asked(state, :char('a'), "add") { state.begin(:obstacle(:new_corner(min(at + 1, count)))) }
-  if count > 0 {
-    if is_asked(state, :enter, "change") { state.begin(:obstacle(:corner(at))) }
-    if is_asked(state, :char('d'), "delete") { state.remove_obstacle_corner() }
-  }
-
-  if is_asked(state, :char('c'), "clearance") { state.begin(:obstacle(:field(:clearance))) }
-  if is_asked(state, :char('t'), "tractor") { state.begin(:obstacle(:field(:tractor))) }
-  if is_asked(state, :escape, "close") { state.place.layer = :obstacles }
+  offer_new_corner(edit state)
+  offer_corner_changes(edit state)
+  if is_asked(state, :char('c'), "clearance") { state.begin(:obstacle_field(:clearance)) }
+  if is_asked(state, :char('t'), "tractor") { state.begin(:obstacle_field(:tractor)) }
+  if is_asked(state, :escape, "close") { state.close_layer() }
 }
 
 fn cost_text(state: App, at: Size) -> Text {

@@ -34,7 +34,7 @@ pub fn show(edit state: App) -> Bool {
       () => ui.text("Add a plot first, on page 1."),
     )
     _ if state.place.layer is :obstacles => pages.obstacles(edit state)
-    _ if state.place.layer is :obstacle => pages.obstacle(edit state)
+    _ if state.place.is_in_obstacle() => pages.obstacle(edit state)
     :corners => pages.corners(edit state)
     :rows => pages.rows(edit state)
     :soil => pages.soil(edit state)
@@ -195,10 +195,9 @@ fn caption(target: app.Target) -> (Text, Text) {
   match target {
     :new_plot => ("New plot", fields.Field.plot_name.hint)
     :field(field) => (field.label, field.hint)
-    :new_corner(at) | :obstacle(:new_corner(at)) =>
-      ("New corner {at + 1}", "{fields.corner_hint}. Leave blank to finish.")
-    :corner(at) | :obstacle(:corner(at)) => ("Corner {at + 1}", fields.corner_hint)
-    :obstacle(:new_obstacle) => ("New obstacle", fields.ObstacleField.obstacle_name.hint)
-    :obstacle(:field(field)) => (field.label, field.hint)
+    :new_obstacle => ("New obstacle", fields.ObstacleField.obstacle_name.hint)
+    :obstacle_field(field) => (field.label, field.hint)
+    :new_corner(at) => ("New corner {at + 1}", "{fields.corner_hint}. Leave blank to finish.")
+    :corner(at) => ("Corner {at + 1}", fields.corner_hint)
   }
 }
