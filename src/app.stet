@@ -147,6 +147,19 @@ pub fn App.close_layer(edit self) {
   }
 }
 
+// Moves the selection in the screen's list. It stays put under an entry, which is about what's
+// selected.
+pub fn App.select(edit self, at: Size) {
+  if @entry is not none { return }
+  if @place.page is :plots {
+    @place.plot = at
+  } else if @place.layer is :obstacles {
+    @place.obstacle = at
+  } else {
+    @place.line = at
+  }
+}
+
 // New corners go after the selected one, and are usually entered in order.
 fn App.select_last_corner(edit self) { @place.line = max(@corners().size - 1, 0) }
 

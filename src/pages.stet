@@ -17,16 +17,15 @@ fn is_asked(state: App, key: tui.Key, help: Str) -> Bool {
   state.entry is none and ui.is_pressed(key, help: help)
 }
 
-// The page's own list.
-fn lines(edit state: App, count: Size, line: fn(App, Size)) {
-  selected = ui.list(
-    state.place.page.name,
-    count,
-    state.place.line,
-    takes_focus: false,
-    at => line(state, at),
-  )
-  if state.entry is none { state.place.line = selected }
+// A list of corners, fields or rootstocks. Its scroll position is kept under its name.
+fn lines(edit state: App, name: Str, count: Size, line: fn(App, Size)) {
+  selected = ui.list(name, count, state.place.line, takes_focus: false, at => line(state, at))
+  state.select(selected)
+}
+
+// An entry has a hint of its own, and needs the room.
+fn hint(state: App, text: Str) {
+  if state.entry is none { ui.text(text, style: styles.muted) }
 }
 
 const left_width: ui.Length = :fixed(32)
@@ -51,7 +50,7 @@ pub fn plots(edit state: App) {
       takes_focus: false,
       (at, column) => plot_cell(state, at, column),
     )
-    if state.entry is none { state.place.plot = selected }
+    state.select(selected)
   })
 
   if is_asked(state, :char('a'), "add") { state.begin(:new_plot) }
@@ -93,15 +92,12 @@ pub fn corners(edit state: App) {
   offer_corner_changes(edit state)
 }
 
-// The list's scroll position is kept under its name.
 fn corner_list(edit state: App, name: Str) {
   ui.label(corner_line("", "East, m", "North, m"), style: styles.strong)
-  selected = ui.list(name, state.corners().size, state.place.line, takes_focus: false, at => {
-    corner = state.corners()[at]
+  lines(edit state, name, state.corners().size, (shown, at) => {
+    corner = shown.corners()[at]
     ui.label(corner_line("{at + 1}", "{corner.east}", "{corner.north}"))
   })
-
-  if state.entry is none { state.place.line = selected }
 }
 
 fn corner_line(number: Str, east: Str, north: Str) -> Text {
@@ -168,10 +164,8 @@ pub fn obstacles(edit state: App) {
           ui.label(cost_text(state, at), align: :right)
         },
       )
-      if state.entry is none {
-        state.place.obstacle = selected
-        ui.text("A cost is the vines that deleting one alone would give back", style: styles.muted)
-      }
+      state.select(selected)
+      hint(state, "A cost is the vines that deleting one alone would give back")
     })
 
     ground(state)
@@ -196,9 +190,7 @@ pub fn obstacle(edit state: App) {
       value_line("Cost, in vines", cost_text(state, state.place.obstacle))
       ui.separator()
       corner_list(edit state, "obstacle's corners")
-      if state.entry is none {
-        ui.text("One corner makes a point, two a line and more an area", style: styles.muted)
-      }
+      hint(state, "One corner makes a point, two a line and more an area")
     })
 
     ground(state)
@@ -219,11 +211,12 @@ fn field_panel(edit state: App, title: Str, listed: [Field]) {
   ui.panel(title, width: left_width, padding: (1, 0), () => {
     lines(
       edit state,
+      state.place.page.name,
       listed.size,
       (shown, at) => value_line(listed[at].label, field_value(shown, listed[at])),
     )
 
-    if state.entry is none { ui.text(listed[state.place.line].hint, style: styles.muted) }
+    hint(state, listed[state.place.line].hint)
   })
 
   if is_asked(state, :enter, "change") { state.begin(:field(listed[state.place.line])) }
@@ -320,7 +313,12 @@ pub fn rootstocks(edit state: App) {
 fn ranking(edit state: App, screened: Screening) {
   listed = screened.all()
   ui.panel(rootstocks_title(state), height: :fill, padding: (1, 0), () => {
-    lines(edit state, listed.size, (shown, at) => verdict_line(shown, screened, listed[at]))
+    lines(
+      edit state,
+      "rootstock",
+      listed.size,
+      (shown, at) => verdict_line(shown, screened, listed[at]),
+    )
   })
 
   selected = listed[state.place.line]
