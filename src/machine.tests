@@ -8,9 +8,10 @@ import server/scenarios {
   start_command, write_file,
 }
 import ./form { Form, Plot }
+import ./keys { down, type_example }
 import ./main
 import ./order
-import ./samples { finished_plot, whole_plot }
+import ./samples { finished_plot }
 import ./sheet
 import ./tables
 import ./units
@@ -107,7 +108,7 @@ test "whatever fails, the form and the order are each the old one or the new one
     var is_success = false
     simulate(() => {
       program = start_command("dupont", has_terminal: true)
-      program.type_text("\x1b[B4\x1b[B\r30\r6w")
+      program.type_text("{down}4{down}\r30\r6w")
       _ = tasks.sleep(1s)
       program.type_text("q")
       is_success = program.wait_for_exit(1m) == 0
@@ -130,7 +131,7 @@ const changed_elsewhere = "The form isn't saved: form.json was changed elsewhere
 // Opens dupont, types README.md's example and these keys, and waits for that to be saved.
 fn open_example(keys: Str = "") -> HostProcess {
   program = start_command("dupont", has_terminal: true)
-  program.type_text("{whole_plot}{keys}")
+  program.type_text("{type_example}{keys}")
   _ = tasks.sleep(1s)
   program
 }

@@ -3,8 +3,12 @@ import sockets { FakeSignals }
 import system { FakeDisk, FakeEnv, FakeLog, FakeStdin, FakeStdout }
 import unix { FakeTerminal }
 import ./form { Plot }
+import ./keys {
+  alt, ctrl_c, down, escape, home, open_placement, pause, type_example, type_obstacle, type_pond,
+  type_soil, type_track, up,
+}
 import ./order
-import ./samples { alt, finished_plot, soil, whole_plot }
+import ./samples { finished_plot }
 import ./sheet
 
 with Env = FakeEnv { vars: Map(), arguments: ["dupont"] },
@@ -25,7 +29,7 @@ test "q quits, and the terminal is put back" {
 
 test "Ctrl-C isn't a success" {
   run_as_written()
-  Stdin.after(1s, "\x03")
+  Stdin.after(1s, ctrl_c)
   expect main() == 130
 }
 
@@ -52,7 +56,7 @@ fn saved_names() -> List<Text> { saved_form().plots.map(plot => plot.name) }
 
 test "the last change is saved however the program is left, and the form is reopened" {
   run_as_written()
-  Stdin.after(1s, "aLe Clos\r{each("q", "\x03")}")
+  Stdin.after(1s, "aLe Clos\r{each("q", ctrl_c)}")
   _ = main()
   Stdin.after(1s, "aLe Pré\rq")
   expect main() == 0 and saved_names() == ["Le Clos", "Le Pré"]
@@ -94,7 +98,7 @@ test "a file that isn't a form is left alone" {
 
 test "a plot that's typed in becomes an order" {
   run_as_written()
-  Stdin.after(1s, "{whole_plot}6wq")
+  Stdin.after(1s, "{type_example}6wq")
   expect main() == 0 and Log.lines.is_empty()
   expect io.read_text("dupont/order.txt")
     .contains("Gamay  161-49 C    1691      51       70    1750          8")
@@ -102,18 +106,18 @@ test "a plot that's typed in becomes an order" {
 
 test "an order isn't written past a hard limit, and the old one is called out of date" {
   run_as_written()
-  Stdin.after(1s, "{whole_plot}6wq")
+  Stdin.after(1s, "{type_example}6wq")
   expect main() == 0
   before = io.read_text("dupont/order.txt")
 
-  Stdin.after(1s, "4\x1b[B\r45\r6wq")
+  Stdin.after(1s, "4{down}\r45\r6wq")
   expect main() == 0 and io.read_text("dupont/order.txt") == before
   expect Log.lines.any(line => line.contains("order.txt is out of date"))
 }
 
 test "an order that can't be written says so" {
   run_as_written()
-  Stdin.after(1s, "{whole_plot}q")
+  Stdin.after(1s, "{type_example}q")
   expect main() == 0
 
   Fs.free_bytes = 0
@@ -124,7 +128,7 @@ test "an order that can't be written says so" {
 
 test "an order that can't be written isn't a success, even if q comes before the screen is drawn" {
   run_as_written()
-  Stdin.after(1s, "{whole_plot}q")
+  Stdin.after(1s, "{type_example}q")
   expect main() == 0
 
   Fs.free_bytes = 0
@@ -134,7 +138,7 @@ test "an order that can't be written isn't a success, even if q comes before the
 
 test "a write that fails after replacing order.txt doesn't leave the old order trusted" {
   run_as_written()
-  Stdin.after(1s, "{whole_plot}6wq")
+  Stdin.after(1s, "{type_example}6wq")
   expect main() == 0
 
   // The first sync to fail is the one after the new file is renamed into place.
@@ -148,7 +152,7 @@ test "a write that fails after replacing order.txt doesn't leave the old order t
 
 test "writing again makes up for a write that failed" {
   run_as_written()
-  Stdin.after(1s, "{whole_plot}q")
+  Stdin.after(1s, "{type_example}q")
   expect main() == 0
 
   Fs.failing_changes = [1]
@@ -200,25 +204,18 @@ test "a plot that was copied in form.json has to be renamed before the order is 
 
 test "a cleared row direction holds up the order, even after reopening" {
   run_as_written()
-  expect start(none, "{whole_plot}2\x1b[A\x1b[A\x1b[Ad2a0 0\r\r6wq") == 0
+  expect start(none, "{type_example}2{up.repeat(3)}d2a0 0\r\r6wq") == 0
   expect start(none, "6wq") == 0 and not io.exists("dupont/order.txt")
   expect start(none, "3\rside 4\r6wq") == 0
   expect io.read_text("dupont/order.txt").contains("Gamay  161-49 C    1691")
-}
-
-// Adds an obstacle to the selected plot, and leaves it open.
-fn obstacle_keys(name: Str, corners: [Str]) -> Text {
-  "2oa{name}\r\ra{corners.map(corner => "{corner}\r").join("")}\r"
 }
 
 fn written_words() -> Text { io.read_text("dupont/order.txt").words().list().join(" ") }
 
 test "obstacles that are typed in are on the order, which is up to date after reopening" {
   run_as_written()
-  pond = obstacle_keys("Pond", ["40 10", "70 10", "70 30", "40 30"])
-  reeds = obstacle_keys("Reeds", ["45 15", "65 15", "65 25", "45 25"]) + "c0.5\rtp\r"
-  track = obstacle_keys("Track", ["50 -10", "50 60"]) + "c2\rtp\r"
-  expect start(none, "{whole_plot}{pond}{reeds}{track}6wq") == 0
+  type_reeds = type_obstacle("Reeds", ["45 15", "65 15", "65 25", "45 25"]) + "c0.5\rtp\r"
+  expect start(none, "{type_example}{type_pond}{type_reeds}{type_track}6wq") == 0
   for words in ["161-49 C 1256 38 52", "turns 306", "passes 0", "passes 30", "take 435 vines"] {
     expect written_words().contains(words)
   }
@@ -230,8 +227,8 @@ test "obstacles that are typed in are on the order, which is up to date after re
 
 test "obstacles outside the plot don't hold up the order" {
   run_as_written()
-  stream = obstacle_keys("Stream", ["-20 -2", "120 -2"]) + "c5\r"
-  expect start(none, "{whole_plot}{stream}{obstacle_keys("Well", ["900 900"])}6wq") == 0
+  type_stream = type_obstacle("Stream", ["-20 -2", "120 -2"]) + "c5\r"
+  expect start(none, "{type_example}{type_stream}{type_obstacle("Well", ["900 900"])}6wq") == 0
   for words in [
     "161-49 C 1602 49 67",
     "Well 900.00 900.00 1.50 m turns 0",
@@ -249,7 +246,7 @@ test "an obstacle that's unfinished or leaves no vine holds up the order until i
     ["843000 6665000"],
     ["-10 -10", "110 -10", "110 60", "-10 60"],
   )
-  expect start(none, "{whole_plot}{obstacle_keys("Hut", corners)}6wq") == 0
+  expect start(none, "{type_example}{type_obstacle("Hut", corners)}6wq") == 0
   with_hut = saved_form()
   expect with_hut.plots[0].obstacles[0].corners.size == corners.size
   expect start(none, "6w2odu6wq") == 0 and not io.exists("dupont/order.txt")
@@ -258,10 +255,8 @@ test "an obstacle that's unfinished or leaves no vine holds up the order until i
   expect start(none, "2od6wq") == 0 and io.read("dupont/order.txt") == order_before_obstacles
 }
 
-const up = "\x1b[A"
-const down = "\x1b[B"
-const wider_spacing = "3{down.repeat(2)}\r1.2\r"
-const centre_vines = "3{down.repeat(5)}\rc\r"
+const widen_spacing = "3{down.repeat(2)}\r1.2\r"
+const centre_vines = "{open_placement}c\r"
 
 // How many rows of the written order run from this far east to that.
 fn rows_running(from: Str, to: Str) -> Size {
@@ -274,7 +269,8 @@ fn rows_running(from: Str, to: Str) -> Size {
 
 test "centring moves the rows' ends and not the bundles, and one undo takes it back" {
   run_as_written()
-  expect start(none, "{whole_plot}{wider_spacing}6wq") == 0 and rows_running("94.00", "6.40") == 19
+  expect start(none, "{type_example}{widen_spacing}6wq") == 0
+    and rows_running("94.00", "6.40") == 19
   before = io.read_text("dupont/order.txt")
   expect written_words().contains("161-49 C 1406 43 58 1450 1 ")
 
@@ -286,8 +282,8 @@ test "centring moves the rows' ends and not the bundles, and one undo takes it b
 
 test "centring is saved for just its own plot, and puts the order out of date" {
   run_as_written()
-  second_plot = "1" + whole_plot.replace("Les Crais", "Le Clos")
-  keys = "{whole_plot}{wider_spacing}{second_plot}{wider_spacing}1\x1b[A{centre_vines}6wq"
+  second_plot = "1" + type_example.replace("Les Crais", "Le Clos")
+  keys = "{type_example}{widen_spacing}{second_plot}{widen_spacing}1{up}{centre_vines}6wq"
   expect start(none, keys) == 0
   written = written_words()
   expect written.contains("161-49 C 2812 85 116 2900 3 ")
@@ -333,7 +329,7 @@ fn is_refused_for_lack_of(tables_folder: Str) -> Bool {
 test "an order that was written with the nursery's tables doesn't open without them" {
   run_as_written()
   save_nursery_tables("nursery")
-  expect start("nursery", "{whole_plot}6wq") == 0
+  expect start("nursery", "{type_example}6wq") == 0
   written = io.read_text("dupont/order.txt")
   expect written.contains("Gamay  41 B        1691      51       70")
     and not written.contains("SAMPLE")
@@ -372,7 +368,7 @@ test "a form from before obstacles gets the order that it always did, and so doe
   run_as_written()
   io.make_folders("dupont")
   io.save("dupont/form.json", form_before_obstacles)
-  expect start(none, "{each("", "d{whole_plot}")}6wq") == 0
+  expect start(none, "{each("", "d{type_example}")}6wq") == 0
   expect io.read("dupont/order.txt") == order_before_obstacles
 }
 
@@ -392,7 +388,7 @@ test "an order remembers its latest tables, however much is undone" {
   run_as_written()
   save_nursery_tables("nursery")
   save_nursery_tables("spring")
-  expect start("nursery", "{whole_plot}6wq") == 0
+  expect start("nursery", "{type_example}6wq") == 0
   expect start("spring", "rLe Clos\ruuuq") == 0 and saved_names() == ["Les Crais"]
   expect is_refused_for_lack_of("spring")
 }
@@ -400,7 +396,7 @@ test "an order remembers its latest tables, however much is undone" {
 test "an order is screened against its tables as they stand" {
   run_as_written()
   save_nursery_tables("nursery")
-  expect start("nursery", "{whole_plot}6wq") == 0
+  expect start("nursery", "{type_example}6wq") == 0
   io.save("nursery/rootstocks.csv", sample_rootstocks.replace("161-49 C,25", "161-49 C,30"))
   expect start("nursery", "6wq") == 0
   expect io.read_text("dupont/order.txt").contains("Gamay on 161-49 C")
@@ -409,7 +405,7 @@ test "an order is screened against its tables as they stand" {
 test "an order that can't save the name of its tables says so" {
   run_as_written()
   save_nursery_tables("nursery")
-  expect start(none, "{whole_plot}q") == 0
+  expect start(none, "{type_example}q") == 0
   Fs.free_bytes = 0
   expect start("nursery") == 1 and Log.lines.any(line => line.contains("can't save form.json"))
 }
@@ -463,16 +459,16 @@ test "an order opens on the sample just until it has been opened with a folder o
 
 // Each is typed after a pause, so that an Esc at its end stands alone.
 fn run_with_pauses(bursts: [Text]) -> u8 {
-  for at, keys in bursts { Stdin.after(1s * (at + 1), keys) }
+  for at, keys in bursts { Stdin.after(1s * (at + 1), keys.trim_suffix(pause)) }
   main()
 }
 
 test "Alt-D in an entry deletes neither the corner nor the plot, and Esc still closes it" {
   run_as_written()
-  opened = "{whole_plot}{each("2\r", "1r")}"
+  opened = "{type_example}{each("2\r", "1r")}"
 
   // The first q would quit if the entry had closed.
-  expect run_with_pauses(["{opened}\x1b[H{alt('d')}", "q\x1b", "6wq"]) == 0
+  expect run_with_pauses(["{opened}{home}{alt('d')}", "q{escape}", "6wq"]) == 0
   expect saved_form().plots is [plot] and plot.corners == finished_plot().corners
   expect written_words().contains("161-49 C 1691 51 70")
 }
@@ -487,13 +483,13 @@ test "with no entry open, Alt-D deletes nothing and Alt-Q doesn't quit" {
 
 test "Alt-U leaves the list of grapes open, and undoes nothing" {
   run_as_written()
-  expect start(none, "{whole_plot}4\r{alt('u')}sy\r\x03") == 130
+  expect start(none, "{type_example}4\r{alt('u')}sy\r{ctrl_c}") == 130
   expect saved_form().plots == [Plot { ..finished_plot(), grape: "Syrah" }]
 }
 
 test "Alt-B goes back a word in the customer's name" {
   run_as_written()
-  expect start(none, "{whole_plot}6cDomaine Martin{alt('b')}Paul \rw\x03") == 130
+  expect start(none, "{type_example}6cDomaine Martin{alt('b')}Paul \rw{ctrl_c}") == 130
   expect saved_form().customer == "Domaine Paul Martin"
   expect written_words().contains("70 bundles of 25")
 }
@@ -504,20 +500,20 @@ test "a side that's entered before the corners is followed, however they're then
     "2a0 0\r10 0\r\rda100 0\r100 50\r0 50\r\r",
     "2a0 0\r100 50\r\r{up}a100 0\r\r{down}a0 50\r\r",
   )
-  expect start(none, "aLes Crais\r3\rside 2\r{corners}{soil}6wq") == 0
+  expect start(none, "aLes Crais\r3\rside 2\r{corners}{type_soil}6wq") == 0
   expect written_words().contains("161-49 C 1521 46 63")
   expect written_words().contains("Rows 39, 2.50 m apart, bearing 180°")
 }
 
-const cut_triangle = "aLes Crais\r2a0 0\r100 0\r100 50\r\r{soil}2d"
+const type_cut_triangle = "aLes Crais\r2a0 0\r100 0\r100 50\r\r{type_soil}2d"
 
 test "a plot that's been cut to two corners keeps its rows, whether a side or a bearing is tried" {
   run_as_written()
   is_reopened = each(false, true)
-  if is_reopened { expect start(none, "{cut_triangle}q") == 0 }
-  cut = if is_reopened { "" } else { cut_triangle }
+  if is_reopened { expect start(none, "{type_cut_triangle}q") == 0 }
+  cut = if is_reopened { "" } else { type_cut_triangle }
   tried = each("\r", "\rside 2\r", "90\r")
-  expect run_with_pauses(["{cut}3\r{tried}\x1b", "2{up}a50 -60\r\r6wq"]) == 0
+  expect run_with_pauses(["{cut}3\r{tried}{escape}", "2{up}a50 -60\r\r6wq"]) == 0
   expect written_words().contains("161-49 C 856 26 36")
   expect written_words().contains("Rows 20, 2.50 m apart, bearing 90°")
 }

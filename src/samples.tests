@@ -49,13 +49,3 @@ pub fn reeds() -> Obstacle {
 pub fn stream() -> Obstacle {
   Obstacle { ..obstacle("Stream", [(-20, -2), (120, -2)]), clearance: 5 }
 }
-
-// What a terminal sends when this is pasted.
-pub fn paste(text: Str) -> Text { "\x1b[200~{text}\x1b[201~" }
-
-// And what it sends for Alt with this key.
-pub fn alt(key: Char) -> Text { "\x1b{key}" }
-
-// The keys of README.md's example, up to writing the order.
-pub const whole_plot = "aLes Crais\r2a0 0\r100 0\r100 50\r0 50\r\r{soil}"
-pub const soil = "4\rg\r\x1b[B\r18\r\x1b[B\x1b[B\x1b[B\rm\r"

@@ -1,23 +1,16 @@
 // A Session runs the view with no terminal.
 import extra/tui { Frame }
 import ./form { Form, Plot }
+import ./keys {
+  alt, backspace, ctrl_h, ctrl_l, down, end, escape, home, left, open_placement, paste, pause,
+  right, type_example, type_pond, type_soil, type_track, up,
+}
 import ./layout
 import ./obstacles { Obstacle }
 import ./outline { Corner }
-import ./samples { alt, corners, finished_plot, obstacle, paste, pond, reeds, track, whole_plot }
+import ./samples { corners, finished_plot, obstacle, pond, reeds, track }
 import ./tables
 import ./units { Figure, Metres }
-
-const up = "\x1b[A"
-const down = "\x1b[B"
-const right = "\x1b[C"
-const left = "\x1b[D"
-const home = "\x1b[H"
-const end = "\x1b[F"
-
-// Without a pause after it, Esc can't be told from Alt.
-const pause = "…"
-const escape = "\x1b{pause}"
 
 // An adviser at a terminal of 80 by 24.
 type Desk { state: App, session: ui.Session, wants_order: Bool = false }
@@ -73,11 +66,11 @@ test "an entry that's closed changes nothing, and the list stays put under it" {
 
 test "typing replaces an entry's old text, unless that's edited first" {
   expect names_after("aClos\rrPré\r") == ["Pré"]
-  expect names_after("aClos\rr\x7fu\r") == ["Clou"]
+  expect names_after("aClos\rr{backspace}u\r") == ["Clou"]
 }
 
 test "typing still replaces the old text after Ctrl-L has redrawn the screen" {
-  expect plots_after("3{down.repeat(2)}\r\x0c2\r")[0].planting.vine_spacing == 2
+  expect plots_after("3{down.repeat(2)}\r{ctrl_l}2\r")[0].planting.vine_spacing == 2
 }
 
 test "of the Ctrl keys, just those that edit the text or move in it keep the old text" {
@@ -128,7 +121,7 @@ test "the key after an undo still works, and other notices outlast a key" {
 
 test "the notice of a deletion goes by itself, and the plot can still be brought back" {
   var desk = Desk()
-  expect desk.press("{whole_plot}1d").contains("Les Crais was deleted. Press u to bring it back.")
+  expect desk.press("{type_example}1d").contains("Les Crais was deleted. Press u to bring it back.")
   desk.session.advance(6s)
   expect not desk.press("").contains("was deleted")
   expect desk.read("u").contains("Les Crais 1691")
@@ -164,9 +157,9 @@ test "a corner is inserted, changed or deleted where it's selected" {
 
 test "deleting a plot's corner or an obstacle's selects the one before it" {
   var desk = Desk()
-  expect desk.press("{whole_plot}2{up}d\r").contains("Corner 2")
+  expect desk.press("{type_example}2{up}d\r").contains("Corner 2")
   expect desk.state.entry?.text == "100 0"
-  expect desk.press("{escape}oaPond\r\ra40 10\r70 10\r70 30\r40 30\r\r{up}d\r").contains("Corner 2")
+  expect desk.press("{escape}{type_pond}{up}d\r").contains("Corner 2")
   expect desk.state.entry?.text == "70 10"
 }
 
@@ -178,7 +171,7 @@ test "a corner with a misplaced comma is refused, whether it's new or changed" {
 
 test "in a corner, a comma after a sign is a decimal comma" {
   var desk = Desk()
-  expect desk.press("{whole_plot}2\r-,48 50\r").contains("1691 vines in 19 rows on 0.5012 ha")
+  expect desk.press("{type_example}2\r-,48 50\r").contains("1691 vines in 19 rows on 0.5012 ha")
   expect desk.state.plot().corners[3] == Corner { east: -0.48, north: 50 }
 }
 
@@ -248,13 +241,11 @@ test "the count follows the row direction, the spacing and the turning room" {
 
 test "a plot whose sides all run nearly with its rows has no turning strip" {
   var desk = Desk()
-  screen = desk.press("aLa Pointe\r2a0 0\r100 12\r200 0\r100 -12\r\r{samples.soil}3\r90\r")
+  screen = desk.press("aLa Pointe\r2a0 0\r100 12\r200 0\r100 -12\r\r{type_soil}3\r90\r")
   expect screen.contains("736 vines in 8 rows on 0.2400 ha")
   expect screen.contains("Turning room at the row ends only")
   expect desk.press("6").contains("Total: 31 bundles")
 }
-
-const open_placement = "3{down.repeat(5)}\r"
 
 test "the vines in a row are last on the Rows page, and are picked from a list" {
   var desk = Desk([finished_plot()])
@@ -315,19 +306,20 @@ test "a name that's pasted into a list counts as typed" {
   desk.session.send_event(:paste("Pinot Gris\r"))
   screen = desk.press("\r")
   expect desk.state.plot().grape == none and screen.contains("Not accepted.")
-  _ = desk.press("\x7f\x7f\x7f\x7f\r")
+  _ = desk.press("{backspace.repeat(4)}\r")
   expect desk.state.plot().grape == "Pinot Noir"
 }
 
 test "Backspace takes off the last letter, and the selection goes back with it" {
   var desk = Desk([gamay_plot()])
-  screen = desk.press("4\rPinot Gris\r{each("\x7f", "\x08").repeat(4)}")
+  screen = desk.press("4\rPinot Gris\r{each(backspace, ctrl_h).repeat(4)}")
   expect screen.contains(`Typed: "Pinot "`) and not screen.contains("Not accepted.")
   _ = desk.press("\r")
   expect desk.state.plot().grape == "Pinot Noir"
 
-  expect grape_after("ccc\x7f") == "Cabernet Sauvignon"
-  expect grape_after(each("\x7f", "sy\x7f\x7f", "sy\x7f\x7f\x7f")) == "Gamay"
+  expect grape_after("ccc{backspace}") == "Cabernet Sauvignon"
+  expect grape_after(each(backspace, "sy{backspace.repeat(2)}", "sy{backspace.repeat(3)}"))
+    == "Gamay"
 }
 
 // The grape that Enter picks after these keys, starting from Gamay, or none if it's refused.
@@ -395,9 +387,9 @@ table ListKey | keys: Str | letter: Str {
   capital_b   | "B"       | "b"
   c           | "c"       | "c"
   cedilla     | "ç"       | "c"
-  backspace   | "\x7f"    | ""
-  up          | "\x1b[A"  | ""
-  down        | "\x1b[B"  | ""
+  backspace   | backspace | ""
+  up          | up        | ""
+  down        | down      | ""
 }
 
 type ListKeys = List<ListKey> where it.size <= 6
@@ -507,7 +499,7 @@ test "an unfinished plot holds up the order, and is named" {
 
 test "a side that the plot doesn't have holds up the order, until a new corner makes it" {
   var desk = Desk()
-  held_up = desk.read("{whole_plot}3\rside 5\r6w")
+  held_up = desk.read("{type_example}3\rside 5\r6w")
   expect not desk.wants_order
   expect held_up.contains("Les Crais: The rows follow side 5, which the plot doesn't have.")
   expect held_up.contains("Spares: 3%") and held_up.contains("Bundle: 25 plants")
@@ -768,7 +760,7 @@ test "the Plots and Order pages name an unfinished obstacle and say why, however
 
 test "a plot whose obstacles leave no vine is still screened, and that reason comes first" {
   var desk = Desk()
-  screen = desk.read("{whole_plot}2oaHut\r\ra-10 -10\r110 -10\r110 60\r-10 60\r\r")
+  screen = desk.read("{type_example}2oaHut\r\ra-10 -10\r110 -10\r110 60\r-10 60\r\r")
   expect screen.contains("0 vines in 0 rows on 0.5000 ha")
   expect screen.contains("Cost, in vines 1691")
   expect desk.read("5").contains("● 161-49 C ordered, best match")
@@ -776,11 +768,9 @@ test "a plot whose obstacles leave no vine is still screened, and that reason co
   expect desk.read(each("1", "6")).contains("The obstacles leave no room for a vine.")
 }
 
-const track_keys = "aTrack\r\ra50 -10\r50 60\r\rc2\rtp\r"
-
 test "an obstacle is typed in, and the count follows its tractor, the turning room and undo" {
   var desk = Desk([finished_plot()])
-  passing = desk.read("2o{track_keys}")
+  passing = desk.read("{type_track}")
   expect desk.state.plot() == plot_with([track()])
   for words in ["Clearance 2 m", "Tractor passes", "Cost, in vines 57", "1634 vines in 19 rows"] {
     expect passing.contains(words)
@@ -816,11 +806,11 @@ test "an entry for an obstacle that's refused changes nothing" {
 
 test "each plot has its own obstacles" {
   var desk = Desk([finished_plot(), finished_plot("Le Clos")])
-  list = desk.read("2o{track_keys}1")
+  list = desk.read("{type_track}1")
   expect list.contains("Les Crais 1634") and list.contains("Le Clos 1691")
   expect desk.read("6").contains("161-49 C 3325 100 137")
 
-  _ = desk.press("1{down}3o{track_keys}")
+  _ = desk.press("1{down}{type_track.replace("2o", "3o")}")
   expect desk.state.form.plots == [plot_with([track()]), plot_with([track()], "Le Clos")]
 }
 
@@ -832,9 +822,9 @@ table ObstacleKey | keys: Str {
   tractor         | "t"
   undo            | "u"
   enter           | "\r"
-  up              | "\x1b[A"
-  down            | "\x1b[B"
-  escape          | "\x1b"
+  up              | up
+  down            | down
+  escape          | escape
   number          | "7\r"
   corner          | "70 9\r"
   other_corner    | "88 -7\r\r"
