@@ -20,6 +20,10 @@ pub fn finished_plot(name: Str = "Les Crais") -> Plot {
   }
 }
 
+pub fn plot_with(listed: List<Obstacle>, name: Str = "Les Crais") -> Plot {
+  Plot { ..finished_plot(name), obstacles: listed }
+}
+
 pub fn obstacle(name: Str, pairs: [(Int, Int)]) -> Obstacle {
   Obstacle { name, corners: corners(pairs) }
 }

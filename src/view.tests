@@ -1,5 +1,4 @@
-// A Session runs the view with no terminal.
-import extra/tui { Frame }
+import ./desk { Desk, names_after, plots_after }
 import ./form { Form, Plot }
 import ./keys {
   alt, backspace, ctrl_h, ctrl_l, down, end, escape, home, left, open_placement, paste, pause,
@@ -8,38 +7,9 @@ import ./keys {
 import ./layout
 import ./obstacles { Obstacle }
 import ./outline { Corner }
-import ./samples { corners, finished_plot, obstacle, pond, reeds, track }
+import ./samples { corners, finished_plot, obstacle, plot_with, pond, reeds, track }
 import ./tables
 import ./units { Figure, Metres }
-
-// An adviser at a terminal of 80 by 24.
-type Desk { state: App, session: ui.Session, wants_order: Bool = false }
-
-fn Desk.new(plots: List<Plot> = []) -> Desk {
-  Desk { state: App.new(Form { plots }, tables.sample()), session: ui.Session.new((80, 24), theme) }
-}
-
-fn Desk.render(edit self) -> Frame {
-  edit state = @state
-  edit wants_order = @wants_order
-  @session.render((edit provider) => with ui.View = edit provider {
-    if show(edit state) { wants_order = true }
-  })
-}
-
-// Returns the text on the screen after these keys.
-fn Desk.press(edit self, keys: Str) -> Text {
-  for burst in keys.split_text(pause) { @session.send_keys(burst, uses_alt: options.uses_alt) }
-  @render().text()
-}
-
-fn plots_after(keys: Str, plots: List<Plot> = [finished_plot()]) -> List<Plot> {
-  var desk = Desk(plots)
-  _ = desk.press(keys)
-  desk.state.form.plots
-}
-
-fn names_after(keys: Str) -> List<Text> { plots_after(keys, []).map(plot => plot.name) }
 
 test "plots are added, renamed and deleted" {
   expect names_after("aLe Pré\raquadrant 2\r") == ["Le Pré", "quadrant 2"]
@@ -486,7 +456,7 @@ test "the Order page has every word of the order at 80 columns, however long the
 
   // The screen is tall enough that nothing has to be scrolled.
   var desk = Desk { state: App.new(entered, nursery), session: ui.Session.new((80, 70), theme) }
-  shown = desk.press("6").replace("│", " ").words().list().join(" ")
+  shown = desk.read("6")
   expect desk.state.results.sheet is :ready(sheet)
     and shown.contains(sheet.text.words().list().join(" "))
 }
@@ -664,7 +634,7 @@ test "the pages show and change the selected plot, and the order has them all" {
   expect soil.contains("30%") and soil.contains("✗ 161-49 C        active lime")
   expect desk.press("5{down}\r").contains("● Fercal          ordered, your choice")
 
-  list = desk.press("1").words().list().join(" ")
+  list = desk.read("1")
   expect list.contains("Les Crais 1691 Chardonnay on 161-49 C")
   expect list.contains("Le Clos 741 Chardonnay on Fercal")
 
@@ -695,15 +665,6 @@ test "the reasons for a rootstock that's ruled out aren't headed as a recommenda
 test "the rootstocks' title says that they're from the sample" {
   var desk = Desk([finished_plot()])
   expect desk.press(each("4", "5")).contains("Rootstocks (sample tables)")
-}
-
-fn plot_with(listed: List<Obstacle>, name: Str = "Les Crais") -> Plot {
-  Plot { ..finished_plot(name), obstacles: listed }
-}
-
-// The words on the screen after these keys, without its borders or its line breaks.
-fn Desk.read(edit self, keys: Str) -> Text {
-  @press(keys).replace("│", " ").words().list().join(" ")
 }
 
 test "o opens the obstacles from the Corners and Rows pages alone, and Esc goes back" {
