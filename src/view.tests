@@ -1,227 +1,15 @@
 // What all the screens share: turning the pages, the selected plot, undo and notices. Each other
 // topic has a view_*.tests of its own.
 import ./desk { Desk, names_after, plots_after }
-import ./form { Form, Plot }
-import ./keys { down, escape, left, open_placement, right, type_example, type_soil, up }
-import ./samples { corners, finished_plot, obstacle }
-import ./tables
-
-test "plots are added, renamed and deleted" {
-  expect names_after("aLe Pré\raquadrant 2\r") == ["Le Pré", "quadrant 2"]
-  expect names_after("aA\raB\r{up}rC\r") == ["C", "B"]
-  expect names_after("aA\raB\raC\r{up}d") == ["A", "C"]
-  expect names_after("aA\rddr").is_empty()
-}
-
-test "deleting a plot or an obstacle selects the one after it" {
-  var desk = Desk()
-  _ = desk.press("aA\raB\raC\r{up}d")
-  expect desk.state.form.plots.map(plot => plot.name) == ["A", "C"]
-  expect desk.state.plot().name == "C"
-
-  _ = desk.press("2oaX\raY\raZ\r{up}dr")
-  expect desk.state.plot().obstacles == [obstacle("X", []), obstacle("Z", [])]
-  expect desk.state.entry?.text == "Z"
-}
-
-test "each change can be undone, and the results follow" {
-  expect names_after("aA\raB\rdduu") == ["A", "B"]
-  expect names_after("aA\ruu").is_empty()
-
-  var desk = Desk([finished_plot()])
-  expect not desk.press("d").contains("1691")
-  expect desk.press("u").contains("1691")
-}
-
-test "the notice of an undo goes at the next key, even one that does nothing" {
-  var desk = Desk([finished_plot()])
-  expect desk.press("rLe Clos\ru").contains("The last change was undone.")
-  expect desk.press("").contains("The last change was undone.")
-  expect not desk.press(each("2", "r", "x", "u", down, escape)).contains("undone")
-}
-
-test "the key after an undo still works, and other notices outlast a key" {
-  var desk = Desk([finished_plot()])
-  expect desk.press("rA\rrB\ruu").contains("The last change was undone.")
-  expect desk.press("2").contains("Corners, in order") and desk.state.plot() == finished_plot()
-  expect desk.press("1d2").contains("Les Crais was deleted.")
-}
-
-test "the notice of a deletion goes by itself, and the plot can still be brought back" {
-  var desk = Desk()
-  expect desk.press("{type_example}1d").contains("Les Crais was deleted. Press u to bring it back.")
-  desk.session.advance(6s)
-  expect not desk.press("").contains("was deleted")
-  expect desk.read("u").contains("Les Crais 1691")
-}
-
-test "the list has each plot's plant, or what it lacks" {
-  var desk = Desk([finished_plot(), Plot { name: "Le Clos" }])
-  screen = desk.press("")
-  expect screen.contains("Chardonnay on 161-49 C")
-    and screen.contains("needs at least three corners")
-}
+import ./form { Plot }
+import ./keys { down, escape, left, right, type_example, up }
+import ./samples { corners, finished_plot }
 
 test "digits and arrows turn the pages" {
   var desk = Desk()
   expect desk.press("2").contains("Add a plot first")
   expect desk.press("{left}{left}").contains("Press a to add one")
   expect desk.press("aA\r{right}").contains("Corners, in order")
-}
-
-test "the count follows the row direction, the spacing and the turning room" {
-  var desk = Desk([finished_plot()])
-  expect desk.press("3").contains("Turning strips: 2–3, 4–1")
-  expect desk.press("\r0\r").contains("1521 vines in 39 rows")
-  expect desk.press("").contains("Turning strips: 1–2, 3–4")
-  expect desk.press("{down}\r2\r").contains("1911 vines in 49 rows")
-  expect desk.press("{down}\r0,5\r").contains("3773 vines in 49 rows")
-  expect desk.press("{down}\r10\r").contains("2989 vines in 49 rows")
-  expect desk.press("{down}\r1\r").contains("3050 vines in 50 rows")
-}
-
-test "a plot whose sides all run nearly with its rows has no turning strip" {
-  var desk = Desk()
-  screen = desk.press("aLa Pointe\r2a0 0\r100 12\r200 0\r100 -12\r\r{type_soil}3\r90\r")
-  expect screen.contains("736 vines in 8 rows on 0.2400 ha")
-  expect screen.contains("Turning room at the row ends only")
-  expect desk.press("6").contains("Total: 31 bundles")
-}
-
-test "the vines in a row are last on the Rows page, and are picked from a list" {
-  var desk = Desk([finished_plot()])
-  expect desk.read("3").contains("Vines in a row from start")
-  expect desk.read("3{down.repeat(9)}\r{each("c", "Centred", down)}\r")
-    .contains("Vines in a row centred")
-  expect desk.read("\r{each("f", "from start", up)}\r").contains("Vines in a row from start")
-  expect desk.state.plot() == finished_plot()
-}
-
-test "a placement that isn't in the list is refused" {
-  var desk = Desk([finished_plot()])
-  expect desk.press("{open_placement}x\r").contains("Not accepted.")
-  expect desk.state.plot() == finished_plot() and not desk.state.can_undo()
-}
-
-test "the plan shows the vines where they stand once they're centred" {
-  var desk = Desk([finished_plot()])
-  expect desk.press("3{down.repeat(2)}\r60\r")
-    .contains("⡇              ⠒⠒⠒⠒⠒⠒⠒⠒⠒⠒⠒⠒⠒⠒⠒⠒⠒⠒⠒⠒⠒⠒⠒⠒⠒⠒⠂ ⢸")
-  expect desk.press("{open_placement}c\r").contains("⡇       ⠐⠒⠒⠒⠒⠒⠒⠒⠒⠒⠒⠒⠒⠒⠒⠒⠒⠒⠒⠒⠒⠒⠒⠒⠒⠒⠒⠂       ⢸")
-}
-
-test "rootstocks appear once the grape, the lime and the drought are in" {
-  var desk = Desk([Plot { name: "A" }])
-  expect desk.press("4").contains("The grape hasn't been chosen")
-  expect desk.press("\rsss\r").contains("The active lime hasn't been entered")
-  expect desk.press("{down}\r12,5\r").contains("The drought risk hasn't been entered")
-
-  screen = desk.press("{down.repeat(3)}\r{down.repeat(3)}\r")
-  expect screen.contains("Syrah") and screen.contains("12.5%") and screen.contains("severe")
-  expect screen.contains("● 140 Ru") and screen.contains("✗ 110 R           graft")
-}
-
-test "the adviser may choose among the recommended rootstocks, and no others" {
-  var desk = Desk([finished_plot()])
-  expect desk.press("5").contains("Why 161-49 C is recommended")
-  expect desk.press("{down}\r").contains("● 41 B            ordered, your choice")
-  expect desk.press("{down.repeat(20)}\r").contains("drought risk is over its limit of low")
-  expect desk.state.plot().chosen_rootstock == "41 B"
-  expect desk.press("b{up.repeat(20)}").contains("● 161-49 C        ordered, best match")
-}
-
-test "a choice that a later soil result rules out is flagged" {
-  var desk = Desk([finished_plot()])
-  screen = desk.press("5\r4{down}\r30\r5")
-  expect screen.contains("161-49 C was chosen, but is no longer recommended")
-    and not screen.contains("●")
-}
-
-test "the order follows the customer, the spares and the bundle size, and scrolls" {
-  var desk = Desk([finished_plot()])
-  expect desk.press("6").contains("Total: 70 bundles of 25, with 3% spares.")
-  screen = desk.press("cDupont\rs10\rb50\r")
-  expect screen.contains("order for Dupont")
-    and screen.contains("38 bundles of 50, with 10% spares")
-  expect desk.press(down.repeat(100)).contains("19     89   88.00")
-}
-
-test "the Order page shows what's left over, even for the sample's longest names" {
-  var desk = Desk([
-    Plot {
-      ..finished_plot(),
-      grape: "Cabernet Sauvignon",
-      active_lime: 3,
-      drought: :low,
-      chosen_rootstock: "Riparia Gloire",
-    },
-  ])
-  expect desk.press("6").words().has("8")
-}
-
-type NameLength = Int where 1 <= it <= 40
-
-test "the Order page has every word of the order at 80 columns, however long the names" (
-  grape_length: NameLength,
-  rootstock_length: NameLength,
-) {
-  (grape, rootstock) = ("G".repeat(grape_length), "R".repeat(rootstock_length))
-  nursery = tables.parse(
-    "rootstock,active lime,total lime,ipc,drought,vigour\n{rootstock},40,60,60,high,low",
-    "grape,{rootstock}\n{grape},good",
-  )
-  entered = Form { plots: [Plot { ..finished_plot(), grape }] }
-
-  // The screen is tall enough that nothing has to be scrolled.
-  var desk = Desk { state: App.new(entered, nursery), session: ui.Session.new((80, 70), theme) }
-  shown = desk.read("6")
-  expect desk.state.results.sheet is :ready(sheet)
-    and shown.contains(sheet.text.words().list().join(" "))
-}
-
-test "an unfinished plot holds up the order, and is named" {
-  var desk = Desk([finished_plot(), Plot { ..finished_plot("Le Clos"), drought: none }])
-  screen = desk.press("6")
-  expect screen.contains("Le Clos: The drought risk") and not screen.contains("w write")
-}
-
-test "a side that the plot doesn't have holds up the order, until a new corner makes it" {
-  var desk = Desk()
-  held_up = desk.read("{type_example}3\rside 5\r6w")
-  expect not desk.wants_order
-  expect held_up.contains("Les Crais: The rows follow side 5, which the plot doesn't have.")
-  expect held_up.contains("Spares: 3%") and held_up.contains("Bundle: 25 plants")
-
-  ready = desk.read("2a0 25\r\r6w")
-  expect desk.wants_order
-  expect ready.contains("161-49 C 1521 46 63") and ready.contains("39, 2.50 m apart, bearing 0°")
-}
-
-// Each choice draws a frame, so their number is bounded.
-type Choices = List<u8> where it.size <= 200
-
-const answers: List<Text> = ["7\r", "45\r", "30 80\r", "side 3\r", "\r", down]
-
-test "no keys leave the selection off the form, at any size of screen" (
-  choices: Choices,
-  columns: u8,
-  rows: u8,
-) {
-  var desk = Desk([finished_plot()])
-  desk.session.resize((Int(columns), Int(rows) / 4))
-  _ = desk.render()
-  for choice in choices {
-    events = desk.session.active_events()
-    at = Int(choice) % (events.size + answers.size)
-    if at < events.size {
-      desk.session.send_event(events[at])
-    } else {
-      desk.session.send_keys(answers[at - events.size])
-    }
-
-    _ = desk.render()
-    expect desk.state.place.plot < max(desk.state.form.plots.size, 1)
-  }
 }
 
 test "the pages show and change the selected plot, and the order has them all" {
@@ -256,12 +44,60 @@ test "an entry opens on the selected plot's own value, and undo goes back to tha
     == [18, 33]
 }
 
-test "the reasons for a rootstock that's ruled out aren't headed as a recommendation" {
+test "each change can be undone, and the results follow" {
+  expect names_after("aA\raB\rdduu") == ["A", "B"]
+  expect names_after("aA\ruu").is_empty()
+
   var desk = Desk([finished_plot()])
-  expect desk.press("5{down.repeat(20)}").contains("Why Kober 5 BB is ruled out")
+  expect not desk.press("d").contains("1691")
+  expect desk.press("u").contains("1691")
 }
 
-test "the rootstocks' title says that they're from the sample" {
+test "the notice of an undo goes at the next key, even one that does nothing" {
   var desk = Desk([finished_plot()])
-  expect desk.press(each("4", "5")).contains("Rootstocks (sample tables)")
+  expect desk.press("rLe Clos\ru").contains("The last change was undone.")
+  expect desk.press("").contains("The last change was undone.")
+  expect not desk.press(each("2", "r", "x", "u", down, escape)).contains("undone")
+}
+
+test "the key after an undo still works, and other notices outlast a key" {
+  var desk = Desk([finished_plot()])
+  expect desk.press("rA\rrB\ruu").contains("The last change was undone.")
+  expect desk.press("2").contains("Corners, in order") and desk.state.plot() == finished_plot()
+  expect desk.press("1d2").contains("Les Crais was deleted.")
+}
+
+test "the notice of a deletion goes by itself, and the plot can still be brought back" {
+  var desk = Desk()
+  expect desk.press("{type_example}1d").contains("Les Crais was deleted. Press u to bring it back.")
+  desk.session.advance(6s)
+  expect not desk.press("").contains("was deleted")
+  expect desk.read("u").contains("Les Crais 1691")
+}
+
+// Each choice draws a frame, so their number is bounded.
+type Choices = List<u8> where it.size <= 200
+
+const answers: List<Text> = ["7\r", "45\r", "30 80\r", "side 3\r", "\r", down]
+
+test "no keys leave the selection off the form, at any size of screen" (
+  choices: Choices,
+  columns: u8,
+  rows: u8,
+) {
+  var desk = Desk([finished_plot()])
+  desk.session.resize((Int(columns), Int(rows) / 4))
+  _ = desk.render()
+  for choice in choices {
+    events = desk.session.active_events()
+    at = Int(choice) % (events.size + answers.size)
+    if at < events.size {
+      desk.session.send_event(events[at])
+    } else {
+      desk.session.send_keys(answers[at - events.size])
+    }
+
+    _ = desk.render()
+    expect desk.state.place.plot < max(desk.state.form.plots.size, 1)
+  }
 }
