@@ -16,6 +16,8 @@ import ./sheet
 import ./tables
 import ./units
 
+const changed_elsewhere = "The form isn't saved: form.json was changed elsewhere"
+
 fn with_machine(scene: fn()) {
   scenarios.run(
     main.main,
@@ -42,6 +44,26 @@ fn screen(program: HostProcess) -> Text {
 fn press(program: HostProcess, keys: Str, expected: Str) {
   program.type_text(keys)
   expect becomes_true(1s, () => screen(program).contains(expected))
+}
+
+// Opens dupont, types README.md's example and these keys, and waits for that to be saved.
+fn open_example(keys: Str = "") -> HostProcess {
+  program = start_command("dupont", has_terminal: true)
+  program.type_text("{type_example}{keys}")
+  _ = tasks.sleep(1s)
+  program
+}
+
+fn saved_files(folder: Str = "dupont") -> (Text?, Text?) {
+  (read_file("{folder}/form.json"), read_file("{folder}/order.txt"))
+}
+
+fn saved_form() -> Form {
+  json.decode_strict<Form>(saved_files().0 else panic("the form is lost"))
+}
+
+fn restored_form() -> Text {
+  json.encode(Form { plots: [finished_plot(), finished_plot("Le Clos")] })
 }
 
 test "a second copy is kept out, and after a kill the work is still there" with scenarios {
@@ -126,24 +148,6 @@ test "whatever fails, the form and the order are each the old one or the new one
   })
 }
 
-const changed_elsewhere = "The form isn't saved: form.json was changed elsewhere"
-
-// Opens dupont, types README.md's example and these keys, and waits for that to be saved.
-fn open_example(keys: Str = "") -> HostProcess {
-  program = start_command("dupont", has_terminal: true)
-  program.type_text("{type_example}{keys}")
-  _ = tasks.sleep(1s)
-  program
-}
-
-fn saved_files(folder: Str = "dupont") -> (Text?, Text?) {
-  (read_file("{folder}/form.json"), read_file("{folder}/order.txt"))
-}
-
-fn saved_form() -> Form {
-  json.decode_strict<Form>(saved_files().0 else panic("the form is lost"))
-}
-
 test "an order that's left open doesn't overwrite one that has taken its name" with scenarios {
   with_machine(() => {
     first = open_example()
@@ -161,10 +165,6 @@ test "an order that's left open doesn't overwrite one that has taken its name" w
     expect saved_files("dupont-old") == renamed and saved_files() == replacement
     expect renamed is (some(_), none) and replacement is (some(_), none)
   })
-}
-
-fn restored_form() -> Text {
-  json.encode(Form { plots: [finished_plot(), finished_plot("Le Clos")] })
 }
 
 test "nothing is written over a restored form.json, until the first is put back" with scenarios {

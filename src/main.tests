@@ -41,6 +41,27 @@ fn run_program(keys: Str, tables_folder: Text? = none) -> u8 {
   code
 }
 
+fn put_form(entered: Form) {
+  io.make_folders("dupont")
+  io.save("dupont/form.json", json.encode(entered))
+}
+
+fn saved_form() -> Form { folder.load_form("dupont").0 }
+
+fn saved_names() -> List<Text> { saved_form().plots.map(plot => plot.name) }
+
+fn written_words() -> Text { io.read_text("dupont/order.txt").words().list().join(" ") }
+
+// README.md's example, as the program saved and wrote it before plots had obstacles.
+const form_before_obstacles: [u8] = embed "../test/before_obstacles/form.json"
+const order_before_obstacles: [u8] = embed "../test/before_obstacles/order.txt"
+
+// The same with the vines 1.2 m apart and a track, from before they could be centred.
+const form_before_centring: [u8] = embed "../test/before_centring/form.json"
+const order_before_centring: [u8] = embed "../test/before_centring/order.txt"
+
+// # The terminal and its keys
+
 test "q quits, and the terminal is put back" {
   // If the q were lost, the program would rightly keep running.
   run_as_written()
@@ -65,14 +86,38 @@ test "it says so if there's no terminal" {
   expect run_program("") == 1 and Log.lines.any(line => line.contains("can't use the terminal"))
 }
 
-fn saved_form() -> Form { folder.load_form("dupont").0 }
+test "Alt-D in an entry deletes neither the corner nor the plot, and Esc still closes it" {
+  run_as_written()
+  opened = "{type_example}{each("2\r", "1r")}"
 
-fn put_form(entered: Form) {
-  io.make_folders("dupont")
-  io.save("dupont/form.json", json.encode(entered))
+  // The first q would quit if the entry had closed.
+  expect run_program("{opened}{home}{alt('d')}{wait(1s)}q{escape}6wq") == 0
+  expect saved_form().plots is [plot] and plot.corners == finished_plot().corners
+  expect written_words().contains("161-49 C 1691 51 70")
 }
 
-fn saved_names() -> List<Text> { saved_form().plots.map(plot => plot.name) }
+test "with no entry open, Alt-D deletes nothing and Alt-Q doesn't quit" {
+  run_as_written()
+  before = Form { plots: [Plot { ..finished_plot(), obstacles: [samples.track()] }] }
+  put_form(before)
+  expect run_program("{each("1", "2", "2o", "2o\r")}{alt('d')}{alt('q')}6wq") == 0
+  expect saved_form() == before and io.exists("dupont/order.txt")
+}
+
+test "Alt-U leaves the list of grapes open, and undoes nothing" {
+  run_as_written()
+  expect run_program("{type_example}4\r{alt('u')}sy\r{ctrl_c}") == 130
+  expect saved_form().plots == [Plot { ..finished_plot(), grape: "Syrah" }]
+}
+
+test "Alt-B goes back a word in the customer's name" {
+  run_as_written()
+  expect run_program("{type_example}6cDomaine Martin{alt('b')}Paul \rw{ctrl_c}") == 130
+  expect saved_form().customer == "Domaine Paul Martin"
+  expect written_words().contains("70 bundles of 25")
+}
+
+// # Saving the form and reopening it
 
 test "the last change is saved however the program is left, and the form is reopened" {
   run_as_written()
@@ -109,6 +154,24 @@ test "a file that isn't a form is left alone" {
   expect Log.lines.any(line => line.contains("isn't a valid form"))
 }
 
+test "a form from before obstacles gets the order that it always did, and so does a new one" {
+  run_as_written()
+  io.make_folders("dupont")
+  io.save("dupont/form.json", form_before_obstacles)
+  expect run_program("{each("", "d{type_example}")}6wq") == 0
+  expect io.read("dupont/order.txt") == order_before_obstacles
+}
+
+test "a form from before centring gets the order that it always did" {
+  run_as_written()
+  io.make_folders("dupont")
+  io.save("dupont/form.json", form_before_centring)
+  expect run_program("6wq") == 0 and io.read("dupont/order.txt") == order_before_centring
+  expect saved_form().plots[0].planting.placement is :from_start
+}
+
+// # Writing the order
+
 test "a plot that's typed in becomes an order" {
   run_as_written()
   expect run_program("{type_example}6wq") == 0 and Log.lines.is_empty()
@@ -123,6 +186,14 @@ test "an order isn't written past a hard limit, and the old one is called out of
 
   expect run_program("4{down}\r45\r6wq") == 0 and io.read_text("dupont/order.txt") == before
   expect Log.lines.any(line => line.contains("order.txt is out of date"))
+}
+
+test "a plot that was copied in form.json has to be renamed before the order is written" {
+  run_as_written()
+  put_form(Form { plots: [finished_plot("Le Clos"), finished_plot("Le Clos")] })
+  expect run_program("6w{wait(1s)}q") == 0 and not io.exists("dupont/order.txt")
+
+  expect run_program("rLe Pré\r6wq") == 0 and io.exists("dupont/order.txt")
 }
 
 test "an order that can't be written says so" {
@@ -195,13 +266,7 @@ test "after w, a quiet success means that order.txt is the saved form's order" (
   }
 }
 
-test "a plot that was copied in form.json has to be renamed before the order is written" {
-  run_as_written()
-  put_form(Form { plots: [finished_plot("Le Clos"), finished_plot("Le Clos")] })
-  expect run_program("6w{wait(1s)}q") == 0 and not io.exists("dupont/order.txt")
-
-  expect run_program("rLe Pré\r6wq") == 0 and io.exists("dupont/order.txt")
-}
+// # The row direction
 
 test "a cleared row direction holds up the order, even after reopening" {
   run_as_written()
@@ -211,7 +276,31 @@ test "a cleared row direction holds up the order, even after reopening" {
   expect io.read_text("dupont/order.txt").contains("Gamay  161-49 C    1691")
 }
 
-fn written_words() -> Text { io.read_text("dupont/order.txt").words().list().join(" ") }
+test "a side that's entered before the corners is followed, however they're then put in" {
+  run_as_written()
+  corners = each(
+    "2a0 0\r10 0\r\rda100 0\r100 50\r0 50\r\r",
+    "2a0 0\r100 50\r\r{up}a100 0\r\r{down}a0 50\r\r",
+  )
+  expect run_program("aLes Crais\r3\rside 2\r{corners}{type_soil}6wq") == 0
+  expect written_words().contains("161-49 C 1521 46 63")
+  expect written_words().contains("Rows 39, 2.50 m apart, bearing 180°")
+}
+
+const type_cut_triangle = "aLes Crais\r2a0 0\r100 0\r100 50\r\r{type_soil}2d"
+
+test "a plot that's been cut to two corners keeps its rows, whether a side or a bearing is tried" {
+  run_as_written()
+  is_reopened = each(false, true)
+  if is_reopened { expect run_program("{type_cut_triangle}q") == 0 }
+  cut = if is_reopened { "" } else { type_cut_triangle }
+  tried = each("\r", "\rside 2\r", "90\r")
+  expect run_program("{cut}3\r{tried}{escape}2{up}a50 -60\r\r6wq") == 0
+  expect written_words().contains("161-49 C 856 26 36")
+  expect written_words().contains("Rows 20, 2.50 m apart, bearing 90°")
+}
+
+// # Obstacles
 
 test "obstacles that are typed in are on the order, which is up to date after reopening" {
   run_as_written()
@@ -256,6 +345,8 @@ test "an obstacle that's unfinished or leaves no vine holds up the order until i
   expect run_program("2od6wq") == 0 and io.read("dupont/order.txt") == order_before_obstacles
 }
 
+// # Centring
+
 const widen_spacing = "3{down.repeat(2)}\r1.2\r"
 const centre_vines = "{open_placement}c\r"
 
@@ -296,6 +387,8 @@ test "centring is saved for just its own plot, and puts the order out of date" {
   expect run_program("{down}{centre_vines}q") == 0 and written_words() == written
   expect Log.lines.any(line => line.contains("order.txt is out of date"))
 }
+
+// # The nursery's tables
 
 const sample_rootstocks: [u8] = embed "../tables/rootstocks.csv"
 const sample_grafts: [u8] = embed "../tables/grafts.csv"
@@ -346,30 +439,6 @@ test "an older order opens on the sample, and just opening it with tables change
   expect io.read_text("dupont/order.txt").contains("Gamay on 161-49 C")
 
   expect run_program("q", tables_folder: "nursery") == 0 and is_refused_for_lack_of("nursery")
-}
-
-// README.md's example, as the program saved and wrote it before plots had obstacles.
-const form_before_obstacles: [u8] = embed "../test/before_obstacles/form.json"
-const order_before_obstacles: [u8] = embed "../test/before_obstacles/order.txt"
-
-test "a form from before obstacles gets the order that it always did, and so does a new one" {
-  run_as_written()
-  io.make_folders("dupont")
-  io.save("dupont/form.json", form_before_obstacles)
-  expect run_program("{each("", "d{type_example}")}6wq") == 0
-  expect io.read("dupont/order.txt") == order_before_obstacles
-}
-
-// The same with the vines 1.2 m apart and a track, from before they could be centred.
-const form_before_centring: [u8] = embed "../test/before_centring/form.json"
-const order_before_centring: [u8] = embed "../test/before_centring/order.txt"
-
-test "a form from before centring gets the order that it always did" {
-  run_as_written()
-  io.make_folders("dupont")
-  io.save("dupont/form.json", form_before_centring)
-  expect run_program("6wq") == 0 and io.read("dupont/order.txt") == order_before_centring
-  expect saved_form().plots[0].planting.placement is :from_start
 }
 
 test "an order remembers its latest tables, however much is undone" {
@@ -445,59 +514,4 @@ test "an order opens on the sample just until it has been opened with a folder o
       expect run_program("q") == 0
     }
   }
-}
-
-test "Alt-D in an entry deletes neither the corner nor the plot, and Esc still closes it" {
-  run_as_written()
-  opened = "{type_example}{each("2\r", "1r")}"
-
-  // The first q would quit if the entry had closed.
-  expect run_program("{opened}{home}{alt('d')}{wait(1s)}q{escape}6wq") == 0
-  expect saved_form().plots is [plot] and plot.corners == finished_plot().corners
-  expect written_words().contains("161-49 C 1691 51 70")
-}
-
-test "with no entry open, Alt-D deletes nothing and Alt-Q doesn't quit" {
-  run_as_written()
-  before = Form { plots: [Plot { ..finished_plot(), obstacles: [samples.track()] }] }
-  put_form(before)
-  expect run_program("{each("1", "2", "2o", "2o\r")}{alt('d')}{alt('q')}6wq") == 0
-  expect saved_form() == before and io.exists("dupont/order.txt")
-}
-
-test "Alt-U leaves the list of grapes open, and undoes nothing" {
-  run_as_written()
-  expect run_program("{type_example}4\r{alt('u')}sy\r{ctrl_c}") == 130
-  expect saved_form().plots == [Plot { ..finished_plot(), grape: "Syrah" }]
-}
-
-test "Alt-B goes back a word in the customer's name" {
-  run_as_written()
-  expect run_program("{type_example}6cDomaine Martin{alt('b')}Paul \rw{ctrl_c}") == 130
-  expect saved_form().customer == "Domaine Paul Martin"
-  expect written_words().contains("70 bundles of 25")
-}
-
-test "a side that's entered before the corners is followed, however they're then put in" {
-  run_as_written()
-  corners = each(
-    "2a0 0\r10 0\r\rda100 0\r100 50\r0 50\r\r",
-    "2a0 0\r100 50\r\r{up}a100 0\r\r{down}a0 50\r\r",
-  )
-  expect run_program("aLes Crais\r3\rside 2\r{corners}{type_soil}6wq") == 0
-  expect written_words().contains("161-49 C 1521 46 63")
-  expect written_words().contains("Rows 39, 2.50 m apart, bearing 180°")
-}
-
-const type_cut_triangle = "aLes Crais\r2a0 0\r100 0\r100 50\r\r{type_soil}2d"
-
-test "a plot that's been cut to two corners keeps its rows, whether a side or a bearing is tried" {
-  run_as_written()
-  is_reopened = each(false, true)
-  if is_reopened { expect run_program("{type_cut_triangle}q") == 0 }
-  cut = if is_reopened { "" } else { type_cut_triangle }
-  tried = each("\r", "\rside 2\r", "90\r")
-  expect run_program("{cut}3\r{tried}{escape}2{up}a50 -60\r\r6wq") == 0
-  expect written_words().contains("161-49 C 856 26 36")
-  expect written_words().contains("Rows 20, 2.50 m apart, bearing 90°")
 }
