@@ -78,7 +78,6 @@ pub type App {
   pub place: Place = Place {},
   pub entry: Entry? = none,
   pub notice: Text = "",
-  pub save_failure: Text? = none,
   pub order_file: OrderFile = :missing,
   history: List<Frozen<Snapshot>> = [],
 }

@@ -22,7 +22,7 @@ pub fn Desk.render(edit self) -> Frame {
   edit state = @state
   edit wants_order = @wants_order
   @session.render((edit provider) => with ui.View = edit provider {
-    if view.show(edit state) { wants_order = true }
+    if view.show(edit state, save_warning: none) { wants_order = true }
   })
 }
 

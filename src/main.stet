@@ -40,30 +40,12 @@ claim before tables.sample() {
 const time_to_stop = 5s
 const save_interval = 250ms
 
-// `saved` is the form that was last read or saved. After a save that failed, that isn't known.
-type State { app: App, form_file: FormFile, saved: Form? }
-
-fn State.save(edit self, path: Path) {
-  if @saved == @app.form { return }
-  @saved = none
-  @form_file.save(path, @app.form)
-  @saved = @app.form
-}
-
-// The adviser can carry on after a failure, and the save is tried again. With nothing to save,
-// this still looks at form.json, so that a warning from `w` lasts until the file is put back.
-fn State.save_or_warn(edit self, path: Path) {
-  @app.save_failure = none
-  {
-    if @saved == @app.form { _ = @form_file.check(path) } else { @save(path) }
-  } catch failure {
-    @app.save_failure = failure.message
-  }
-}
+type State { app: App, form_file: FormFile }
 
 fn State.autosave(edit self, path: Path) {
-  is_due = @saved != @app.form or @app.save_failure is not none
-  if is_due and ui.every("save", save_interval) { @save_or_warn(path) }
+  if @form_file.due(@app.form) is not :nothing and ui.every("save", save_interval) {
+    @form_file.sync(path, @app.form)
+  }
 }
 
 fn State.write_order(edit self, path: Path) {
@@ -83,7 +65,6 @@ fn State.write_order(edit self, path: Path) {
 
   :ready(sheet) = @app.results.sheet else panic("the key is only offered for a finished order")
   _ = @form_file.check(path) catch failure {
-    @app.save_failure = failure.message
     @app.order_file = :write_failed(failure.message)
     return
   }
@@ -100,9 +81,9 @@ fn State.write_order(edit self, path: Path) {
 fn run_on_screen(edit state: State, path: Path) -> ui.Ending {
   (ending, received) = terminal.full_screen(time_to_stop, screen => with ScreenIo = screen.io() {
     // The start can no longer fail, so the order can remember its tables.
-    state.save_or_warn(path)
+    state.form_file.sync(path, state.app.form)
     ui.run(edit state, view.options, (edit draft, edit provider) => with ui.View = edit provider {
-      if view.show(edit draft.app) { draft.write_order(path) }
+      if view.show(edit draft.app, draft.form_file.warning) { draft.write_order(path) }
       draft.autosave(path)
     })
   }) catch e {
@@ -136,12 +117,14 @@ fn run(options: Options) -> ui.Ending {
 
   // The folder is on the form before there's any history, so undo can't take it off.
   opened = Form { ..saved, tables_folder: options.tables?.text() }
-  var state = State { app: App.new(opened, own_tables else tables.sample()), form_file, saved }
+  var state = State { app: App.new(opened, own_tables else tables.sample()), form_file }
   if folder.load_order(path) is some(text) { state.app.order_file = :holds(Frozen.of(text)) }
   ending = run_on_screen(edit state, path)
-  state.save(path) catch failure {
-    Console.print(json.encode(state.app.form))
-    fail Failure { message: "can't save form.json, so it's printed above: {failure.message}" }
+  if state.form_file.due(state.app.form) is :save {
+    state.form_file.save(path, state.app.form) catch failure {
+      Console.print(json.encode(state.app.form))
+      fail Failure { message: "can't save form.json, so it's printed above: {failure.message}" }
+    }
   }
 
   if state.app.order_file is :write_failed(reason) {

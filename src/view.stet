@@ -15,7 +15,7 @@ const theme = ui.Theme { inactive_selection: styles.selected }
 pub const options = ui.Options { theme, uses_alt: true, uses_mouse: false }
 
 // Returns true when the adviser asks for the order to be written.
-pub fn show(edit state: App) -> Bool {
+pub fn show(edit state: App, save_warning: Text?) -> Bool {
   // This comes first, so that it sees every key, and it passes them all on.
   ui.intercept_keys(_ => {
     state.dismiss_undo_notice()
@@ -43,7 +43,7 @@ pub fn show(edit state: App) -> Bool {
 
   if state.entry is none { common_keys(edit state) } else { entry_box(edit state) }
   notice_line(edit state)
-  if state.save_failure is some(reason) {
+  if save_warning is some(reason) {
     ui.text("The form isn't saved: {reason}", style: styles.caution)
   }
 
