@@ -95,46 +95,64 @@ fn run_on_screen(edit state: State, path: Path) -> ui.Ending {
   ending
 }
 
-fn run(options: Options) -> ui.Ending {
-  // The form that's opened names the folder that was given, if there was one.
-  claim before App.new(opened, _) { opened.tables_folder == options.tables?.text() }
+fn load_own_tables(options: Options) -> Tables? {
+  given = try options.tables
+  folder.load_tables(given.path())
+}
 
-  // These are read first, so that no folder is made for an order if they're wrong.
-  own_tables: Tables? = if options.tables is some(given) {
-    folder.load_tables(given.path())
-  } else {
-    none
-  }
-
-  path = options.folder.path()
-  _lock = folder.lock(path)
-  (saved, form_file) = folder.load_form(path)
+fn choose_tables(take own_tables: Tables?, saved: Form) -> Tables {
   if own_tables is none and saved.tables_folder is some(name) {
     fail Failure {
       message: "this order needs --tables. It was last opened with the tables in {name}",
     }
   }
 
+  own_tables else tables.sample()
+}
+
+fn open_order(options: Options, take own_tables: Tables?) -> State {
+  path = options.folder.path()
+  (saved, form_file) = folder.load_form(path)
+  nursery = choose_tables(own_tables, saved)
+
   // The folder is on the form before there's any history, so undo can't take it off.
   opened = Form { ..saved, tables_folder: options.tables?.text() }
-  var state = State { app: App.new(opened, own_tables else tables.sample()), form_file }
+  var state = State { app: App.new(opened, nursery), form_file }
   if folder.load_order(path) is some(text) { state.app.order_file = :holds(Frozen.of(text)) }
-  ending = run_on_screen(edit state, path)
-  if state.form_file.due(state.app.form) is :save {
-    state.form_file.save(path, state.app.form) catch failure {
-      Console.print(json.encode(state.app.form))
-      fail Failure { message: "can't save form.json, so it's printed above: {failure.message}" }
-    }
-  }
+  state
+}
 
-  if state.app.order_file is :write_failed(reason) {
+// There's no later try, so a form that can't be saved is printed.
+fn State.save_at_exit(edit self, path: Path) {
+  if @form_file.due(@app.form) is not :save { return }
+  @form_file.save(path, @app.form) catch failure {
+    Console.print(json.encode(@app.form))
+    fail Failure { message: "can't save form.json, so it's printed above: {failure.message}" }
+  }
+}
+
+fn State.report_on_order(self) {
+  if @app.order_file is :write_failed(reason) {
     fail Failure { message: "the order wasn't written: {reason}" }
   }
 
-  if state.app.is_written_order_stale() {
+  if @app.is_written_order_stale() {
     Log.line("vine-order: order.txt is out of date, so write it again before it's sent")
   }
+}
 
+fn run(options: Options) -> ui.Ending {
+  // The form that's opened names the folder that was given, if there was one.
+  claim before App.new(opened, _) { opened.tables_folder == options.tables?.text() }
+
+  // These are read first, so that no folder is made for an order if they're wrong.
+  own_tables = load_own_tables(options)
+  path = options.folder.path()
+  _lock = folder.lock(path)
+  var state = open_order(options, own_tables)
+  ending = run_on_screen(edit state, path)
+  state.save_at_exit(path)
+  state.report_on_order()
   ending
 }
 
