@@ -213,7 +213,8 @@ fn direction_text(direction: Direction) -> Text {
     :along_side(side) => "side {side + 1}"
     :bearing(degrees) => "{plain(degrees)}°"
     :cleared => ""
-    :paused(_, _) => "side 1"  // the only one that two corners have
+    // The plot has no sides for now, so this is a stand-in, which `direction_for` won't accept.
+    :remembered(_, _) => "side 1"
   }
 }
 

@@ -60,7 +60,7 @@ pub fn is_free_name(names: [Text], at: Size, name: Str) -> Bool {
 
 // It's been cut down to too few corners to have sides, and its rows are to run as they did.
 pub fn Plot.remembers_rows(self) -> Bool {
-  @planting.direction is :paused(_, _) and @corners.size < 3
+  @planting.direction is :remembered(_, _) and @corners.size < 3
 }
 
 // The corners at the ends of the side that the rows follow, if the plot has that side.
@@ -87,11 +87,12 @@ spec fn keeps_rows_from_turning(before: Plot, after: Plot) -> Bool {
   if before.followed_side() is some(was) {
     match after.planting.direction {
       :along_side(_) => after.followed_side() == was
-      :paused(from, to) => (from, to) == was and after.corners.size < 3
+      :remembered(from, to) => (from, to) == was and after.corners.size < 3
       :cleared => true
       :bearing(_) => false
     }
-  } else if before.planting.direction is :paused(from, to) and after.planting != before.planting {
+  } else if before.planting.direction is :remembered(from, to)
+      and after.planting != before.planting {
     after.planting.direction is :cleared
       or (after.followed_side() is some(now) and run_alike(now, (from, to)))
   } else {
@@ -112,7 +113,7 @@ pub fn Plot.change_corners(edit self, change: CornerChange) {
 // side, whose number may change.
 pub fn Plot.insert_corner(edit self, at: Size, corner: Corner) {
   claim keeps_rows_from_turning(old self, self)
-  claim if @corners.size >= 3 { @planting.direction is not :paused(_, _) }
+  claim if @corners.size >= 3 { @planting.direction is not :remembered(_, _) }
 
   count = @corners.size
   @corners.insert(at, corner)
@@ -123,7 +124,7 @@ pub fn Plot.insert_corner(edit self, at: Size, corner: Corner) {
     } else if at <= side {
       direction = :along_side(side + 1)
     }
-  } else if direction is :paused(from, to) and @corners.size >= 3 {
+  } else if direction is :remembered(from, to) and @corners.size >= 3 {
     parallel = outline.find_parallel_side(@corners, from, to)
     direction = if parallel is some(side) { :along_side(side) } else { :cleared }
   }
@@ -140,7 +141,7 @@ pub fn Plot.remove_corner(edit self, at: Size) {
     if at == side or at == end {
       direction = :cleared
     } else if count == 3 {
-      direction = :paused(@corners[side], @corners[end])
+      direction = :remembered(@corners[side], @corners[end])
     } else if at < side {
       direction = :along_side(side - 1)
     }
@@ -152,7 +153,7 @@ pub fn Plot.remove_corner(edit self, at: Size) {
 // Rows go with their side when one of its ends is moved.
 pub fn Plot.move_corner(edit self, at: Size, corner: Corner) {
   was = replace(edit @corners[at], corner)
-  if edit @planting.direction is :paused(from, to) {
+  if edit @planting.direction is :remembered(from, to) {
     if from == was { from = corner } else if to == was { to = corner }
   }
 }

@@ -1,5 +1,6 @@
 // Turns a plot to face along its rows, gives each side its strip, and plants it around its
 // obstacles.
+import json { Json }
 import ./centring
 import ./clearance { Point, Side }
 import ./obstacles { Obstacle }
@@ -14,7 +15,10 @@ pub type Direction =
   // The side that the rows followed is gone, so the adviser has to give another direction.
   | cleared
   // Deletions have left too few corners to have sides. The rows ran between these two.
-  | paused(from: Corner, to: Corner)
+  | remembered(from: Corner, to: Corner)
+
+// Forms have been saved with this spelling.
+Direction is Json { remembered as "paused" }
 
 // Where a stretch's vines stand on its ground, if that has some length left over.
 pub table Placement | title: Str {
@@ -302,7 +306,7 @@ fn axes_for(corners: [Corner], direction: Direction) -> Axes {
       // Keep the plot on the right, so that rows are numbered away from this side.
       if outline.is_clockwise(corners) { axes_toward(a, b) } else { axes_toward(b, a) }
     }
-    :cleared | :paused(_, _) => fail Problem.no_direction(none)
+    :cleared | :remembered(_, _) => fail Problem.no_direction(none)
   }
 }
 

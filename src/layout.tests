@@ -295,7 +295,7 @@ data Baseline { start: Spot, heading: Spot }
 fn Baseline.new(shape: [Corner], direction: Direction) -> Baseline {
   posts = shape.map(post)
   match direction {
-    :cleared | :paused(_, _) => panic("a plot with no direction has no rows to survey")
+    :cleared | :remembered(_, _) => panic("a plot with no direction has no rows to survey")
     :bearing(degrees) => {
       heading = (F64(degrees).to_radians().sin(), F64(degrees).to_radians().cos())
       leftmost = posts.min_by(spot => cross(spot, heading)) else panic("there are no corners")

@@ -73,8 +73,8 @@ fn Task.model(self, edit plots: List<Plot>, at: Size) -> Text {
       moved = Corner { east: Metres(-level), north: 60 }
       plot.corners.push(moved)
       match plot.planting.direction {
-        :paused(from, to) if from == was => plot.planting.direction = :paused(moved, to)
-        :paused(from, to) if to == was => plot.planting.direction = :paused(from, moved)
+        :remembered(from, to) if from == was => plot.planting.direction = :remembered(moved, to)
+        :remembered(from, to) if to == was => plot.planting.direction = :remembered(from, moved)
         else => {}
       }
 
@@ -82,7 +82,7 @@ fn Task.model(self, edit plots: List<Plot>, at: Size) -> Text {
     }
     :add_corner => {
       plot.corners.append(corners([(-20, 25)]))
-      if plot.corners is [a, b, c] and plot.planting.direction is :paused(from, to) {
+      if plot.corners is [a, b, c] and plot.planting.direction is :remembered(from, to) {
         parallel = [(a, b), (b, c), (c, a)].find_where(side => is_parallel(side, (from, to)))
         plot.planting.direction = if parallel is some(side) { :along_side(side) } else { :cleared }
       }
@@ -92,7 +92,7 @@ fn Task.model(self, edit plots: List<Plot>, at: Size) -> Text {
     :delete_corner => {
       _ = plot.corners.pop()
       if plot.corners is [first, second] and plot.planting.direction is :along_side(_) {
-        plot.planting.direction = :paused(first, second)
+        plot.planting.direction = :remembered(first, second)
       }
 
       "2d"
