@@ -2,7 +2,7 @@
 import json { Json }
 import unicode
 import ./bundles { BundleSize }
-import ./layout { Planting }
+import ./layout { Direction, Planting }
 import ./obstacles { Obstacle }
 import ./outline { Corner, CornerChange }
 import ./tables { Drought, Vigour }
@@ -60,7 +60,7 @@ pub fn is_free_name(names: [Text], at: Size, name: Str) -> Bool {
 
 // It's been cut down to too few corners to have sides, and its rows are to run as they did.
 pub fn Plot.remembers_rows(self) -> Bool {
-  @planting.direction is :remembered(_, _) and @corners.size < 3
+  @planting.direction is :remembered(_, _) and not outline.has_sides(@corners)
 }
 
 // The corners at the ends of the side that the rows follow, if the plot has that side.
@@ -102,58 +102,55 @@ spec fn keeps_rows_from_turning(before: Plot, after: Plot) -> Bool {
 
 // Unlike an obstacle, a plot has a row direction that has to keep up with its corners.
 pub fn Plot.change_corners(edit self, change: CornerChange) {
+  claim if change is :insert(_, _) | :remove(_) { keeps_rows_from_turning(old self, self) }
+  claim if change is :insert(_, _) and @corners.size >= 3 {
+    @planting.direction is not :remembered(_, _)
+  }
+
+  before = copy @corners
+  change.apply(edit @corners)
+  match @planting.direction {
+    :along_side(side) if outline.has_side(before, side) =>
+      @planting.direction = follow_side(side, change, before)
+    :remembered(from, to) =>
+      @planting.direction = follow_remembered(from, to, change, before, @corners)
+    // A side that the plot didn't have yet keeps its number.
+    :along_side(_) | :bearing(_) | :cleared => {}
+  }
+}
+
+// Rows keep to their side, whose number may change, and are cleared if it's split or loses an end.
+// If only its two ends are left, the plot has no sides, and remembers the rows instead.
+fn follow_side(side: Size, change: CornerChange, before: [Corner]) -> Direction {
+  count = before.size
+  end = (side + 1) % count
   match change {
-    :insert(at, corner) => @insert_corner(at, corner)
-    :move(at, corner) => @move_corner(at, corner)
-    :remove(at) => @remove_corner(at)
+    // The corners make a ring, so after the last is the same place as before the first.
+    :insert(at, _) if at % count == end => :cleared
+    :insert(at, _) if at <= side => :along_side(side + 1)
+    :remove(at) if at == side or at == end => :cleared
+    :remove(_) if count == 3 => :remembered(before[side], before[end])
+    :remove(at) if at < side => :along_side(side - 1)
+    :insert(_, _) | :remove(_) | :move(_, _) => :along_side(side)
   }
 }
 
-// A corner between the ends of the rows' side clears their direction. Otherwise they keep to that
-// side, whose number may change.
-pub fn Plot.insert_corner(edit self, at: Size, corner: Corner) {
-  claim keeps_rows_from_turning(old self, self)
-  claim if @corners.size >= 3 { @planting.direction is not :remembered(_, _) }
-
-  count = @corners.size
-  @corners.insert(at, corner)
-  edit direction = @planting.direction
-  if direction is :along_side(side) and side < count and count >= 3 {
-    if at % count == (side + 1) % count {
-      direction = :cleared
-    } else if at <= side {
-      direction = :along_side(side + 1)
+// Remembered rows go with either end that's moved. Once the plot has sides again, they follow one
+// that's parallel, or are cleared if there's none.
+fn follow_remembered(
+  from: Corner,
+  to: Corner,
+  change: CornerChange,
+  before: [Corner],
+  after: [Corner],
+) -> Direction {
+  match change {
+    :move(at, corner) if before[at] == from => :remembered(corner, to)
+    :move(at, corner) if before[at] == to => :remembered(from, corner)
+    :insert(_, _) if outline.has_sides(after) => {
+      parallel = outline.find_parallel_side(after, from, to)
+      if parallel is some(side) { :along_side(side) } else { :cleared }
     }
-  } else if direction is :remembered(from, to) and @corners.size >= 3 {
-    parallel = outline.find_parallel_side(@corners, from, to)
-    direction = if parallel is some(side) { :along_side(side) } else { :cleared }
-  }
-}
-
-// Deleting either end of the rows' side clears their direction.
-pub fn Plot.remove_corner(edit self, at: Size) {
-  claim keeps_rows_from_turning(old self, self)
-
-  count = @corners.size
-  edit direction = @planting.direction
-  if direction is :along_side(side) and side < count and count >= 3 {
-    end = (side + 1) % count
-    if at == side or at == end {
-      direction = :cleared
-    } else if count == 3 {
-      direction = :remembered(@corners[side], @corners[end])
-    } else if at < side {
-      direction = :along_side(side - 1)
-    }
-  }
-
-  @corners.remove(at)
-}
-
-// Rows go with their side when one of its ends is moved.
-pub fn Plot.move_corner(edit self, at: Size, corner: Corner) {
-  was = replace(edit @corners[at], corner)
-  if edit @planting.direction is :remembered(from, to) {
-    if from == was { from = corner } else if to == was { to = corner }
+    :insert(_, _) | :remove(_) | :move(_, _) => :remembered(from, to)
   }
 }

@@ -19,7 +19,7 @@ test "rows keep to their side when a corner is added, unless it's between that s
   (side, at) = (each(0..5), each(0..=5))
   var plot = following(side)
   start = start_of_side(plot)
-  plot.insert_corner(at, Corner { east: 1, north: 1 })
+  plot.change_corners(:insert(at, Corner { east: 1, north: 1 }))
   if at == side + 1 or (side, at) == (4, 0) {
     expect plot.planting.direction == :cleared
   } else {
@@ -31,7 +31,7 @@ test "rows keep to their side when a corner is deleted, unless it's one of that 
   (side, removed) = (each(0..5), each(0..5))
   var plot = following(side)
   start = start_of_side(plot)
-  plot.remove_corner(removed)
+  plot.change_corners(:remove(removed))
   if removed == side or removed == (side + 1) % 5 {
     expect plot.planting.direction == :cleared
   } else {
@@ -43,16 +43,16 @@ test "a new plot needs no direction, even if its first two corners are corrected
   [a, b, c] = corners([(0, 0), (100, 0), (100, 50)]) else panic("there are three")
   var plot = Plot { name: "A", corners: [a, b] }
   removed = each(0, 1)
-  plot.remove_corner(removed)
-  plot.insert_corner(1, [a, b][removed])
-  plot.insert_corner(each(1, 2), c)
+  plot.change_corners(:remove(removed))
+  plot.change_corners(:insert(1, [a, b][removed]))
+  plot.change_corners(:insert(each(1, 2), c))
   expect plot.planting == Planting {}
 }
 
 fn direction_after_starting_again(typed: [(Int, Int)]) -> layout.Direction {
   var plot = following(0)
-  for at in reverse 0..5 { plot.remove_corner(at) }
-  for at, corner in corners(typed) { plot.insert_corner(at, corner) }
+  for at in reverse 0..5 { plot.change_corners(:remove(at)) }
+  for at, corner in corners(typed) { plot.change_corners(:insert(at, corner)) }
   plot.planting.direction
 }
 
@@ -64,9 +64,9 @@ test "a plot that's emptied from its last corner and typed again asks only if it
 
 test "rows go with their side if it's moved while the plot has no other corner" {
   var plot = following(0)
-  for at in reverse 2..5 { plot.remove_corner(at) }
-  plot.move_corner(each(0, 1), Corner { east: 50, north: 5 })
-  plot.insert_corner(2, Corner { east: 100, north: 50 })
+  for at in reverse 2..5 { plot.change_corners(:remove(at)) }
+  plot.change_corners(:move(each(0, 1), Corner { east: 50, north: 5 }))
+  plot.change_corners(:insert(2, Corner { east: 100, north: 50 }))
   expect plot.planting.direction == :along_side(0)
 }
 
@@ -77,16 +77,16 @@ test "the direction is asked for again if the side that's remembered has no leng
     planting: Planting { direction: :along_side(1) },
   }
 
-  for _ in 0..2 { plot.remove_corner(0) }
-  for at, corner in corners([(100, 50), (0, 50)]) { plot.insert_corner(at + 1, corner) }
+  for _ in 0..2 { plot.change_corners(:remove(0)) }
+  for at, corner in corners([(100, 50), (0, 50)]) { plot.change_corners(:insert(at + 1, corner)) }
   expect plot.planting.direction == :cleared
 }
 
 test "corners at opposite ends of the coordinates' range can be retyped" {
   far = 10_000_000
   var plot = Plot { name: "A", corners: corners([(-far, -far), (far, far), (far, -far)]) }
-  plot.remove_corner(2)
-  plot.insert_corner(1, corners([(-far, far)])[0])
+  plot.change_corners(:remove(2))
+  plot.change_corners(:insert(1, corners([(-far, far)])[0]))
   expect plot.planting.direction == :along_side(2)
 }
 
@@ -120,8 +120,8 @@ test "however corners come and go, any rows run as they did at first" (side: Pos
     count = plot.corners.size
     match step {
       :add(at, east, north) =>
-        plot.insert_corner(Int(at) % (count + 1), corners([(east * 10, north * 10)])[0])
-      :delete(at) => if count > 0 { plot.remove_corner(Int(at) % count) }
+        plot.change_corners(:insert(Int(at) % (count + 1), corners([(east * 10, north * 10)])[0]))
+      :delete(at) => if count > 0 { plot.change_corners(:remove(Int(at) % count)) }
       :accept_direction => accept_direction(edit plot)
     }
 

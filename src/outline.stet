@@ -35,9 +35,16 @@ pub fn Flaw.message(self) -> Text {
   }
 }
 
+// Two corners enclose nothing, so the line between them doesn't count as a side.
+pub fn has_sides(corners: [Corner]) -> Bool { corners.size >= 3 }
+
+pub fn has_side(corners: [Corner], side: Size) -> Bool {
+  has_sides(corners) and side < corners.size
+}
+
 pub fn find_flaw(corners: [Corner]) -> Flaw? {
   count = corners.size
-  if count < 3 { return :too_few_corners }
+  if not has_sides(corners) { return :too_few_corners }
   if find_flawed_pair(corners) is some(flaw) { return flaw }
 
   for b in 2..count {
