@@ -3,7 +3,8 @@ import ./fields { Field, ObstacleField, Refused }
 import ./form { Form, Plot }
 import ./obstacles { Obstacle }
 import ./outline { Corner, CornerChange }
-import ./results { PlotResults, Results }
+import ./plan { Findings }
+import ./results { Results }
 import ./spelling
 import ./tables { Tables }
 
@@ -165,7 +166,7 @@ fn App.select_last_corner(edit self) { @place.line = max(@corners().size - 1, 0)
 pub fn App.has_plot(self) -> Bool { not @form.plots.is_empty() }
 pub fn App.plot(self) -> read Plot { @form.plots[@place.plot] }
 pub fn App.obstacle(self) -> read Obstacle { @plot().obstacles[@place.obstacle] }
-pub fn App.plot_results(self) -> read PlotResults { @results.plots[@place.plot] }
+pub fn App.findings(self) -> read Findings { @results.plots[@place.plot] }
 
 // The corners that the adviser is working on: the open obstacle's, or else the selected plot's.
 pub fn App.corners(self) -> [Corner] {

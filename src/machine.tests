@@ -10,8 +10,7 @@ import server/scenarios {
 import ./form { Form, Plot }
 import ./keys { down, type_example }
 import ./main
-import ./order
-import ./samples { finished_plot }
+import ./samples { finished_plot, order_for }
 import ./sheet
 import ./tables
 import ./units
@@ -123,7 +122,7 @@ test "the Order page says whether order.txt is that of the form as it stands" wi
 test "whatever fails, the form and the order are each the old one or the new one" with scenarios {
   before = Form { plots: [finished_plot(), finished_plot("Le Clos")] }
   after = Form { plots: [finished_plot(), Plot { ..finished_plot("Le Clos"), active_lime: 30 }] }
-  sheets = [before, after].map(entered => sheet.write(order.draw_up(entered, tables.sample())))
+  sheets = [before, after].map(entered => sheet.write(order_for(entered, tables.sample())))
   with_machine(() => {
     write_file("dupont/form.json", json.encode(before))
     write_file("dupont/order.txt", sheets[0])

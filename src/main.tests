@@ -7,8 +7,7 @@ import ./keys {
   alt, ctrl_c, down, escape, home, open_placement, pause, type_example, type_obstacle, type_pond,
   type_soil, type_track, up,
 }
-import ./order
-import ./samples { finished_plot }
+import ./samples { finished_plot, order_for }
 import ./sheet
 
 with Env = FakeEnv { vars: Map(), arguments: ["dupont"] },
@@ -261,7 +260,7 @@ test "after w, a quiet success means that order.txt is the saved form's order" (
 
   if respites.is_empty() and steps.last() is none | some(:write) { expect is_quiet_success }
   if is_quiet_success {
-    drawn = order.draw_up(saved_form(), tables.sample())
+    drawn = order_for(saved_form(), tables.sample())
     expect folder.load_order("dupont") == sheet.write(drawn)
   }
 }

@@ -2,7 +2,7 @@
 import unicode
 import ./bundles { BundleSize, Packing }
 import ./form { Form }
-import ./plan { Gap, Plan }
+import ./plan { Findings, Gap, Plan }
 import ./tables { Tables }
 import ./units { Percent }
 
@@ -29,7 +29,15 @@ pub fn Unfinished.message(self) -> Text {
   }
 }
 
-pub fn draw_up(entered: Form, nursery: Tables) -> Order {
+// Each of the form's plots has its findings, in the same order.
+pub spec fn assesses_every_plot(findings: [Findings], entered: Form, nursery: Tables) -> Bool {
+  findings.size == entered.plots.size
+    and every at, found in findings { plan.are_findings_of(found, entered.plots[at], nursery) }
+}
+
+pub fn draw_up(entered: Form, nursery: Tables, findings: [Findings]) -> Order {
+  proved require assesses_every_plot(findings, entered, nursery)
+
   // Every plot is on the order, with its own count and a rootstock that suits it.
   claim if succeeds {
     result.plans.size == entered.plots.size and every at, settled in result.plans {
@@ -63,7 +71,7 @@ pub fn draw_up(entered: Form, nursery: Tables) -> Order {
   var plans = List<Plan>()
   for at, plot in entered.plots {
     if not form.is_free_name(names, at, plot.name) { fail Unfinished.unclear_name(at) }
-    plans.push(plan.settle(plot, nursery) catch gap { fail Unfinished.plot(plot.name, gap) })
+    plans.push(plan.settle(plot, findings[at]) catch gap { fail Unfinished.plot(plot.name, gap) })
   }
 
   Order {

@@ -1,8 +1,8 @@
 import ./form { Plot }
-import ./samples { finished_plot }
+import ./samples { finished_plot, order_for }
 
 fn summary(plots: List<Plot>) -> List<Text> {
-  draw_up(Form { plots }, tables.sample()).lines.map(line => {
+  order_for(Form { plots }, tables.sample()).lines.map(line => {
     Packing { vines, spares, bundles: count, left_over } = line.packing
     "{line.kind.grape}/{line.kind.rootstock}: {vines} + {spares} in {count}, {left_over} over"
   })

@@ -70,9 +70,9 @@ fn plot_cell(state: App, at: Size, column: Size) {
       align: :right,
     )
     else => if found.gap is some(gap) {
-      ui.text(gap, style: styles.caution)
+      ui.text(gap.message(), style: styles.caution)
     } else if plot.grape is some(grape) and found.rootstock is :ready(rootstock) {
-      ui.label("{grape} on {rootstock}")
+      ui.label("{grape} on {rootstock.name}")
     }
   }
 }
@@ -204,7 +204,7 @@ pub fn obstacle(edit state: App) {
 }
 
 fn cost_text(state: App, at: Size) -> Text {
-  if state.plot_results().layout is :ready(laid_out) { "{laid_out.costs.alone[at]}" } else { "–" }
+  if state.findings().layout is :ready(laid_out) { "{laid_out.costs.alone[at]}" } else { "–" }
 }
 
 fn field_panel(edit state: App, title: Str, listed: [Field]) {
@@ -244,9 +244,9 @@ fn ground(state: App) {
   }
 
   ui.panel("Plan", width: :fill, padding: (1, 0), () => {
-    match state.plot_results().layout {
+    match state.findings().layout {
       :blocked(reason) => {
-        ui.text(reason, style: styles.caution)
+        ui.text(reason.message(), style: styles.caution)
         ui.canvas((edit frame) => map.draw(edit frame, plot, none, selected))
       }
       :ready(laid_out) => {
@@ -280,8 +280,8 @@ pub fn soil(edit state: App) {
   ui.row(height: :fill, () => {
     field_panel(edit state, "Grape and soil", soil_fields)
     ui.panel(rootstocks_title(state), width: :fill, padding: (1, 0), () => {
-      match state.plot_results().screening {
-        :blocked(reason) => ui.text(reason, style: styles.caution)
+      match state.findings().screening {
+        :blocked(reason) => ui.text(reason.message(), style: styles.caution)
         :ready(screened) => for rootstock in screened.all() {
           verdict_line(state, screened, rootstock)
         }
@@ -291,17 +291,17 @@ pub fn soil(edit state: App) {
 }
 
 pub fn rootstocks(edit state: App) {
-  found = copy state.plot_results()
+  found = copy state.findings()
   match found.screening {
     :blocked(reason) => ui.panel(
       rootstocks_title(state),
       height: :fill,
       padding: (1, 0),
-      () => ui.text(reason, style: styles.caution),
+      () => ui.text(reason.message(), style: styles.caution),
     )
     :ready(screened) => {
       ranking(edit state, screened)
-      if found.rootstock is :blocked(reason) { ui.text(reason, style: styles.bad) }
+      if found.rootstock is :blocked(reason) { ui.text(reason.message(), style: styles.bad) }
     }
   }
 
@@ -341,7 +341,7 @@ fn verdict_line(state: App, screened: Screening, rootstock: Rootstock) {
   if not screened.recommended.has(rootstock) {
     broken = screened.needs.broken_limits(rootstock).map(limit => limit.title)
     ui.label("✗ {name} {broken.join(", ")}", style: styles.muted)
-  } else if state.plot_results().rootstock == :ready(rootstock.name) {
+  } else if state.findings().rootstock is :ready(ordered) and ordered.name == rootstock.name {
     why = if state.plot().chosen_rootstock is none { "best match" } else { "your choice" }
     ui.label("● {name} ordered, {why}", style: styles.ordered)
   } else {
@@ -354,7 +354,7 @@ pub fn order(edit state: App) -> Bool {
   ui.panel("Order", height: :fill, padding: (1, 0), () => {
     match state.results.sheet {
       :blocked(reason) => {
-        ui.text("The order can't be written yet. {reason}", style: styles.caution)
+        ui.text("The order can't be written yet. {reason.message()}", style: styles.caution)
         for field in [Field.spare_rate, Field.bundle_size] {
           ui.label("{field.label}: {field_value(state, field)}")
         }

@@ -53,7 +53,7 @@ spec fn are_needs_of(needs: Needs, plot: Plot, nursery: Tables) -> Bool {
 }
 
 // Of the nursery's rootstocks, just those that pass the plot's hard limits are recommended.
-pub spec fn screens_for(screened: Screening, plot: Plot, nursery: Tables) -> Bool {
+spec fn screens_for(screened: Screening, plot: Plot, nursery: Tables) -> Bool {
   needs = screened.needs
   are_needs_of(needs, plot, nursery)
     and (every rootstock in screened.recommended {
@@ -80,26 +80,83 @@ pub spec fn counts_its_plot(plan: Plan) -> Bool {
     and plan.vines == plan.layout.rows.sum(row => row.stretches.sum(stretch => stretch.vines))
 }
 
-pub fn settle(plot: Plot, nursery: Tables) -> Plan {
-  claim if succeeds {
-    result.plot == plot and counts_its_plot(result) and suits_its_plot(result, nursery)
-  }
+// A part that can't be worked out yet holds the reason why.
+pub type Outcome<T, Reason> = ready(T) | blocked(Reason)
 
-  laid_out = layout.lay_out(plot.corners, plot.obstacles, plot.planting) catch problem {
-    fail Gap.layout(problem)
-  }
-
-  vines = laid_out.vines()
-  if vines == 0 {
-    fail if laid_out.costs.together > 0 { Gap.no_vines_left } else { Gap.no_vines }
-  }
-
-  if obstacles.find_unclear_name(plot.obstacles) is some(at) { fail Gap.unclear_obstacle_name(at) }
-  screened = screen(plot, nursery)
-  Plan { plot, layout: laid_out, vines, rootstock: pick(plot, screened), screening: screened }
+// As much as can be worked out for a plot. The pages show each part that's ready, even if another
+// isn't. `gap` is the first thing that keeps the plot off the order.
+pub type Findings {
+  pub readonly layout: Outcome<Layout, Gap>,
+  pub readonly screening: Outcome<Screening, Gap>,
+  pub readonly rootstock: Outcome<Rootstock, Gap>,
+  pub readonly gap: Gap?,
 }
 
-pub fn screen(plot: Plot, nursery: Tables) -> Screening {
+// The pages show a plot before it has a plan, so they don't get these guarantees from one.
+pub spec fn are_findings_of(found: Findings, plot: Plot, nursery: Tables) -> Bool {
+  opaque
+  (if found.layout is :ready(laid_out) {
+    layout.follows(laid_out, plot.corners, plot.obstacles, plot.planting)
+  })
+    and (if found.screening is :ready(screened) { screens_for(screened, plot, nursery) })
+    and if found.rootstock is :ready(rootstock) {
+      found.screening is :ready(screened)
+        and screened.recommended.has(rootstock)
+        and if plot.chosen_rootstock is some(name) { rootstock.name == name }
+    }
+}
+
+// This is the only place where a plot is laid out or screened.
+pub fn assess(plot: Plot, nursery: Tables) -> Findings {
+  claim are_findings_of(result, plot, nursery)
+
+  laid_out: Outcome<Layout, Gap> = {
+    :ready(layout.lay_out(plot.corners, plot.obstacles, plot.planting))
+  } catch problem {
+    :blocked(:layout(problem))
+  }
+
+  screened: Outcome<Screening, Gap> = { :ready(screen(plot, nursery)) } catch gap { :blocked(gap) }
+  rootstock: Outcome<Rootstock, Gap> = match screened {
+    :ready(ranked) => { :ready(pick(plot, ranked)) } catch gap { :blocked(gap) }
+    :blocked(gap) => :blocked(gap)
+  }
+
+  gap = first_gap(plot, laid_out, rootstock)
+  Findings { layout: laid_out, screening: screened, rootstock, gap }
+}
+
+fn first_gap(
+  plot: Plot,
+  laid_out: Outcome<Layout, Gap>,
+  rootstock: Outcome<Rootstock, Gap>,
+) -> Gap? {
+  match laid_out {
+    :blocked(gap) => return gap
+    :ready(planted) => if planted.vines() == 0 {
+      return if planted.costs.together > 0 { :no_vines_left } else { :no_vines }
+    }
+  }
+
+  if obstacles.find_unclear_name(plot.obstacles) is some(at) { return :unclear_obstacle_name(at) }
+  if rootstock is :blocked(gap) { gap } else { none }
+}
+
+pub fn settle(plot: Plot, found: Findings) -> Plan {
+  claim every nursery: Tables {
+    if succeeds and are_findings_of(found, plot, nursery) {
+      result.plot == plot and counts_its_plot(result) and suits_its_plot(result, nursery)
+    }
+  }
+
+  if found.gap is some(gap) { fail gap }
+  :ready(laid_out) = found.layout else panic("a blocked layout is a gap")
+  :ready(screened) = found.screening else panic("a blocked screening is a gap")
+  :ready(rootstock) = found.rootstock else panic("a blocked rootstock is a gap")
+  Plan { plot, layout: laid_out, vines: laid_out.vines(), screening: screened, rootstock }
+}
+
+fn screen(plot: Plot, nursery: Tables) -> Screening {
   claim if succeeds { screens_for(result, plot, nursery) }
 
   name = plot.grape else fail Gap.no_grape
@@ -117,7 +174,7 @@ pub fn screen(plot: Plot, nursery: Tables) -> Screening {
 
 // A choice that has stopped being recommended isn't quietly replaced, as the grower may have agreed
 // to it.
-pub fn pick(plot: Plot, screened: Screening) -> Rootstock {
+fn pick(plot: Plot, screened: Screening) -> Rootstock {
   best = screened.recommended.first() else fail Gap.nothing_suits
   name = plot.chosen_rootstock else return best
   screened.recommended.first_where(rootstock => rootstock.name == name)

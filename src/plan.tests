@@ -1,6 +1,6 @@
 import ./samples { corners, finished_plot, obstacle, track }
 
-fn rootstock_for(plot: Plot) -> Text { settle(plot, tables.sample()).rootstock.name }
+fn rootstock_for(plot: Plot) -> Text { settle(plot, assess(plot, tables.sample())).rootstock.name }
 
 test "a plot gets the best recommendation, unless the adviser chose another" {
   expect rootstock_for(finished_plot()) == "161-49 C"

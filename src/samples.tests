@@ -1,7 +1,10 @@
 // Values that the tests of several modules share.
-import ./form { Plot }
+import ./form { Form, Plot }
 import ./obstacles { Obstacle }
+import ./order { Order }
 import ./outline { Corner }
+import ./plan
+import ./tables { Tables }
 import ./units { Metres }
 
 // Each pair is (east, north) in whole metres.
@@ -52,4 +55,8 @@ pub fn reeds() -> Obstacle {
 // It's outside finished_plot, but near enough to take its first row.
 pub fn stream() -> Obstacle {
   Obstacle { ..obstacle("Stream", [(-20, -2), (120, -2)]), clearance: 5 }
+}
+
+pub fn order_for(entered: Form, nursery: Tables) -> Order {
+  order.draw_up(entered, nursery, entered.plots.map(plot => plan.assess(plot, nursery)))
 }

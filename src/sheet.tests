@@ -1,7 +1,7 @@
 import ./bundles { BundleSize }
 import ./form { Form, Plot }
 import ./layout { Placement, Planting }
-import ./samples { corners, finished_plot, obstacle, pond, reeds, track }
+import ./samples { corners, finished_plot, obstacle, order_for, pond, reeds, track }
 import ./units { Bearing, Metres, Percent }
 
 const rootstocks_csv = """
@@ -17,7 +17,7 @@ test "an order has its bundles, its reasons and its rows" {
   // The second row leaves the plot from 26.67 m to 33.33 m, and needs 6 m to turn on each side.
   notched = corners([(0, 0), (0, 60), (6, 60), (6, 40), (3, 30), (6, 20), (6, 0)])
   plot = Plot { ..finished_plot(), corners: notched }
-  expect write(order.draw_up(Form { customer: "Domaine Hélène", plots: [plot] }, nursery)) == """
+  expect write(order_for(Form { customer: "Domaine Hélène", plots: [plot] }, nursery)) == """
     Grafted vine order for Domaine Hélène
     =====================================
 
@@ -67,7 +67,7 @@ test "an order has its bundles, its reasons and its rows" {
 
 test "an order says if it rests on the sample tables, or on the adviser's choice" {
   plot = Plot { ..finished_plot(), chosen_rootstock: "Fercal" }
-  text = write(order.draw_up(Form { plots: [plot] }, tables.sample()))
+  text = write(order_for(Form { plots: [plot] }, tables.sample()))
   expect text.contains("SAMPLE tables") and text.contains("the adviser's choice:\n  Fercal")
 }
 
@@ -81,7 +81,7 @@ test "each plot's measurements are its own" {
   }
 
   entered = Form { plots: [finished_plot(), Plot { ..finished_plot("Le Clos"), planting }] }
-  expect write(order.draw_up(entered, tables.sample())).contains("""
+  expect write(order_for(entered, tables.sample())).contains("""
     Vines         3050, 0.50 m apart
     Rows          50, 2.00 m apart, bearing 0°
     Turning room  10.00 m
@@ -91,7 +91,7 @@ test "each plot's measurements are its own" {
 
 test "a centred plot's Vines line says so, and its row list has the vines where they stand" {
   plot = Plot { ..finished_plot(), planting: Planting { vine_spacing: 1.2, placement: :centred } }
-  text = write(order.draw_up(Form { plots: [plot] }, tables.sample()))
+  text = write(order_for(Form { plots: [plot] }, tables.sample()))
   expect text.contains("\nVines         1406, 1.20 m apart, centred\n")
   expect table_after(text, "from the first vine to the last:\n").map(words => words.join(" "))
     == List.filled_by(19, at => {
@@ -102,12 +102,12 @@ test "a centred plot's Vines line says so, and its row list has the vines where 
 
 test "a name can't add a line to the order" {
   plot = finished_plot("Clos\nTotal: 1 bundle")
-  expect write(order.draw_up(Form { plots: [plot] }, tables.sample())).count("\nTotal:") == 1
+  expect write(order_for(Form { plots: [plot] }, tables.sample())).count("\nTotal:") == 1
 }
 
 test "a plot's section lists its obstacles, and counts only the vines that they leave" {
   plot = Plot { ..finished_plot(), obstacles: [pond(), reeds(), track()] }
-  text = write(order.draw_up(Form { plots: [plot] }, tables.sample()))
+  text = write(order_for(Form { plots: [plot] }, tables.sample()))
   expect text.contains("""
     Side margin   1.50 m
 
@@ -131,7 +131,7 @@ test "a plot's section lists its obstacles, and counts only the vines that they 
 
 test "an obstacle's name can't add a line to the order" {
   plot = Plot { ..finished_plot(), obstacles: [obstacle("Hut\nTotal: 1 bundle", [(5, 5)])] }
-  expect write(order.draw_up(Form { plots: [plot] }, tables.sample())).count("\nTotal:") == 1
+  expect write(order_for(Form { plots: [plot] }, tables.sample())).count("\nTotal:") == 1
 }
 
 // What follows is a clerk's check of a written order, from its text and the form alone. There are
@@ -187,7 +187,7 @@ fn listed_vines(section: Str, spacing: Spacing) -> Int {
 
 fn audit(sketches: [Sketch], spare_rate: Percent, bundle_size: BundleSize) {
   plots = List.filled_by(sketches.size, at => sketches[at].plot("Plot {at}"))
-  text = write(order.draw_up(Form { spare_rate, bundle_size, plots }, tables.sample()))
+  text = write(order_for(Form { spare_rate, bundle_size, plots }, tables.sample()))
   sections = text.split_text("\nPlot ").list()
   expect sections.size == plots.size + 1
 

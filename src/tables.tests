@@ -1,6 +1,5 @@
 import ./form { Form, Plot }
-import ./order
-import ./samples { finished_plot }
+import ./samples { finished_plot, order_for }
 import ./sheet
 
 const header = "rootstock,active lime,total lime,ipc,drought,vigour\n"
@@ -131,7 +130,7 @@ test "every rootstock's limits are read back as they were written" (
 fn sample_warning(rootstocks_csv: Str, grafts_csv: Str) -> Text? {
   nursery = parse(rootstocks_csv, grafts_csv)
   plot = Plot { ..finished_plot(), grape: nursery.grapes[0].name }
-  drawn = order.draw_up(Form { plots: [plot] }, nursery)
+  drawn = order_for(Form { plots: [plot] }, nursery)
   sheet.write(drawn).lines().first_where(line => line.contains("SAMPLE")).map(line => Text(line))
 }
 

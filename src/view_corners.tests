@@ -6,7 +6,7 @@ import ./samples { corners, finished_plot }
 import ./units
 
 fn rows_and_bearing(desk: Desk) -> (Size, units.Bearing) {
-  :ready(laid_out) = desk.state.plot_results().layout else panic("the plot has no rows")
+  :ready(laid_out) = desk.state.findings().layout else panic("the plot has no rows")
   (laid_out.rows.size, laid_out.axes.bearing())
 }
 
