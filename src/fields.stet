@@ -9,7 +9,7 @@ import ./outline { Corner }
 import ./tables { Drought, Tables, Vigour }
 import ./units {
   Bearing, ChlorosisIndex, Clearance, Coordinate, Degrees, Figure, Margin, Metres, Percent, Spacing,
-  TurningRoom, plain,
+  TurningRoom, number_text,
 }
 
 pub table Field | label: Str       | unit: Str | hint: Str {
@@ -51,10 +51,10 @@ pub fn Field.get(self, entered: Form, at: Size) -> Text {
   match self {
     :plot_name => plots[at].name
     :direction => direction_text(plots[at].planting.direction)
-    :row_spacing => plain(plots[at].planting.row_spacing)
-    :vine_spacing => plain(plots[at].planting.vine_spacing)
-    :turning_room => plain(plots[at].planting.turning_room)
-    :side_margin => plain(plots[at].planting.side_margin)
+    :row_spacing => number_text(plots[at].planting.row_spacing)
+    :vine_spacing => number_text(plots[at].planting.vine_spacing)
+    :turning_room => number_text(plots[at].planting.turning_room)
+    :side_margin => number_text(plots[at].planting.side_margin)
     :placement => plots[at].planting.placement.title
     :grape => plots[at].grape else ""
     :active_lime => figure_text(plots[at].active_lime)
@@ -172,7 +172,7 @@ pub fn ObstacleField.choices(self) -> List<Text> {
 pub fn ObstacleField.get(self, obstacle: Obstacle) -> Text {
   match self {
     :obstacle_name => obstacle.name
-    :clearance => plain(obstacle.clearance)
+    :clearance => number_text(obstacle.clearance)
     :tractor => obstacle.tractor.name
   }
 }
@@ -194,7 +194,7 @@ fn free_name(names: [Text], at: Size, name: Str) -> Text {
   name
 }
 
-fn figure_text(figure: Figure?) -> Text { plain(figure else return "") }
+fn figure_text(figure: Figure?) -> Text { number_text(figure else return "") }
 
 fn number<D: Decimal>(text: Str) -> D { units.read<D>(text) else fail Refused {} }
 fn whole_number(text: Str) -> Int { text.trim().to_int() else fail Refused {} }
@@ -211,7 +211,7 @@ fn chlorosis_index(text: Str) -> ChlorosisIndex {
 fn direction_text(direction: Direction) -> Text {
   match direction {
     :along_side(side) => "side {side + 1}"
-    :bearing(degrees) => "{plain(degrees)}°"
+    :bearing(degrees) => "{number_text(degrees)}°"
     :cleared => ""
     // The plot has no sides for now, so this is a stand-in, which `direction_for` won't accept.
     :remembered(_, _) => "side 1"
@@ -244,7 +244,9 @@ fn read_placement(text: Str) -> Placement {
 
 pub const corner_hint = "Metres east, then north, as in: 120.5 48"
 
-pub fn corner_text(corner: Corner) -> Text { "{plain(corner.east)} {plain(corner.north)}" }
+pub fn corner_text(corner: Corner) -> Text {
+  "{number_text(corner.east)} {number_text(corner.north)}"
+}
 
 // An entry joins a paste's lines, which would make "40,0" and "40,50" the one corner 40, 40.5.
 pub fn refuse_pasted_corners(pasted: Str) -> Refused? {

@@ -193,9 +193,9 @@ pub fn lay_out(corners: [Corner], avoided: [Obstacle], planting: Planting) -> La
 
 // Centring changes no count and no cost, and neither moves a row sideways nor renumbers it.
 pub proof fn centring_only_slides(corners: [Corner], avoided: [Obstacle], planting: Planting) {
-  spec plain = Planting { ..planting, placement: :from_start }
+  spec from_start = Planting { ..planting, placement: :from_start }
   spec slid = Planting { ..planting, placement: :centred }
-  claim if lay_out(corners, avoided, plain) returns before {
+  claim if lay_out(corners, avoided, from_start) returns before {
     if lay_out(corners, avoided, slid) returns after {
       centring.only_slides(before.rows, after.rows)
         and rows.vines_in(after.rows) == rows.vines_in(before.rows)
@@ -204,7 +204,7 @@ pub proof fn centring_only_slides(corners: [Corner], avoided: [Obstacle], planti
     }
   }
 
-  if lay_out(corners, avoided, plain) returns before {
+  if lay_out(corners, avoided, from_start) returns before {
     if lay_out(corners, avoided, slid) returns after {
       centring.sliding_keeps_count(before.rows, after.rows)
     }

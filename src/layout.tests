@@ -155,12 +155,12 @@ test "each stretch of a row that a tree cuts is centred on its own ground" {
 
 test "a track costs the same whether or not the rows are centred" {
   crossing = Obstacle { ..track(), corners: corners([(40, -10), (40, 60)]) }
-  plain = around([crossing], Planting { vine_spacing: 1.2 })
+  from_start = around([crossing], Planting { vine_spacing: 1.2 })
   slid = around([crossing], Planting { ..centred, vine_spacing: 1.2 })
   number = each(1..=19)
-  expect stretches_of(plain, number) == [(44, 94, 42.4), (27, 38, 6.8)]
+  expect stretches_of(from_start, number) == [(44, 94, 42.4), (27, 38, 6.8)]
   expect stretches_of(slid, number) == [(44, 93.8, 42.2), (27, 37.6, 6.4)]
-  for layout in [plain, slid] { expect layout.vines() == 1349 and layout.costs.alone == [57] }
+  for layout in [from_start, slid] { expect layout.vines() == 1349 and layout.costs.alone == [57] }
 }
 
 test "rows of different lengths each slide by their own amount" {
@@ -180,9 +180,9 @@ test "a centred row of one vine has it in the middle" {
     Corner { east: 12.8, north: 10 },
     Corner { east: 0, north: 10 },
   ]
-  (plain, slid) = (lay_out(shape, [], Planting {}), lay_out(shape, [], centred))
+  (from_start, slid) = (lay_out(shape, [], Planting {}), lay_out(shape, [], centred))
   number = each(1..=3)
-  expect plain.rows.size == 3 and stretches_of(plain, number) == [(1, 6.8, 6.8)]
+  expect from_start.rows.size == 3 and stretches_of(from_start, number) == [(1, 6.8, 6.8)]
   expect slid.rows.size == 3 and stretches_of(slid, number) == [(1, 6.4, 6.4)]
 }
 
@@ -615,9 +615,11 @@ test "centring changes no count and no cost, and moves no row" (
     (star(radii, :local_grid, false), blots.map(blot => blot.obstacle(:local_grid)))
   for given in [planting, Planting {}] {
     turned = Planting { ..given, direction: :bearing(bearing) }
-    plain = lay_out(shape, avoided, Planting { ..turned, placement: :from_start })
+    from_start = lay_out(shape, avoided, Planting { ..turned, placement: :from_start })
     slid = lay_out(shape, avoided, Planting { ..turned, placement: :centred })
-    expect tally(slid) == tally(plain) and slid.costs == plain.costs and slid.axes == plain.axes
+    expect tally(slid) == tally(from_start)
+      and slid.costs == from_start.costs
+      and slid.axes == from_start.axes
   }
 }
 

@@ -158,7 +158,7 @@ fn Scale.dot(self, place: (Metres, Metres)) -> Dot {
   @nearest_dot(x, y)
 }
 
-// In dots, which may be off the plan.
+// In dots, which may be off the map.
 fn Scale.project(self, place: (Metres, Metres)) -> (F64, F64) {
   x = F64(@last_dot.0) / 2.0 + (F64(place.0) - @middle.0) * @dots_per_metre
   y = F64(@last_dot.1) / 2.0 - (F64(place.1) - @middle.1) * @dots_per_metre
@@ -169,7 +169,7 @@ fn Scale.nearest_dot(self, x: F64, y: F64) -> Dot {
   (x.round().to_int_clamped(0, @last_dot.0), y.round().to_int_clamped(0, @last_dot.1))
 }
 
-// The ends of the part of this line that's on the plan, if any is.
+// The ends of the part of this line that's on the map, if any is.
 fn Scale.clip(self, from: Corner, to: Corner) -> (Dot, Dot)? {
   (x, y) = @project((from.east, from.north))
   end = @project((to.east, to.north))

@@ -1,4 +1,4 @@
-// The ground in a plot that can't be planted, such as a track or a pond, as the adviser enters it.
+// What's in the way of a plot's vines, such as a track or a pond, as the adviser enters it.
 import unicode
 import ./outline { Corner }
 import ./units { Clearance }

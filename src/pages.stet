@@ -83,7 +83,7 @@ pub fn corners(edit state: App) {
       corner_list(edit state, "corners")
     })
 
-    ground(state)
+    map_panel(state)
   })
 
   // The help lists keys in the order that they're offered.
@@ -128,14 +128,14 @@ const row_fields: List<Field> = [
 pub fn rows(edit state: App) {
   ui.row(height: :fill, () => {
     field_panel(edit state, "Rows", row_fields)
-    ground(state)
+    map_panel(state)
   })
 
   offer_obstacles(edit state)
 }
 
 fn offer_obstacles(edit state: App) {
-  // With a longer word, the Corners page's help would take a line from the plan at 80 columns.
+  // With a longer word, the Corners page's help would take a line from the map at 80 columns.
   if is_asked(state, :char('o'), "obstacle") { state.place.layer = :obstacles }
 }
 
@@ -168,7 +168,7 @@ pub fn obstacles(edit state: App) {
       hint(state, "A cost is the vines that deleting one alone would give back")
     })
 
-    ground(state)
+    map_panel(state)
   })
 
   if is_asked(state, :char('a'), "add") { state.begin(:new_obstacle) }
@@ -185,7 +185,7 @@ pub fn obstacle(edit state: App) {
   opened = copy state.obstacle()
   ui.row(height: :fill, () => {
     ui.panel(opened.name, width: left_width, padding: (1, 0), () => {
-      value_line(ObstacleField.clearance.label, "{units.plain(opened.clearance)} m")
+      value_line(ObstacleField.clearance.label, "{units.number_text(opened.clearance)} m")
       value_line(ObstacleField.tractor.label, opened.tractor.name)
       value_line("Cost, in vines", cost_text(state, state.place.obstacle))
       ui.separator()
@@ -193,7 +193,7 @@ pub fn obstacle(edit state: App) {
       hint(state, "One corner makes a point, two a line and more an area")
     })
 
-    ground(state)
+    map_panel(state)
   })
 
   offer_new_corner(edit state)
@@ -234,8 +234,8 @@ fn field_value(state: App, field: Field) -> Text {
   if value.is_empty() { "–" } else { value + field.unit }
 }
 
-// The map of the plot, with its count.
-fn ground(state: App) {
+// The map of the plot, with its count. The adviser knows it as the plan, which isn't plan.stet's.
+fn map_panel(state: App) {
   plot = state.plot()
   selected: Size? = if state.place.layer is :page or plot.obstacles.is_empty() {
     none

@@ -14,7 +14,7 @@ pub data Ground { start: Int, end: Int }
 pub data Stretch { first: Int, last: Int, vines: Size, ground: Ground }
 
 // A row has several stretches if the boundary or an obstacle cuts into it. `cuts` is the number of
-// obstacles that split it or shorten it.
+// obstacles that split it or shorten it. Only the map needs that, to choose which rows it draws.
 pub data Row { across: Int, stretches: List<Stretch>, cuts: Size }
 
 pub fn Row.vines(self) -> Size { @stretches.sum(stretch => stretch.vines) }
@@ -42,15 +42,16 @@ spec fn is_clear(sides: [Side], along: Int, row: Int, turning_room: Int) -> Bool
   }
 }
 
-spec fn is_off_cleared_ground(sides: [Side], along: Int, row: Int) -> Bool {
+spec fn is_off_obstacle(sides: [Side], along: Int, row: Int) -> Bool {
   opaque
   not is_inside(sides, along, row) and every side in sides { is_off_strip(side, along, row) }
 }
 
-// The vine is off the obstacle's cleared ground, and so is its row for the turning room either way.
+// The vine is off the obstacle and its clearance, and so is its row for the turning room either
+// way.
 spec fn Footprint.spares(self, along: Int, row: Int) -> Bool {
   every spot: Int {
-    if (spot - along).abs() <= @turning_room { is_off_cleared_ground(@sides, spot, row) }
+    if (spot - along).abs() <= @turning_room { is_off_obstacle(@sides, spot, row) }
   }
 }
 
@@ -125,6 +126,9 @@ fn plant_row(sides: [Side], footprints: [Footprint], across: Int, grid: Grid) ->
   Row { across, cuts: count_cuts(barriers, stretches, grid.vine_spacing), stretches }
 }
 
+// A row is planted from its start, so an obstacle that holds back the first vine ends right at it.
+// The last vine can fall up to a spacing short of one that stops it, so only that end looks
+// further.
 fn count_cuts(barriers: [Barrier], stretches: [Stretch], spacing: Width) -> Size {
   (some(front), some(back)) = (stretches.first(), stretches.last()) else return 0
   near = barriers.filter(
@@ -257,27 +261,27 @@ fn Footprint.barriers(self, row: Int, owner: Size) -> List<Barrier> {
     if is_unshaded(result, along) { @spares(along, row) }
   }
 
-  cleared_ground(@sides, row).map(ground => Barrier {
-    shadow: Shadow { start: ground.start - @turning_room, end: ground.end + @turning_room },
+  obstacle_shadows(@sides, row).map(shadow => Barrier {
+    shadow: Shadow { start: shadow.start - @turning_room, end: shadow.end + @turning_room },
     is_crossing: false,
     owner,
   })
 }
 
 // The parts of the row that are inside these sides or on their strips. They may overlap.
-fn cleared_ground(sides: [Side], row: Int) -> List<Shadow> {
+fn obstacle_shadows(sides: [Side], row: Int) -> List<Shadow> {
   proved require is_ring(sides)
   claim every along: Int {
-    if is_outside(result, along) { is_off_cleared_ground(sides, along, row) }
+    if is_outside(result, along) { is_off_obstacle(sides, along, row) }
   }
 
   edges = barriers_on(sides, row, 0)
   proof ring_crosses_evenly(sides, row)
-  var ground = List<Shadow>(), start = 0, crossings = 0
+  var shadows = List<Shadow>(), start = 0, crossings = 0
   for at, edge in edges {
     invariant crossings == edges[..at].count(passed => passed.is_crossing)
     invariant every along: Int {
-      if is_outside(ground, along) {
+      if is_outside(shadows, along) {
         is_unshaded(edges[..at], along)
           and if crossings_behind(edges[..at], along) % 2 == 1 {
             crossings % 2 == 1 and along > start
@@ -287,11 +291,11 @@ fn cleared_ground(sides: [Side], row: Int) -> List<Shadow> {
 
     // While the row is inside, each shadow reaches back to where it came in.
     if crossings % 2 == 0 { start = edge.shadow.start }
-    ground.push(Shadow { start, end: edge.shadow.end })
+    shadows.push(Shadow { start, end: edge.shadow.end })
     if edge.is_crossing { crossings += 1 }
   }
 
-  ground
+  shadows
 }
 
 // A ring ends on the side of the row where it began.

@@ -1,7 +1,7 @@
 // Screens rootstocks against a plot's soil and grape. The hard limits decide which may be
 // recommended, and the merits only put those in order.
 import ./tables { Drought, Graft, Grape, Rootstock, Vigour }
-import ./units { ChlorosisIndex, Figure, Percent, plain }
+import ./units { ChlorosisIndex, Figure, Percent, number_text }
 
 // A soil report may leave out the total lime and the IPC.
 pub data Soil {
@@ -120,7 +120,7 @@ fn Needs.explain(self, rootstock: Rootstock, limit: Limit) -> Text {
 fn explain_lime(limit: Limit, measured: Figure?, most: Figure, unit: Str) -> Text {
   figure = measured else return "{limit.title} wasn't given, so isn't checked"
   relation = if figure > most { "over" } else if is_near(figure, most) { "near" } else { "within" }
-  "{limit.title} {plain(figure)}{unit} is {relation} its limit of {plain(most)}{unit}"
+  "{limit.title} {number_text(figure)}{unit} is {relation} its limit of {number_text(most)}{unit}"
 }
 
 // The reasons for a recommendation, or else each limit that rules the rootstock out.

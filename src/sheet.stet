@@ -9,7 +9,7 @@ import ./plan { Plan }
 import ./rows { Costs }
 import ./screening { Needs }
 import ./tables { Rootstock }
-import ./units { Spacing, plain }
+import ./units { Spacing, number_text }
 
 pub fn write(drawn: Order) -> Text {
   // Neither the bundles nor any plot is left off the page.
@@ -99,7 +99,7 @@ fn bundle_cells(drawn: Order) -> List<List<Text>> {
 
 fn total_line(drawn: Order) -> Text {
   total = drawn.lines.sum(ordered => ordered.packing.bundles)
-  "Total: {units.count(total, "bundle")} of {drawn.bundle_size}, with {plain(drawn.spare_rate)}% spares.\n"
+  "Total: {units.count(total, "bundle")} of {drawn.bundle_size}, with {number_text(drawn.spare_rate)}% spares.\n"
 }
 
 fn plot_facts(settled: Plan) -> Text {
@@ -111,7 +111,7 @@ fn plot_facts(settled: Plan) -> Text {
     ["Vines", "{settled.vines}, {planting.vine_spacing} m apart{placement}"],
     [
       "Rows",
-      "{settled.layout.rows.size}, {planting.row_spacing} m apart, bearing {plain(settled.layout.axes.bearing())}°",
+      "{settled.layout.rows.size}, {planting.row_spacing} m apart, bearing {number_text(settled.layout.axes.bearing())}°",
     ],
     ["Turning room", "{planting.turning_room} m"],
     ["Side margin", "{planting.side_margin} m"],

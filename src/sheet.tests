@@ -217,7 +217,9 @@ fn audit(sketches: [Sketch], spare_rate: Percent, bundle_size: BundleSize) {
 
   expect table_after(text, "a nursery's own.\n\n").map(words => words.join(" ")) == expected
   noun = if total == 1 { "bundle" } else { "bundles" }
-  expect text.contains("\nTotal: {total} {noun} of {bundle_size}, with {plain(spare_rate)}% spares")
+  expect text.contains(
+    "\nTotal: {total} {noun} of {bundle_size}, with {number_text(spare_rate)}% spares"
+  )
 }
 
 test "a clerk finds every plot on the order, and bundles that cover its row list" (

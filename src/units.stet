@@ -29,7 +29,7 @@ pub type ChlorosisIndex = Figure where 0 <= it
 // Reads a number with a decimal point or, as it's written in France, a decimal comma.
 pub fn read<D: Decimal>(text: Str) -> D? { D.read(text.trim().replace(",", ".")) }
 
-pub fn plain<D: Decimal>(number: D) -> Text { number.text().without_trailing_zeros() }
+pub fn number_text<D: Decimal>(number: D) -> Text { number.text().without_trailing_zeros() }
 
 // Thousands aren't set off by commas, which a French reader would take for decimals.
 pub fn count(number: Int, noun: Str) -> Text {
@@ -39,5 +39,5 @@ pub fn count(number: Int, noun: Str) -> Text {
 test "a number may have a decimal comma, and is never rounded" {
   expect read<Metres>(" 2,5 ") == 2.5 and read<Metres>("-0.25") == -0.25
   expect read<Metres>(each("", "2.505", "1,000.5", "2 m")) is none
-  expect plain(Metres(100)) == "100" and plain(Metres.units(250)) == "2.5"
+  expect number_text(Metres(100)) == "100" and number_text(Metres.units(250)) == "2.5"
 }
