@@ -265,6 +265,8 @@ fn App.apply(edit self, target: Target, text: Str) {
 }
 
 fn App.add_plot(edit self, name: Str) {
+  claim @keeps_unselected_plots(old self)
+
   var changed = @form
   at = changed.plots.size
   changed.plots.push(Plot { name: "" })
@@ -274,6 +276,9 @@ fn App.add_plot(edit self, name: Str) {
 }
 
 fn App.add_obstacle(edit self, name: Str) {
+  claim @keeps_all_but_obstacles(old self)
+  claim if fails { @form == old @form }
+
   var changed = @form
   edit listed = changed.plots[@place.plot].obstacles
   at = listed.size
@@ -285,6 +290,7 @@ fn App.add_obstacle(edit self, name: Str) {
 
 // A plot's corners and an obstacle's differ only here: a plot's may change its row direction.
 fn App.change_corners(edit self, change: CornerChange) {
+  claim @keeps_unselected_plots(old self)
   claim if (old @place).is_in_obstacle() { @keeps_all_but_obstacles(old self) }
 
   var changed = @form
