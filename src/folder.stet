@@ -26,8 +26,7 @@ pub type FormFile {
   saved: Form?,
   // The lock doesn't stop form.json from being replaced, as by a restore, or by a new order once
   // the folder has been renamed. So these are the bytes that this copy last read or saved there. A
-  // save that fails may still have replaced the file, so until that's known, its bytes are here
-  // too.
+  // save that fails may still have replaced the file, so its bytes count until that's known.
   own: List<Frozen<List<u8>>>,
   // Why a check or a save failed. It stays until a `sync` succeeds.
   pub readonly warning: Text? = none,
@@ -83,6 +82,7 @@ spec fn FormFile.may_replace(self, found: Snapshot) -> Bool {
 // Warns and fails unless form.json is this copy's own, or is missing.
 pub fn FormFile.check(edit self, folder: Path) -> Snapshot {
   claim if succeeds { @may_replace(result) }
+  claim @own == old @own and @saved == old @saved
 
   found = file_changes.snapshot("{folder}/form.json") catch e { fail @warn("{e}") }
   if found.bytes is some(held) and not @own.any(known => known.value == held) {
