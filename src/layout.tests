@@ -76,7 +76,7 @@ test "a track cuts every row, and takes the plot's turning room too if the tract
   expect around([turning], Planting { turning_room: 4 }).vines() == 1558
 }
 
-test "a tree cuts the rows that run into its cleared ground, and not those that touch it" {
+test "a tree cuts the rows that run into its clearance, and not those that touch it" {
   touching = around([walnut()])
   expect stretches_of(touching, 10) == [(56, 94, 39), (16, 21.5, 6.5)]
   expect stretches_of(touching, each(9, 11)) == [(89, 94, 6)] and touching.vines() == 1674
@@ -86,7 +86,7 @@ test "a tree cuts the rows that run into its cleared ground, and not those that 
   expect cutting.vines() == 1648
 }
 
-test "rows that touch the cleared ground are whole on a plot that's turned, too" {
+test "rows that touch the clearance are whole on a plot that's turned, too" {
   turned = corners([(0, 0), (80, 60), (50, 100), (-30, 40)])
   tree = Obstacle { ..walnut(), corners: [Corner { east: 9.6, north: 37.2 }] }
   expect counts(lay_out(turned, [tree], Planting {})) == counts(around([walnut()]))

@@ -234,7 +234,7 @@ fn field_value(state: App, field: Field) -> Text {
   if value.is_empty() { "–" } else { value + field.unit }
 }
 
-// The map of the plot, with its count. The adviser knows it as the plan, which isn't plan.stet's.
+// The map of the plot, with its count. Its title means a drawing, and not a plan.Plan.
 fn map_panel(state: App) {
   plot = state.plot()
   selected: Size? = if state.place.layer is :page or plot.obstacles.is_empty() {

@@ -66,13 +66,13 @@ fn middle_row(footprints: [Footprint]) -> List<(Int, Int)> {
     .map(stretch => (stretch.first, stretch.last))
 }
 
-test "a row loses a point's or a line's cleared ground, and the turning room if the tractor turns" {
+test "a row loses a point's or a line's clearance, and the turning room if the tractor turns" {
   shape: List<(Int, Int)> = each([(50, 10)], [(50, -5), (50, 25)], [(50, 10), (50, 25)])
   expect middle_row([passed(shape)]) == [(5000, 49_000), (51_000, 95_000)]
   expect middle_row([turned_at(shape)]) == [(5000, 44_000), (56_000, 95_000)]
 }
 
-test "a row that only touches the cleared ground is left whole" {
+test "a row that only touches the clearance is left whole" {
   shape: List<(Int, Int)> = each([(50, 9)], [(20, 11), (60, 11)], [(50, 11), (60, 15), (40, 15)])
   expect middle_row([turned_at(shape)]) == [(5000, 95_000)]
 }
