@@ -60,6 +60,8 @@ pub fn is_free_name(names: [Text], at: Size, name: Str) -> Bool {
 
 // It's been cut down to too few corners to have sides, and its rows are to run as they did.
 pub fn Plot.remembers_rows(self) -> Bool {
+  claim result == (@planting.direction is :remembered(_, _) and @corners.size < 3)
+
   @planting.direction is :remembered(_, _) and not outline.has_sides(@corners)
 }
 
